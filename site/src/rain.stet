@@ -1,0 +1,48 @@
+// Depths of rain, and their averages.
+
+pub type Mm = Decimal(1)
+pub type Percent = Decimal(1)
+
+// The wettest day on record anywhere had 1,825 mm, so more than this is a slip of the hand.
+pub const most = 2000
+
+pub type Rain = Mm where 0 <= it <= most
+
+// Reads what was typed for a gauge. Anything that isn't a depth of rain is no reading at all.
+pub fn read(entry: Str) -> Rain? {
+  claim if entry.trim().is_empty() { result is none }
+  claim if result is some(depth) { Mm.read(entry.trim()) == depth }
+
+  // This leaves out signs and exponents, which no gauge's reading has.
+  if not entry.trim().bytes.all(byte => byte.is_digit() or byte == '.') { return none }
+  Rain.of(try Mm.read(entry.trim()))
+}
+
+// An average is exactly `total / weight` tenths of a millimeter. It's kept as that fraction, and is
+// only rounded to be shown.
+pub data Average { total: Int, weight: Int } where total >= 0 and weight > 0
+
+pub fn Average.rounded(self) -> Mm {
+  claim 2 * (result.units * @weight - @total).abs() <= @weight
+
+  Mm.units((2 * @total + @weight) / (2 * @weight))
+}
+
+// This is for placing marks on a drawing.
+pub fn Average.to_float(self) -> F64 { F64(@total) / F64(@weight) / 10.0 }
+
+test "a reading may be half typed, or have spaces round it" {
+  expect read("12.5") == 12.5 and read(" 7 ") == 7.0
+  expect read("12.") == 12.0 and read(".5") == 0.5 and read("12.50") == 12.5
+  expect read("0") == 0.0 and read("2000") == 2000.0
+}
+
+test "what isn't a reading is never taken for zero" {
+  entry = each("", " ", ".", "-", "NA", "-999", "-0", "1e2", "12.55", "1,200", "2000.1", "1.2.3")
+  expect read(entry) is none
+}
+
+test "an average is shown to the nearest tenth, and a half goes up" {
+  expect Average { total: 249, weight: 2 }.rounded() == 12.5
+  expect Average { total: 1244, weight: 10 }.rounded() == 12.4
+}
