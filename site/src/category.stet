@@ -1,0 +1,95 @@
+// Names a day's rain by how far its average is from normal.
+import ./rain { Average, Mm, Percent }
+
+// These are in order, from the driest to the wettest.
+pub table Category | label: Str {
+  no_rain          | "No rain"
+  large_deficient  | "Large deficient"
+  deficient        | "Deficient"
+  normal           | "Normal"
+  excess           | "Excess"
+  large_excess     | "Large excess"
+}
+
+pub type Normal = Mm where 0 < it <= rain.most
+pub type Shortfall = Percent where 0 < it < 100
+pub type Surplus = Percent where 0 < it <= 1000
+
+// The monitor's own normal, and how far from it each category begins. A day that's exactly on a
+// threshold is in the category that begins there, which is the one further from normal.
+pub data Scale {
+  normal: Normal,
+  large_deficient: Shortfall,
+  deficient: Shortfall,
+  excess: Surplus,
+  large_excess: Surplus,
+} where deficient < large_deficient and excess < large_excess
+
+// These thresholds follow the India Meteorological Department's.
+pub fn usual_scale(normal: Normal) -> Scale {
+  Scale { normal, large_deficient: 60, deficient: 20, excess: 20, large_excess: 60 }
+}
+
+// The departure from normal is exactly `surplus / expected` tenths of a percent.
+spec fn surplus(scale: Scale, average: Average) -> Int {
+  1000 * (average.total - expected(scale, average))
+}
+
+spec fn expected(scale: Scale, average: Average) -> Int { scale.normal.units * average.weight }
+
+pub fn Scale.judge(self, average: Average) -> Category {
+  spec over = surplus(self, average)
+  spec whole = expected(self, average)
+
+  claim match result {
+    :no_rain => average.total == 0
+    :large_deficient => average.total > 0 and -over >= @large_deficient.units * whole
+    :deficient => @deficient.units * whole <= -over < @large_deficient.units * whole
+    :normal => -over < @deficient.units * whole and over < @excess.units * whole
+    :excess => @excess.units * whole <= over < @large_excess.units * whole
+    :large_excess => over >= @large_excess.units * whole
+  }
+
+  // A day that's wetter than normal is never called dry, nor the other way round.
+  claim if average.total >= whole { Int(result) >= Int(Category.normal) }
+  claim if average.total <= whole { Int(result) <= Int(Category.normal) }
+
+  Category.all.last_where(it => average.total >= @least_total(it, average.weight)) else never
+}
+
+// The smallest total that puts an average with this weight in `category`, or in a wetter one.
+pub fn Scale.least_total(self, category: Category, weight: Int) -> Int {
+  at_normal = @normal.units * weight
+  match category {
+    :no_rain => 0
+    :large_deficient => 1
+    :deficient => at_normal * (1000 - @large_deficient.units) / 1000 + 1
+    :normal => at_normal * (1000 - @deficient.units) / 1000 + 1
+    :excess => (at_normal * (1000 + @excess.units)).ceil_div(1000)
+    :large_excess => (at_normal * (1000 + @large_excess.units)).ceil_div(1000)
+  }
+}
+
+// The departure from normal, rounded to be shown.
+pub fn Scale.departure(self, average: Average) -> Percent {
+  claim 2 * (result.units * expected(self, average) - surplus(self, average)).abs()
+    <= expected(self, average)
+
+  at_normal = @normal.units * average.weight
+  gap = average.total - at_normal
+  size = (2000 * gap.abs() + at_normal) / (2 * at_normal)
+  Percent.units(if gap < 0 { -size } else { size })
+}
+
+// Gives the category that a reader would wrongly work out from the rounded average or the rounded
+// departure, if either would mislead her.
+pub fn Scale.lookalike(self, average: Average) -> Category? {
+  by_depth = Average { total: average.rounded().units, weight: 1 }
+  by_departure = Average { total: @normal.units * (1000 + @departure(average).units), weight: 1000 }
+  [@judge(by_depth), @judge(by_departure)].first_where(other => other != @judge(average))
+}
+
+pub proof fn more_rain_is_never_drier(scale: Scale, less: Average, more: Average) {
+  require less.weight == more.weight and less.total <= more.total
+  claim Int(scale.judge(less)) <= Int(scale.judge(more))
+}
