@@ -54,11 +54,19 @@ pub fn Scale.judge(self, average: Average) -> Category {
   claim if average.total >= whole { Int(result) >= Int(Category.normal) }
   claim if average.total <= whole { Int(result) <= Int(Category.normal) }
 
+  // Each category takes the totals from its own least up to the next one's.
+  claim every other: Category {
+    (Int(result) >= Int(other)) == (average.total >= @least_total(other, average.weight))
+  }
+
   Category.all.last_where(it => average.total >= @least_total(it, average.weight)) else never
 }
 
 // The smallest total that puts an average with this weight in `category`, or in a wetter one.
-pub fn Scale.least_total(self, category: Category, weight: Int) -> Int {
+fn Scale.least_total(self, category: Category, weight: Int) -> Int {
+  proved require 0 < weight <= rain.max_weight
+  claim never panics
+
   at_normal = @normal.units * weight
   match category {
     :no_rain => 0
@@ -68,6 +76,14 @@ pub fn Scale.least_total(self, category: Category, weight: Int) -> Int {
     :excess => (at_normal * (1000 + @excess.units)).ceil_div(1000)
     :large_excess => (at_normal * (1000 + @large_excess.units)).ceil_div(1000)
   }
+}
+
+// The total at which more rain would change this average's category, unless it's in the wettest.
+pub fn Scale.next_threshold(self, average: Average) -> Int? {
+  claim if result is some(total) { total > average.total }
+
+  wetter = try Category.all.get(Int(@judge(average)) + 1)
+  @least_total(wetter, average.weight)
 }
 
 // The departure from normal, rounded to be shown.
@@ -92,4 +108,11 @@ pub fn Scale.lookalike(self, average: Average) -> Category? {
 pub proof fn more_rain_is_never_drier(scale: Scale, less: Average, more: Average) {
   require less.weight == more.weight and less.total <= more.total
   claim Int(scale.judge(less)) <= Int(scale.judge(more))
+}
+
+pub proof fn holds_until_next_threshold(scale: Scale, start: Average, later: Average) {
+  claim if later.weight == start.weight and later.total >= start.total {
+    (scale.judge(later) == scale.judge(start))
+      == (if scale.next_threshold(start) is some(total) { later.total < total })
+  }
 }

@@ -1,10 +1,14 @@
 // Depths of rain, and their averages.
+import ./district
 
 pub type Mm = Decimal(1)
 pub type Percent = Decimal(1)
 
 // The wettest day on record anywhere had 1,825 mm, so more than this is a slip of the hand.
 pub const most = 2000
+
+// A weight counts plots or gauges, so it's never more than the plots on the map.
+pub const max_weight = district.width * district.height
 
 pub type Rain = Mm where 0 <= it <= most
 
@@ -20,7 +24,7 @@ pub fn read(entry: Str) -> Rain? {
 
 // An average is exactly `total / weight` tenths of a millimeter. It's kept as that fraction, and is
 // only rounded to be shown.
-pub data Average { total: Int, weight: Int } where total >= 0 and weight > 0
+pub data Average { total: Int, weight: Int } where total >= 0 and 0 < weight <= max_weight
 
 pub fn Average.rounded(self) -> Mm {
   claim 2 * (result.units * @weight - @total).abs() <= @weight

@@ -21,6 +21,7 @@ pub fn sites_of(stations: [Station]) -> List<Spot?> {
 
 // There's no survey of a day when every gauge is silent.
 pub fn survey(stations: [Station]) -> Survey? {
+  require stations.size <= rain.max_weight
   claim (result is none) == stations.all(station => station.rain is none)
   claim if result is some(day) {
     day.patches == patches.divide(sites_of(stations), district.land)
@@ -59,17 +60,20 @@ pub spec fn volume(station: Station, area: Int) -> Int {
 }
 
 pub fn weighted_average(stations: [Station], areas: [Int]) -> Average {
-  proved require areas.size == stations.size and areas.sum() > 0
+  proved require areas.size == stations.size and 0 < areas.sum() <= rain.max_weight
   proved require every i, area in areas {
     area >= 0 and (area == 0 or stations[i].rain is not none)
   }
 
+  claim never panics
   claim result.weight == areas.sum()
   claim result.total == range_list(0, areas.size).sum(i => volume(stations[i], areas[i]))
   claim is_among_readings(result, stations)
 
   var total = 0, weight = 0
   for i, station in stations {
+    invariant 0 <= weight == areas[..i].sum() and 0 <= total <= rain.most * 10 * weight
+
     depth = station.rain else continue
     total += depth.units * areas[i]
     weight += areas[i]
@@ -80,12 +84,16 @@ pub fn weighted_average(stations: [Station], areas: [Int]) -> Average {
 
 fn simple_average(stations: [Station]) -> Average {
   proved require stations.any(station => station.rain is not none)
+  proved require stations.size <= rain.max_weight
+  claim never panics
   claim result.weight == stations.count(station => station.rain is not none)
   claim result.total == stations.sum(station => volume(station, 1))
   claim is_among_readings(result, stations)
 
   var total = 0, weight = 0
-  for station in stations {
+  for i, station in stations {
+    invariant 0 <= weight <= i and 0 <= total <= rain.most * 10 * weight
+
     depth = station.rain else continue
     total += depth.units
     weight += 1

@@ -1,0 +1,158 @@
+// Works out what a silent gauge's reading would do to the district's category.
+//
+// A gauge that reports takes its patch back, whatever it reads. So the land is divided once, with
+// the gauge in it, and the average is then a straight line in its reading, which can be solved.
+import ./category { Category, Scale }
+import ./district
+import ./patches
+import ./rain { Average, Rain }
+import ./survey { Station, Survey }
+
+const most_tenths = rain.most * 10
+
+// Any reading from `from` to `to`, both included, would put the district in `category`.
+pub data Band { category: Category, from: Rain, to: Rain } where from <= to
+
+pub fn Band.has(self, depth: Rain) -> Bool { @from <= depth <= @to }
+
+// The district's average as a line in one gauge's reading. It starts at `if_dry`, and each tenth of
+// a millimeter adds the gauge's area to the total.
+pub data Line { if_dry: Average, area: Size }
+  where area <= if_dry.weight and if_dry.total <= most_tenths * if_dry.weight
+
+pub fn Line.at(self, depth: Rain) -> Average {
+  Average { total: @if_dry.total + @area * depth.units, weight: @if_dry.weight }
+}
+
+// `reporting` is the day with the gauge back on the map, and `bands` covers every reading.
+pub data Outlook { reporting: Survey, line: Line, bands: List<Band> }
+
+fn with_reading(stations: [Station], index: Size, depth: Rain) -> List<Station> {
+  proved require index < stations.size
+  claim result.size == stations.size
+  claim every i, station in stations {
+    result[i] == if i == index { Station { ..station, rain: depth } } else { station }
+  }
+
+  var changed: List<Station> = stations
+  changed[index].rain = depth
+  changed
+}
+
+// The district's average if the gauge at `index` reported `depth`, and the others stayed as they
+// are.
+fn average_with(stations: [Station], index: Size, depth: Rain) -> Average {
+  proved require index < stations.size
+
+  (survey.survey(with_reading(stations, index, depth)) else never).weighted
+}
+
+pub fn outlook(stations: [Station], index: Size, scale: Scale) -> Outlook {
+  proved require index < stations.size
+
+  claim every depth: Rain {
+    result.line.at(depth) == average_with(stations, index, depth)
+  }
+
+  // Every reading is in exactly one band, which names the category that it would really give.
+  claim every depth: Rain { result.bands.count(band => band.has(depth)) == 1 }
+  claim every band in result.bands {
+    every depth: Rain {
+      if band.has(depth) {
+        band.category == scale.judge(average_with(stations, index, depth))
+      }
+    }
+  }
+
+  reporting = survey.survey(with_reading(stations, index, 0)) else never
+  line = Line { if_dry: reporting.weighted, area: reporting.patches.areas[index] }
+  prove every depth: Rain { line.at(depth) == average_with(stations, index, depth) } by {
+    is_straight_line(stations, index, line, depth)
+  }
+
+  Outlook { reporting, line, bands: solve(line, scale) }
+}
+
+proof fn is_straight_line(stations: [Station], index: Size, line: Line, depth: Rain) {
+  require index < stations.size
+  require survey.survey(with_reading(stations, index, 0)) is some(day)
+    and line.if_dry == day.weighted
+    and line.area == day.patches.areas[index]
+  claim line.at(depth) == average_with(stations, index, depth)
+
+  (dry, wet) = (with_reading(stations, index, 0), with_reading(stations, index, depth))
+  prove survey.sites_of(dry) == survey.sites_of(wet)
+  areas = patches.divide(survey.sites_of(dry), district.land).areas
+  sum_differs_at(
+    range_list(0, areas.size),
+    index,
+    i => survey.volume(dry[i], areas[i]),
+    i => survey.volume(wet[i], areas[i]),
+  )
+}
+
+fn solve(line: Line, scale: Scale) -> List<Band> {
+  claim every depth: Rain { result.count(band => band.has(depth)) == 1 }
+  claim every band in result {
+    every depth: Rain {
+      if band.has(depth) { band.category == scale.judge(line.at(depth)) }
+    }
+  }
+
+  // The bands are in order, and the category changes from each to the next.
+  claim every i in 1..result.size {
+    result[i].from.units == result[i - 1].to.units + 1
+      and result[i].category != result[i - 1].category
+  }
+
+  var bands = List<Band>(), next = 0
+  while next <= most_tenths {
+    invariant every depth: Rain {
+      bands.count(band => band.has(depth)) == if depth.units < next { 1 } else { 0 }
+    }
+
+    invariant if bands.last() is some(last) {
+      next == last.to.units + 1
+        and (next > most_tenths or last.category != scale.judge(line.at(Rain.units(next))))
+    }
+
+    band = band_from(Rain.units(next), line, scale)
+    next = band.to.units + 1
+    bands.push(band)
+  }
+
+  bands
+}
+
+fn band_from(from: Rain, line: Line, scale: Scale) -> Band {
+  claim result.from == from
+  claim every depth: Rain {
+    if depth >= from {
+      (depth <= result.to) == (scale.judge(line.at(depth)) == result.category)
+    }
+  }
+
+  start = line.at(from)
+  to: Rain = match scale.next_threshold(start) {
+    some(total) => most_short_of(total - line.if_dry.total, line.area)
+    none => rain.most
+  }
+
+  prove every depth: Rain {
+    if depth >= from {
+      (depth <= to) == (scale.judge(line.at(depth)) == scale.judge(start))
+    }
+  } by {
+    category.holds_until_next_threshold(scale, start, line.at(depth))
+  }
+
+  Band { category: scale.judge(start), from, to }
+}
+
+// The largest reading that adds less than `room` to the total.
+fn most_short_of(room: Int, area: Size) -> Rain {
+  proved require room > 0
+  claim every depth: Rain { (depth <= result) == (area * depth.units < room) }
+
+  if area * most_tenths < room { rain.most } else { Rain.units((room - 1) / area) }
+}
