@@ -1,0 +1,24 @@
+// The area inside a path of moves and of level and upright lines, by the shoelace formula.
+pub fn area_inside(path: Str) -> Int {
+  var area = 0
+  for piece in path.split('Z') {
+    if piece.is_empty() { continue }
+    words = piece[1..].replace("H", " H").replace("V", " V").words().list().map(word => Text(word))
+    var x = number(words[0]), y = number(words[1])
+    top = y
+    for word in words[2..] {
+      if word.starts_with("H") {
+        x = number(word[1..])
+      } else {
+        area += x * (number(word[1..]) - y)
+        y = number(word[1..])
+      }
+    }
+
+    area += x * (top - y)
+  }
+
+  area
+}
+
+fn number(text: Str) -> Int { text.to_int() else panic("{text} isn't a number") }
