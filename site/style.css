@@ -37,3 +37,18 @@
 .masthead p { margin: 0; color: #bcd3de }
 
 main { max-width: 94.5rem; margin: 0 auto; padding: 1rem 1.25rem 2rem }
+main { display: grid; grid-template-columns: 23rem minmax(0, 1fr) 22.5rem; gap: 1rem; align-items: start }
+
+.panel {
+  display: grid;
+  grid-template-columns: minmax(0, 1fr);
+  gap: 0.6rem;
+  padding: 0.9rem 1rem;
+  border: 1px solid var(--line);
+  border-radius: 0.7rem;
+  background: var(--panel);
+}
+.panel h2 { margin: 0; font-family: var(--font-heading); font-size: 1.3rem }
+.panel p { margin: 0 }
+.panel > header p { color: var(--muted-foreground); font-size: 0.8rem }
+.problem { color: var(--destructive); font-size: 0.8rem }

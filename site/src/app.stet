@@ -2,6 +2,7 @@
 import icons { Icon }
 import ./district
 import ./map { DistrictMap }
+import ./readings { Readings }
 
 view Page() {
   <div class="page">
@@ -14,6 +15,7 @@ view Page() {
       </hgroup>
     </header>
     <main>
+      <Readings/>
       <DistrictMap/>
     </main>
   </div>

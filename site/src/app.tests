@@ -1,16 +1,63 @@
-import test_tabs { css, open_tab }
-import ./helpers { area_inside }
+import test_tabs { css, open_tab, role }
+import ./helpers { drawn_area, shares }
 
 with test_tabs
 
-test "the drawn patches add up to the drawn district, and a silent gauge has none" {
+test "each patch is drawn with its own area, and together they fill the district" {
   tab = open_tab("/")
-  var covered = 0
-  for id in 1..=12 {
-    if id == 9 { continue }
-    covered += area_inside(tab.attribute(css(".patch[data-gauge='{id}']"), "d") else "")
-  }
+  areas =
+    [1, 2, 3, 4, 5, 6, 7, 8, 10, 11, 12].map(id => drawn_area(tab, ".patch[data-gauge='{id}']"))
+  expected = [14397, 51212, 36499, 30616, 25403, 37824, 46329, 35187, 178465, 91570, 147839]
+  expect areas == expected
+  expect tab.count(css(".patch")) == 11 and areas.sum() == drawn_area(tab, ".border")
+}
 
-  expect tab.count(css(".patch")) == 11
-  expect covered == area_inside(tab.attribute(css(".border"), "d") else "")
+test "the shares total 100.0%, where rounding each alone would give 100.2%" {
+  tab = open_tab("/")
+  expect shares(tab).join(" ") == "2.1% 7.4% 5.2% 4.4% 3.6% 5.4% 6.7% 5.0% silent 25.7% 13.2% 21.3%"
+  expect tab.texts(css(".total span")) == ["11 of 12 reporting", "Total 100.0%"]
+}
+
+test "the map shows each reading, and colors its patch to match" {
+  tab = open_tab("/")
+  expect tab.texts(css(".pin b")).join(" ")
+    == "64.2 48.5 41.0 37.6 33.4 29.8 26.0 31.5 ? 6.4 0.0 9.2"
+  expect tab.attribute(css(".patch[data-gauge='1']"), "data-shade") == "heavy"
+  expect tab.attribute(css(".patch[data-gauge='11']"), "data-shade") == "dry"
+}
+
+test "a gauge that reports takes its patch back" {
+  tab = open_tab("/")
+  tab.type("Rain at Ghat Top", "40")
+  expect drawn_area(tab, ".patch[data-gauge='9']") == 109499
+  expect drawn_area(tab, ".highlight") == 109499
+  expect shares(tab)[8..] == ["15.7%", "16.6%", "13.2%", "14.9%"]
+}
+
+test "a gauge that's switched off gives up its land, and keeps its entry" {
+  tab = open_tab("/")
+  before = shares(tab)
+  tab.click("Dry Tank is on")
+  expect shares(tab)[9..] == ["30.3%", "silent", "21.3%"] and tab.value("Rain at Dry Tank") == "0"
+  tab.click("Dry Tank is on")
+  expect shares(tab) == before
+}
+
+test "a mistyped reading is pointed out and left out, until it's mended" {
+  tab = open_tab("/")
+  tab.type("Rain at Mandi", "4100")
+  expect shares(tab)[2] == "not a reading" and tab.has_text(role(:alert), "from 0 to 2000 mm")
+  expect tab.count(css(".patch")) == 10
+  tab.type("Rain at Mandi", "41")
+  expect shares(tab)[2] == "5.2%" and tab.count(css(".problem")) == 0
+}
+
+test "Enter and the arrows go from one reading to the next" {
+  tab = open_tab("/")
+  tab.press_in("Rain at Collectorate", "up")
+  tab.press("enter")
+  tab.press("down")
+  expect tab.is_focused("Rain at Mandi")
+  tab.press("up")
+  expect tab.is_focused("Rain at Old Fort")
 }

@@ -12,3 +12,10 @@ pub live stations = @sheet.stations()
 pub live day = survey.survey(@stations)
 
 pub fn select(id: Int?) { @selected = id }
+
+pub fn enter(id: Int, entry: Str) { @sheet.enter(id, entry) }
+
+pub fn switch(id: Int, is_on: Bool) {
+  @sheet.switch(id, is_on)
+  @selected = id
+}

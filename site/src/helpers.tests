@@ -1,3 +1,16 @@
+import test_tabs { BrowserTab, css }
+
+// The page tests' figures were worked out apart from this program, by measuring from every plot to
+// every gauge and adding up in exact fractions. A plot that's as near to two goes to the western
+// one.
+
+pub fn shares(tab: BrowserTab) -> List<Text> { tab.texts(css(".share")) }
+
+// The number of plots inside the shape that's drawn.
+pub fn drawn_area(tab: BrowserTab, selector: Str) -> Int {
+  area_inside(tab.attribute(css(selector), "d") else panic("{selector} has no shape"))
+}
+
 // The area inside a path of moves and of level and upright lines, by the shoelace formula.
 pub fn area_inside(path: Str) -> Int {
   var area = 0

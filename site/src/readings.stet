@@ -1,0 +1,111 @@
+// The table where the day's readings are entered, beside each gauge's share of the district.
+import fields
+import extra/data_table
+import ./desk
+import ./rain { Percent }
+
+// A silent gauge has no `share`.
+data Row { id: Int, name: Text, entry: Text, is_on: Bool, is_mistake: Bool, share: Percent? }
+Row is fields.Fields
+
+// The rows can't be sorted, since they would jump about while a reading is typed.
+live columns = [
+  data_table.column("name", "Gauge", sortable: false),
+  data_table.column("entry", "Rain, mm", sortable: false),
+  data_table.column("share", "Share of land", sortable: false, numeric: true),
+  data_table.column("is_on", "On", sortable: false),
+]
+
+live rows = List.filled_by(desk.gauges.size, index => row_at(index))
+live largest_share = @rows.filter_map(row => row.share).max()
+
+fn row_at(index: Size) -> Row {
+  gauge = desk.gauges[index]
+  Row {
+    id: gauge.id,
+    name: gauge.name,
+    entry: gauge.entry,
+    is_on: gauge.is_on,
+    is_mistake: gauge.has_bad_entry(),
+    share: if gauge.rain() is none { none } else { desk.day.map(day => day.shares[index]) },
+  }
+}
+
+pub view Readings() {
+  live table = data_table.table(@rows, row => "{row.id}", @columns)
+  live shares = @rows.filter_map(row => row.share)
+
+  <section class="panel readings" aria-labelledby="readings-title">
+    <header>
+      <h2 id="readings-title">"The day's readings"</h2>
+      <p>"Leave a silent gauge blank. A dry one reads 0."</p>
+    </header>
+    <data_table.Table table={@table} label="Readings" cards={false} cell={Cell}/>
+    <p class="total">
+      <span>"{@shares.size} of {@rows.size} reporting"</span>
+      if not @shares.is_empty() { <span>"Total {@shares.sum()}%"</span> }
+    </p>
+    if @rows.any(row => row.is_mistake) {
+      <p class="problem" role="alert">
+        "A reading is from 0 to {rain.most} mm, with one decimal at most. A gauge with anything else is left out as silent."
+      </p>
+    }
+  </section>
+}
+
+view Cell(row: Row, field: Text) {
+  match field {
+    "name" => <span class="name" class.selected={desk.selected == row.id}>{row.name}</span>
+    "entry" => <Entry row={row}/>
+    "share" => <Share row={row}/>
+    else => <Switch row={row}/>
+  }
+}
+
+view Entry(row: Row) {
+  <input
+    id="reading-{row.id}"
+    class="entry"
+    class.off={not row.is_on}
+    aria-label="Rain at {row.name}"
+    aria-invalid={row.is_mistake}
+    inputmode="decimal"
+    enterkeyhint="next"
+    autocomplete="off"
+    placeholder="–"
+    value={row.entry}
+    on.input={desk.enter(row.id, value)}
+    on.focus={desk.select(row.id)}
+    on.keydown.enter={focus_neighbor(row.id, 1)}
+    on.keydown.down.prevent={focus_neighbor(row.id, 1)}
+    on.keydown.up.prevent={focus_neighbor(row.id, -1)}
+  />
+}
+
+fn focus_neighbor(id: Int, step: Int) {
+  index = desk.sheet.index_of(id) else return
+  if desk.gauges.get(index + step) is some(next) { Window.focus("reading-{next.id}") }
+}
+
+view Share(row: Row) {
+  if row.share is some(share) and @largest_share is some(largest) {
+    <span class="share">
+      <span class="track"><i style.width="{100.0 * F64(share) / F64(largest)}%"></i></span>
+      "{share}%"
+    </span>
+  } else {
+    <span class="share none">
+      if row.is_mistake { "not a reading" } else { "silent" }
+    </span>
+  }
+}
+
+view Switch(row: Row) {
+  <input
+    type="checkbox"
+    role="switch"
+    aria-label="{row.name} is on"
+    checked={row.is_on}
+    on.change={desk.switch(row.id, checked)}
+  />
+}
