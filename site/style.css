@@ -20,6 +20,14 @@
 [data-shade="heavy"] { --shade: light-dark(#3577b8, #569ddd) }
 [data-shade="flood"] { --shade: light-dark(#343f8f, #a3b4fa) }
 
+[data-category] { --on-tone: #14232b }
+[data-category="no_rain"] { --tone: #cfc8ba }
+[data-category="large_deficient"] { --tone: #b4472b; --on-tone: white }
+[data-category="deficient"] { --tone: #edb458 }
+[data-category="normal"] { --tone: #93c98f }
+[data-category="excess"] { --tone: #74bbe4 }
+[data-category="large_excess"] { --tone: #3a54ad; --on-tone: white }
+
 :root, body { background: var(--paper); color: var(--ink) }
 
 .masthead {
@@ -52,3 +60,4 @@ main { display: grid; grid-template-columns: 23rem minmax(0, 1fr) 22.5rem; gap: 
 .panel p { margin: 0 }
 .panel > header p { color: var(--muted-foreground); font-size: 0.8rem }
 .problem { color: var(--destructive); font-size: 0.8rem }
+.results { display: grid; grid-template-columns: minmax(0, 1fr); gap: 1rem }

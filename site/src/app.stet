@@ -3,6 +3,7 @@ import icons { Icon }
 import ./district
 import ./map { DistrictMap }
 import ./readings { Readings }
+import ./verdict { Verdict }
 
 view Page() {
   <div class="page">
@@ -17,6 +18,7 @@ view Page() {
     <main>
       <Readings/>
       <DistrictMap/>
+      <div class="results"><Verdict/></div>
     </main>
   </div>
 }

@@ -35,3 +35,11 @@ pub fn area_inside(path: Str) -> Int {
 }
 
 fn number(text: Str) -> Int { text.to_int() else panic("{text} isn't a number") }
+
+pub fn category(tab: BrowserTab) -> Text { tab.texts(css(".category")).join("") }
+pub fn weighted(tab: BrowserTab) -> List<Text> { tab.texts(css(".weighted dd")) }
+pub fn simple(tab: BrowserTab) -> List<Text> { tab.texts(css(".simple dd")) }
+
+pub fn enter_everywhere(tab: BrowserTab, entry: Str) {
+  for id in 1..=12 { tab.type(css("#reading-{id}"), entry) }
+}

@@ -1,0 +1,41 @@
+.category {
+  padding: 0.3rem 0.8rem;
+  border-radius: 0.5rem;
+  background: var(--tone);
+  color: var(--on-tone);
+  font-family: var(--font-heading);
+  font-size: 1.8rem;
+  font-weight: 700;
+  line-height: 1.3;
+  transition: background 0.3s;
+}
+.nothing { padding: 1rem 0; color: var(--muted-foreground) }
+
+dl { display: grid; grid-template-columns: 1fr 1fr; gap: 0.5rem; margin: 0 }
+dt, dd { margin: 0; font-size: 0.8rem; color: inherit }
+dt { font-weight: 600 }
+dl .simple { color: var(--muted-foreground) }
+.depth { font-family: var(--font-heading); font-size: 2.1rem; font-weight: 700; line-height: 1.1 }
+.simple .depth { font-weight: 400 }
+.depth small { font-size: 1rem; font-weight: 400 }
+
+/* The dot beside each average's name is the key to its marker on the ruler. */
+dt::before, .marker {
+  content: "";
+  display: inline-block;
+  box-sizing: border-box;
+  width: 0.7rem;
+  height: 0.7rem;
+  border: 2px solid var(--ink);
+  border-radius: 50%;
+  background: var(--panel);
+}
+dt::before { margin-inline-end: 0.35rem }
+.weighted dt::before, .marker.weighted { background: var(--ink); z-index: 1 }
+
+.ruler { position: relative; display: grid; grid-template-columns: repeat(5, 1fr); margin-top: 1rem; font-size: 0.68rem; line-height: 1.15; color: var(--muted-foreground) }
+.ruler span { padding-top: 0.3rem; border-top: 0.6rem solid var(--tone); text-align: center }
+.ruler b { position: absolute; top: -1.05rem; translate: -50%; font-weight: 400 }
+.marker { position: absolute; top: -0.15rem; width: 0.9rem; height: 0.9rem; translate: -50%; outline: 1.5px solid var(--panel); transition: left 0.3s }
+
+.close-call { padding-inline-start: 0.6rem; border-inline-start: 3px solid var(--silent); font-size: 0.8rem }

@@ -1,0 +1,77 @@
+// The district's category, and the two averages side by side.
+import ./category { Category, Scale }
+import ./desk
+import ./rain { Average, Percent }
+import ./survey { Survey }
+import ./words
+
+pub view Verdict() {
+  <section class="panel verdict" aria-labelledby="verdict-title">
+    <header>
+      <h2 id="verdict-title">"The district's rain"</h2>
+    </header>
+    if desk.day is some(day) {
+      <Figures day={day} scale={desk.sheet.scale}/>
+    } else {
+      <p class="nothing" role="status">
+        "No gauge has reported, so there's no average. That isn't the same as no rain."
+      </p>
+    }
+  </section>
+}
+
+view Figures(day: Survey, scale: Scale) {
+  category = scale.judge(day.weighted)
+
+  <p class="category" role="status" data-category={category}>{category.label}</p>
+  <dl>
+    <div class="weighted">
+      <Figure title="Weighted by area" average={day.weighted} scale={scale}/>
+    </div>
+    <div class="simple">
+      <Figure title="Simple average" average={day.simple} scale={scale}/>
+      <dd>"would say {scale.judge(day.simple).label}"</dd>
+    </div>
+  </dl>
+  if words.close_call(scale, day.weighted) is some(warning) { <p class="close-call">{warning}</p> }
+  <Ruler day={day} scale={scale}/>
+}
+
+view Figure(title: Str, average: Average, scale: Scale) {
+  <dt>{title}</dt>
+  <dd class="depth">"{average.rounded()}" <small>" mm"</small></dd>
+  <dd>"{words.signed(scale.departure(average))} from normal"</dd>
+}
+
+// Each category is drawn as wide as the next, so that no choice of thresholds can crowd the labels.
+view Ruler(day: Survey, scale: Scale) {
+  <div class="ruler" aria-hidden="true">
+    <i class="marker weighted" style.left="{position(scale, day.weighted).round_to(1)}%"></i>
+    <i class="marker simple" style.left="{position(scale, day.simple).round_to(1)}%"></i>
+    for category in Category.all[1..] { <span data-category={category}>{category.label}</span> }
+    for i, edge in edges(scale)[1..5] key i {
+      <b style.left="{20 * (i + 1)}%">{words.threshold(edge)}</b>
+    }
+  </div>
+}
+
+// The departures at which the ruler's five parts meet. The last category has no end, so it's given
+// one.
+fn edges(scale: Scale) -> List<Percent> {
+  [
+    -100,
+    -scale.large_deficient,
+    -scale.deficient,
+    scale.excess,
+    scale.large_excess,
+    scale.large_excess + 100,
+  ]
+}
+
+// How far along the ruler an average is, from 0 to 100.
+fn position(scale: Scale, average: Average) -> F64 {
+  part = max(Int(scale.judge(average)) - 1, 0)
+  (from, to) = (F64(edges(scale)[part]), F64(edges(scale)[part + 1]))
+  departure = 100.0 * (average.to_float() / F64(scale.normal) - 1.0)
+  20.0 * (F64(part) + ((departure - from) / (to - from)).clamp(0.0, 1.0))
+}
