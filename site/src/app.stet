@@ -3,6 +3,7 @@ import icons { Icon }
 import ./district
 import ./map { DistrictMap }
 import ./readings { Readings }
+import ./silent { SilentGauges }
 import ./verdict { Verdict }
 
 view Page() {
@@ -18,7 +19,7 @@ view Page() {
     <main>
       <Readings/>
       <DistrictMap/>
-      <div class="results"><Verdict/></div>
+      <div class="results"><Verdict/><SilentGauges/></div>
     </main>
   </div>
 }

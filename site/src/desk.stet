@@ -1,5 +1,7 @@
 // What the page knows. Other files read it here, and change it only through these functions.
 import ./examples
+import ./outlook { Outlook }
+import ./sheet as sheets { Gauge }
 import ./survey
 
 pub var sheet = examples.first_sheet()
@@ -10,6 +12,23 @@ pub var selected: Int? = none
 pub live gauges = @sheet.gauges
 pub live stations = @sheet.stations()
 pub live day = survey.survey(@stations)
+
+pub data Silence { gauge: Gauge, index: Size, outlook: Outlook }
+
+pub live silences = find_silences()
+
+// The silent gauge that's shown in full, which is the first unless another is selected.
+pub live featured = @silences.first_where(it => it.gauge.id == @selected) else @silences.first()
+
+fn find_silences() -> List<Silence> {
+  var found = List<Silence>()
+  for index, gauge in @gauges {
+    if gauge.rain() is not none { continue }
+    found.push(Silence { gauge, index, outlook: outlook.outlook(@stations, index, @sheet.scale) })
+  }
+
+  found
+}
 
 pub fn select(id: Int?) { @selected = id }
 

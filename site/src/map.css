@@ -11,3 +11,16 @@ svg { display: block; width: 100%; height: auto; overflow: visible }
 figcaption { display: flex; flex-wrap: wrap; justify-content: center; gap: 0.25rem 0.75rem; margin-top: 0.5rem; font-size: 0.75rem; color: var(--muted-foreground) }
 .legend { display: flex; margin: 0; padding: 0; list-style: none }
 .legend li { width: 2.1rem; margin: 0; border-top: 0.6rem solid var(--shade) }
+
+pattern path { stroke: var(--silent); stroke-width: 2; opacity: 0.4 }
+.unheard { stroke: var(--silent); stroke-width: 2.5; stroke-dasharray: 16 12; pointer-events: none }
+.hatched::before {
+  content: "";
+  display: inline-block;
+  width: 1.2rem;
+  height: 0.75rem;
+  margin-inline-end: 0.35rem;
+  border: 1px dashed var(--silent);
+  background: repeating-linear-gradient(120deg, transparent 0 3px, var(--silent) 3px 3.6px);
+  vertical-align: -0.1rem;
+}

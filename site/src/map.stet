@@ -26,6 +26,7 @@ pub view DistrictMap() {
           <Patches/>
           <Scenery/>
           <path class="border" d={@border}/>
+          <Unheard/>
           <Highlight/>
         </svg>
         for gauge in desk.gauges { <Pin gauge={gauge}/> }
@@ -48,6 +49,26 @@ view Patches() {
   }
 }
 
+// The land that a silent gauge would take back is hatched, over the patches that have it for now.
+view Unheard() {
+  silence = desk.featured else return
+
+  <pattern
+    id="hatch"
+    width="14"
+    height="14"
+    patternUnits="userSpaceOnUse"
+    patternTransform="rotate(30)"
+  >
+    <path d="M7 0v14"/>
+  </pattern>
+  <path
+    class="unheard"
+    fill="url(#hatch)"
+    d={outline.of_patches(silence.outlook.reporting.patches)[silence.index]}
+  />
+}
+
 view Highlight() {
   id = desk.selected else return
   index = desk.sheet.index_of(id) else return
@@ -61,5 +82,8 @@ view Legend() {
     <ol class="legend">
       for shade in Shade.all { <li data-shade={shade}>{shade.label}</li> }
     </ol>
+    if desk.featured is some(silence) {
+      <span class="hatched">"{silence.gauge.name}'s, if it reported"</span>
+    }
   </figcaption>
 }

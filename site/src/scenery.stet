@@ -23,7 +23,7 @@ pub view Scenery() {
     for i, (x, y) in trees key i { <path class="mark" d="M{x} {y}v-10m-9 0h18l-9 -20z"/> }
     <circle class="town" cx="640" cy="768" r="186"/>
     <text class="place" x="640" y="566">"Neelgaon town"</text>
-    <text class="place" x="300" y="520">"Kali Hills"</text>
+    <text class="place" x="210" y="590">"Kali Hills"</text>
   </g>
   <g class="rule" aria-hidden="true">
     <path d="M30 1030v12h{10 * district.plots_per_km}v-12"/>

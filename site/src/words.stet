@@ -1,5 +1,6 @@
 // Puts the results into words.
 import ./category { Category, Scale }
+import ./outlook { Band }
 import ./rain { Average, Percent }
 
 pub fn signed(percent: Percent) -> Text {
@@ -14,6 +15,34 @@ pub fn close_call(scale: Scale, average: Average) -> Text? {
   other = try scale.lookalike(average)
   actual = scale.judge(average)
   "A close call. The rounded figures suggest {other.label}, but the unrounded average is {actual.label}."
+}
+
+// Names the readings nearest to today's category, on either side, that would change it.
+pub fn tipping(bands: [Band], now: Category?) -> Text {
+  category = now else return "Its reading alone would set the category."
+  at = bands.find_where(band => band.category == category)
+    else return "Any reading would change the category."
+
+  var sentences = List<Text>()
+  if bands.get(at - 1) is some(drier) {
+    sentences.push("At {drier.to} mm, the district falls to {drier.category.label}.")
+  }
+
+  if bands.get(at + 1) is some(wetter) {
+    sentences.push("At {wetter.from} mm, the district rises to {wetter.category.label}.")
+  }
+
+  if sentences.is_empty() {
+    return "No reading up to {rain.most} mm would change the category."
+  }
+
+  sentences.join(" ")
+}
+
+pub fn range(band: Band) -> Text {
+  if band.from == band.to { return "{band.from} mm" }
+  if band.to == rain.most { return "{band.from} mm or more" }
+  "{band.from} to {band.to} mm"
 }
 
 expect signed(2.6) == "+2.6%" and signed(-100) == "−100.0%" and signed(0) == "0.0%"
