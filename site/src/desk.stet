@@ -1,4 +1,5 @@
 // What the page knows. Other files read it here, and change it only through these functions.
+import ./category { Scale }
 import ./examples
 import ./outlook { Outlook }
 import ./sheet as sheets { Gauge }
@@ -38,3 +39,5 @@ pub fn switch(id: Int, is_on: Bool) {
   @sheet.switch(id, is_on)
   @selected = id
 }
+
+pub fn set_scale(scale: Scale) { @sheet.scale = scale }

@@ -1,14 +1,18 @@
-.category {
+header { display: flex; align-items: center; justify-content: space-between }
+
+.banner {
+  display: flex;
+  align-items: center;
+  justify-content: space-between;
+  gap: 0.5rem;
   padding: 0.3rem 0.8rem;
   border-radius: 0.5rem;
   background: var(--tone);
   color: var(--on-tone);
-  font-family: var(--font-heading);
-  font-size: 1.8rem;
-  font-weight: 700;
-  line-height: 1.3;
   transition: background 0.3s;
 }
+.category { font-family: var(--font-heading); font-size: 1.7rem; font-weight: 700; line-height: 1.4; white-space: nowrap }
+.against { max-width: 6rem; font-size: 0.75rem; line-height: 1.2; text-align: end }
 .nothing { padding: 1rem 0; color: var(--muted-foreground) }
 
 dl { display: grid; grid-template-columns: 1fr 1fr; gap: 0.5rem; margin: 0 }

@@ -3,12 +3,16 @@ import ./category { Category, Scale }
 import ./desk
 import ./rain { Average, Percent }
 import ./survey { Survey }
+import ./thresholds { Thresholds }
 import ./words
 
 pub view Verdict() {
+  var is_editing = false
+
   <section class="panel verdict" aria-labelledby="verdict-title">
     <header>
       <h2 id="verdict-title">"The district's rain"</h2>
+      <button class="small" on.click={@is_editing = true}>"Normal & thresholds"</button>
     </header>
     if desk.day is some(day) {
       <Figures day={day} scale={desk.sheet.scale}/>
@@ -17,13 +21,17 @@ pub view Verdict() {
         "No gauge has reported, so there's no average. That isn't the same as no rain."
       </p>
     }
+    if @is_editing { <Thresholds on.close={@is_editing = false}/> }
   </section>
 }
 
 view Figures(day: Survey, scale: Scale) {
   category = scale.judge(day.weighted)
 
-  <p class="category" role="status" data-category={category}>{category.label}</p>
+  <p class="banner" data-category={category}>
+    <span class="category" role="status">{category.label}</span>
+    <span class="against">"against a normal of {scale.normal} mm"</span>
+  </p>
   <dl>
     <div class="weighted">
       <Figure title="Weighted by area" average={day.weighted} scale={scale}/>

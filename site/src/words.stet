@@ -10,6 +10,25 @@ pub fn signed(percent: Percent) -> Text {
 // A threshold is usually a whole number, which reads better without its ".0".
 pub fn threshold(percent: Percent) -> Text { signed(percent).replace(".0%", "%") }
 
+// The average at which a category begins, written out in full.
+pub fn limit(scale: Scale, category: Category) -> Text {
+  match category {
+    :no_rain | :normal => ""
+    :large_deficient => "{depth_at(scale, -scale.large_deficient)} mm or less"
+    :deficient => "{depth_at(scale, -scale.deficient)} mm or less"
+    :excess => "{depth_at(scale, scale.excess)} mm or more"
+    :large_excess => "{depth_at(scale, scale.large_excess)} mm or more"
+  }
+}
+
+type ExactMm = Decimal(4)
+
+fn depth_at(scale: Scale, departure: Percent) -> Text {
+  var text = "{ExactMm.units(scale.normal.units * (1000 + departure.units))}"
+  while text.ends_with("0") and not text.ends_with(".0") { text.truncate(text.size - 1) }
+  text
+}
+
 // Explains a category that the rounded figures seem to contradict.
 pub fn close_call(scale: Scale, average: Average) -> Text? {
   other = try scale.lookalike(average)

@@ -1,0 +1,58 @@
+// The normal and the thresholds while they're being typed, before they make a Scale.
+import ./category { Normal, Scale, Shortfall, Surplus }
+import ./rain { Percent }
+
+pub data Draft {
+  normal: Text,
+  large_deficient: Text,
+  deficient: Text,
+  excess: Text,
+  large_excess: Text,
+}
+
+pub table Problem | message: Str {
+  normal          | "Normal rain has to be from 0.1 to 2000 mm, with one decimal at most."
+  shortfall       | "A threshold below normal has to be from 0.1 to 99.9%, with no sign."
+  surplus         | "A threshold above normal has to be from 0.1 to 1000%, with no sign."
+  dry_order       | "Large deficient has to be further below normal than Deficient."
+  wet_order       | "Large excess has to be further above normal than Excess."
+}
+
+pub fn Draft.of(scale: Scale) -> Draft {
+  Draft {
+    normal: "{scale.normal}",
+    large_deficient: plain(scale.large_deficient),
+    deficient: plain(scale.deficient),
+    excess: plain(scale.excess),
+    large_excess: plain(scale.large_excess),
+  }
+}
+
+pub fn Draft.to_scale(self) -> Scale {
+  normal = Normal.of(rain.read(@normal) else fail Problem.normal) else fail Problem.normal
+  large_deficient = shortfall(@large_deficient) else fail Problem.shortfall
+  deficient = shortfall(@deficient) else fail Problem.shortfall
+  excess = surplus(@excess) else fail Problem.surplus
+  large_excess = surplus(@large_excess) else fail Problem.surplus
+  if large_deficient <= deficient { fail Problem.dry_order }
+  if large_excess <= excess { fail Problem.wet_order }
+  Scale { normal, large_deficient, deficient, excess, large_excess }
+}
+
+fn plain(percent: Percent) -> Text { "{percent}".replace(".0", "") }
+fn shortfall(text: Str) -> Shortfall? { Shortfall.of(try Percent.read(text.trim())) }
+fn surplus(text: Str) -> Surplus? { Surplus.of(try Percent.read(text.trim())) }
+
+test "a draft that isn't touched gives its scale back" (scale: Scale) {
+  expect Draft.of(scale).to_scale() == scale
+}
+
+test "each mistake has its own message" {
+  usual = Draft.of(category.usual_scale(18))
+  expect Draft { ..usual, normal: "0" }.to_scale() fails Problem.normal
+  expect Draft { ..usual, deficient: "-20" }.to_scale() fails Problem.shortfall
+  expect Draft { ..usual, large_deficient: "100" }.to_scale() fails Problem.shortfall
+  expect Draft { ..usual, excess: "" }.to_scale() fails Problem.surplus
+  expect Draft { ..usual, deficient: "60" }.to_scale() fails Problem.dry_order
+  expect Draft { ..usual, large_excess: "20" }.to_scale() fails Problem.wet_order
+}
