@@ -61,3 +61,8 @@ main { display: grid; grid-template-columns: 23rem minmax(0, 1fr) 22.5rem; gap: 
 .panel > header p { color: var(--muted-foreground); font-size: 0.8rem }
 .problem { color: var(--destructive); font-size: 0.8rem }
 .results { display: grid; grid-template-columns: minmax(0, 1fr); gap: 1rem }
+.panel > footer { display: flex; flex-wrap: wrap; gap: 0.5rem }
+
+.toolbar { display: flex; flex-wrap: wrap; gap: 0.35rem }
+.toolbar > button { color: inherit; background: #ffffff17; outline-color: white }
+.toolbar > button:hover:enabled { background: #ffffff30 }

@@ -1,13 +1,33 @@
 // A rainfall calculator that weights each gauge by the land that's nearest to it.
 import icons { Icon }
+import widgets/shortcuts
+import widgets/tooltips
 import ./district
+import ./logbook
 import ./map { DistrictMap }
 import ./readings { Readings }
 import ./silent { SilentGauges }
+import ./toolbar { Toolbar }
 import ./verdict { Verdict }
 
+type Command = undo | redo
+
+const commands: List<shortcuts.Command<Command>> = [
+  shortcuts.Command { id: Command.undo, label: "Undo", keys: "mod+z" },
+  shortcuts.Command { id: Command.redo, label: "Redo", keys: "mod+shift+z" },
+]
+
+fn run(command: Command) {
+  match command {
+    :undo => logbook.undo()
+    :redo => logbook.redo()
+  }
+}
+
 view Page() {
-  <div class="page">
+  var keys = shortcuts.Listener()
+
+  <div class="page" on.keydown={if @keys.press(event, commands) is some(command) { run(command) }}>
     <header class="masthead">
       <hgroup>
         <h1><Icon name={icons.cloud_rain}/>"Rain Over the Whole District"</h1>
@@ -15,11 +35,13 @@ view Page() {
           "{district.name}, an invented district. Each gauge speaks for the land nearest to it."
         </p>
       </hgroup>
+      <Toolbar/>
     </header>
     <main>
       <Readings/>
       <DistrictMap/>
       <div class="results"><Verdict/><SilentGauges/></div>
     </main>
+    <tooltips.Tooltips/>
   </div>
 }

@@ -1,15 +1,14 @@
 // What the page knows. Other files read it here, and change it only through these functions.
 import ./category { Scale }
-import ./examples
+import ./logbook
 import ./outlook { Outlook }
 import ./sheet as sheets { Gauge }
 import ./survey
 
-pub var sheet = examples.first_sheet()
-
 // The id of the gauge that the monitor is looking at.
 pub var selected: Int? = none
 
+pub live sheet = logbook.sheet
 pub live gauges = @sheet.gauges
 pub live stations = @sheet.stations()
 pub live day = survey.survey(@stations)
@@ -33,11 +32,15 @@ fn find_silences() -> List<Silence> {
 
 pub fn select(id: Int?) { @selected = id }
 
-pub fn enter(id: Int, entry: Str) { @sheet.enter(id, entry) }
+pub fn enter(id: Int, entry: Str) {
+  logbook.change(it => it.enter(id, entry), part_of: :typing(id))
+}
 
 pub fn switch(id: Int, is_on: Bool) {
-  @sheet.switch(id, is_on)
+  logbook.change(it => it.switch(id, is_on))
   @selected = id
 }
 
-pub fn set_scale(scale: Scale) { @sheet.scale = scale }
+pub fn set_scale(scale: Scale) { logbook.change(it => it.scale = scale) }
+
+pub fn clear_readings() { logbook.change(it => it.clear_readings()) }

@@ -1,7 +1,9 @@
 // The table where the day's readings are entered, beside each gauge's share of the district.
 import fields
+import icons { Icon }
 import extra/data_table
 import ./desk
+import ./logbook
 import ./rain { Percent }
 
 // A silent gauge has no `share`.
@@ -50,7 +52,21 @@ pub view Readings() {
         "A reading is from 0 to {rain.most} mm, with one decimal at most. A gauge with anything else is left out as silent."
       </p>
     }
+    <footer>
+      <button
+        class="small"
+        disabled={@rows.all(row => row.entry.is_empty())}
+        on.click={start_new_day()}
+      >
+        <Icon name={icons.eraser}/>"Clear for a new day"
+      </button>
+    </footer>
   </section>
+}
+
+fn start_new_day() {
+  desk.clear_readings()
+  Window.focus("reading-{desk.gauges[0].id}")
 }
 
 view Cell(row: Row, field: Text) {
@@ -76,6 +92,7 @@ view Entry(row: Row) {
     value={row.entry}
     on.input={desk.enter(row.id, value)}
     on.focus={desk.select(row.id)}
+    on.blur={logbook.end_burst()}
     on.keydown.enter={focus_neighbor(row.id, 1)}
     on.keydown.down.prevent={focus_neighbor(row.id, 1)}
     on.keydown.up.prevent={focus_neighbor(row.id, -1)}

@@ -1,4 +1,5 @@
 // The monitor's sheet for one day: her gauges, what she has entered for each, and her scale.
+import json { Json }
 import ./category { Scale }
 import ./district { Spot }
 import ./rain { Rain }
@@ -24,6 +25,8 @@ pub fn Gauge.has_bad_entry(self) -> Bool { not @entry.is_blank() and rain.read(@
 pub type Sheet { pub readonly gauges: List<Gauge>, pub scale: Scale }
   where 1 <= gauges.size <= max_gauges
 
+pub Sheet is Json
+
 pub fn Sheet.new(take gauges: List<Gauge>, scale: Scale) -> Sheet { Sheet { gauges, scale } }
 
 pub fn Sheet.stations(self) -> List<Station> {
@@ -47,4 +50,14 @@ pub fn Sheet.enter(edit self, id: Int, entry: Str) {
 pub fn Sheet.switch(edit self, id: Int, is_on: Bool) {
   index = @index_of(id) else return
   @gauges[index].is_on = is_on
+}
+
+// Starts a new day, on which nothing has been heard from any gauge.
+pub fn Sheet.clear_readings(edit self) {
+  claim every gauge in @gauges { gauge.entry.is_empty() }
+
+  for edit gauge in @gauges {
+    gauge.entry = ""
+    gauge.is_on = true
+  }
 }

@@ -1,0 +1,46 @@
+// Keeps the sheet in the browser, along with the steps that can be undone.
+import storage
+import extra/undo { History }
+import ./examples
+import ./sheet as sheets { Sheet }
+
+// A run of small changes that's undone as one step.
+pub type Burst = typing(id: Int)
+
+var history = History<Sheet>.new()
+var burst: Burst? = none
+
+// Undoing past another tab's change would erase it, so the steps are forgotten then.
+live store = storage.slot("sheet", examples.first_sheet(), on.outside_change: forget_steps())
+
+pub live sheet = @store.value
+pub live can_undo = @history.can_undo()
+pub live can_redo = @history.can_redo()
+
+pub fn change(make_change: pure fn(edit Sheet), part_of: Burst? = none) {
+  @store.read_again()
+  before = copy @sheet
+  @store.change(make_change)
+  if @sheet == before { return }
+  if part_of is none or part_of != @burst { @history.record(before) }
+  @burst = part_of
+}
+
+pub fn end_burst() { @burst = none }
+
+pub fn undo() {
+  var earlier = copy @sheet
+  if @history.undo(edit earlier) { @store.set(earlier) }
+  end_burst()
+}
+
+pub fn redo() {
+  var later = copy @sheet
+  if @history.redo(edit later) { @store.set(later) }
+  end_burst()
+}
+
+fn forget_steps() {
+  @history.clear()
+  end_burst()
+}

@@ -1,0 +1,75 @@
+import test_tabs { css, open_tab }
+import ./helpers { category, weighted }
+
+with test_tabs
+
+test "readings, mistakes, switches and thresholds outlast a reload" {
+  tab = open_tab("/")
+  tab.type("Rain at Ghat Top", "40")
+  tab.type("Rain at Mandi", "4,1")
+  tab.click("Barrage is on")
+  tab.click("Normal & thresholds")
+  tab.type("Excess threshold", "35")
+  tab.click("Save")
+  before = (weighted(tab), helpers.shares(tab))
+  tab.reload()
+  expect (weighted(tab), helpers.shares(tab)) == before and tab.value("Rain at Mandi") == "4,1"
+  expect tab.texts(css(".ruler b"))[2] == "+35%" and not tab.is_checked("Barrage is on")
+}
+
+test "a reading is undone whole, and not a digit at a time" {
+  tab = open_tab("/")
+  tab.type("Rain at Ghat Top", "40.0")
+  tab.type("Rain at Mandi", "123")
+  tab.click("Undo")
+  expect tab.value("Rain at Mandi") == "41.0" and weighted(tab)[0] == "23.5 mm"
+  tab.press("ctrl+z")
+  expect tab.value("Rain at Ghat Top") == "" and tab.is_disabled("Undo")
+  tab.press("ctrl+shift+z")
+  expect tab.value("Rain at Ghat Top") == "40.0"
+}
+
+test "going back to a field is a new step" {
+  tab = open_tab("/")
+  tab.type("Rain at Mandi", "12")
+  tab.press("enter")
+  tab.type("Rain at Mandi", "34")
+  tab.click("Undo")
+  expect tab.value("Rain at Mandi") == "12"
+}
+
+test "a new day starts silent and not dry, and can be undone" {
+  tab = open_tab("/")
+  tab.click("Clear for a new day")
+  expect category(tab) == "" and tab.is_visible("0 of 12 reporting")
+  expect tab.is_focused("Rain at Collectorate")
+  tab.click("Undo")
+  expect weighted(tab)[0] == "18.5 mm"
+}
+
+test "two tabs share the sheet, and neither can undo the other's work" {
+  (first, second) = (open_tab("/"), open_tab("/"))
+  first.type("Rain at Mandi", "12")
+  second.type("Rain at Barrage", "34")
+  expect first.value("Rain at Barrage") == "34" and second.value("Rain at Mandi") == "12"
+  expect first.is_disabled("Undo")
+  second.click("Undo")
+  expect first.value("Rain at Barrage") == "33.4" and first.value("Rain at Mandi") == "12"
+}
+
+test "a saved sheet that breaks the rules isn't used" {
+  tab = open_tab("/")
+  tab.type("Rain at Ghat Top", "40")
+  saved = tab.stored(:local, "sheet") else panic("nothing was saved")
+  tab.store(:local, "sheet", saved.replace(`"normal":18.0`, `"normal":0`))
+  tab.reload()
+  expect weighted(tab)[0] == "18.5 mm"
+}
+
+test "the sums still work when the browser can't save" {
+  tab = open_tab("/")
+  tab.set_storage_full(true)
+  tab.type("Rain at Ghat Top", "40")
+  tab.type("Rain at Mandi", "41")
+  expect weighted(tab)[0] == "23.5 mm"
+}
