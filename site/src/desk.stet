@@ -1,8 +1,7 @@
 // What the page knows. Other files read it here, and change it only through these functions.
 import ./category { Scale }
 import ./logbook
-import ./outlook { Outlook }
-import ./sheet as sheets { Gauge }
+import ./silence
 import ./survey
 
 // The id of the gauge that the monitor is looking at.
@@ -10,25 +9,11 @@ pub var selected: Int? = none
 
 pub live sheet = logbook.sheet
 pub live gauges = @sheet.gauges
-pub live stations = @sheet.stations()
-pub live day = survey.survey(@stations)
-
-pub data Silence { gauge: Gauge, index: Size, outlook: Outlook }
-
-pub live silences = find_silences()
+pub live day = survey.survey(@sheet.stations())
+pub live silences = silence.find_silences(@sheet)
 
 // The silent gauge that's shown in full, which is the first unless another is selected.
 pub live featured = @silences.first_where(it => it.gauge.id == @selected) else @silences.first()
-
-fn find_silences() -> List<Silence> {
-  var found = List<Silence>()
-  for index, gauge in @gauges {
-    if gauge.rain() is not none { continue }
-    found.push(Silence { gauge, index, outlook: outlook.outlook(@stations, index, @sheet.scale) })
-  }
-
-  found
-}
 
 pub fn select(id: Int?) { @selected = id }
 

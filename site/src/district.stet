@@ -14,6 +14,10 @@ pub type Row = Int where 0 <= it <= height
 // One plot, counted from the map's northwest corner.
 pub data Spot { x: Column, y: Row }
 
+pub fn Spot.squared_distance(self, other: Spot) -> Int {
+  (@x - other.x) * (@x - other.x) + (@y - other.y) * (@y - other.y)
+}
+
 // The plots of one row, starting at `from` and stopping before `to`.
 pub data Span { from: Column, to: Column } where from < to
 
@@ -43,6 +47,12 @@ pub const land: List<Span> = List.filled_by(height, y => Span {
 
 pub fn contains(spot: Spot) -> Bool { land.get(spot.y) is some(span) and span.has(spot.x) }
 
+// Brings a point that has strayed over the border back to it, along its own row.
+pub fn pull_inside(x: Int, y: Int) -> Spot {
+  row = y.clamp(0, height - 1)
+  Spot { x: x.clamp(land[row].from, land[row].to - 1), y: row }
+}
+
 pub fn square_km(plots: Int) -> F64 { F64(plots) / F64(plots_per_km * plots_per_km) }
 
 // The border wanders a little between its corners, as one that follows streams and ridges does.
@@ -64,3 +74,5 @@ test "the district is all in one piece" {
     expect land[y].from < land[y - 1].to and land[y - 1].from < land[y].to
   }
 }
+
+test "any point can be pulled inside" (x: Int, y: Int) { expect contains(pull_inside(x, y)) }

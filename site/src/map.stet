@@ -41,6 +41,7 @@ view Patches() {
     depth = gauge.rain() else continue
     <path
       class="patch"
+      role="presentation"
       data-gauge={gauge.id}
       data-shade={shade_of(depth)}
       d={@shapes.get(i)}

@@ -1,11 +1,15 @@
 // The monitor's sheet for one day: her gauges, what she has entered for each, and her scale.
 import json { Json }
+import unicode
 import ./category { Scale }
 import ./district { Spot }
 import ./rain { Rain }
 import ./survey { Station }
 
 pub const max_gauges = 24
+
+// Two gauges on one spot couldn't both have a patch, so they're kept a kilometer apart.
+const min_gap = district.plots_per_km
 
 pub type Name = Text where 1 <= it.char_count() <= 20
 
@@ -24,10 +28,28 @@ pub fn Gauge.has_bad_entry(self) -> Bool { not @entry.is_blank() and rain.read(@
 
 pub type Sheet { pub readonly gauges: List<Gauge>, pub scale: Scale }
   where 1 <= gauges.size <= max_gauges
+  claim every gauge in @gauges { district.contains(gauge.spot) }
+  claim every i, a in @gauges {
+    every j, b in @gauges { i == j or (a.id != b.id and are_apart(a.spot, b.spot)) }
+  }
 
 pub Sheet is Json
 
-pub fn Sheet.new(take gauges: List<Gauge>, scale: Scale) -> Sheet { Sheet { gauges, scale } }
+fn are_apart(a: Spot, b: Spot) -> Bool { a.squared_distance(b) >= min_gap * min_gap }
+
+pub table Refusal | message: Str {
+  outside         | "A gauge has to be in the district."
+  crowded         | "Gauges have to be a kilometer apart."
+  full            | "The sheet has no room for another gauge."
+  last_gauge      | "The district needs at least one gauge."
+  bad_name        | "A name needs 1 to 20 characters."
+  name_taken      | "Another gauge has that name."
+}
+
+pub fn Sheet.new(name: Name, spot: Spot, scale: Scale) -> Sheet {
+  if not district.contains(spot) { fail Refusal.outside }
+  Sheet { gauges: [Gauge { id: 1, name, spot }], scale }
+}
 
 pub fn Sheet.stations(self) -> List<Station> {
   claim result.size == @gauges.size
@@ -60,4 +82,48 @@ pub fn Sheet.clear_readings(edit self) {
     gauge.entry = ""
     gauge.is_on = true
   }
+}
+
+// Returns the new gauge's id. It's silent until it has an entry.
+pub fn Sheet.add(edit self, name: Name, spot: Spot) -> Int {
+  claim @gauges
+    == if succeeds { old @gauges + [Gauge { id: result, name, spot }] } else { old @gauges }
+
+  if @gauges.size == max_gauges { fail Refusal.full }
+  if not district.contains(spot) { fail Refusal.outside }
+  if @gauges.any(other => not are_apart(other.spot, spot)) { fail Refusal.crowded }
+  var id = 1
+  while @gauges.any(other => other.id == id) { id += 1 }
+  @gauges.push(Gauge { id, name, spot })
+  id
+}
+
+pub fn Sheet.move(edit self, id: Int, spot: Spot) {
+  claim if fails { identical(self, old self) }
+
+  index = @index_of(id) else return
+  if not district.contains(spot) { fail Refusal.outside }
+  if @gauges.any(other => other.id != id and not are_apart(other.spot, spot)) {
+    fail Refusal.crowded
+  }
+
+  @gauges[index].spot = spot
+}
+
+pub fn Sheet.rename(edit self, id: Int, typed: Str) {
+  index = @index_of(id) else return
+  name = Name.of(unicode.trim(typed)) else fail Refusal.bad_name
+  if @gauges.any(other => other.id != id and is_same_name(other.name, name)) {
+    fail Refusal.name_taken
+  }
+
+  @gauges[index].name = name
+}
+
+pub fn is_same_name(a: Str, b: Str) -> Bool { unicode.name_key(a) == unicode.name_key(b) }
+
+pub fn Sheet.remove(edit self, id: Int) {
+  index = @index_of(id) else return
+  if @gauges.size == 1 { fail Refusal.last_gauge }
+  _ = @gauges.remove(index)
 }

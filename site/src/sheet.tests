@@ -20,3 +20,29 @@ test "a gauge that's switched off keeps its entry, and comes back on with a new 
   sheet.enter(2, "50")
   expect readings(sheet)[1] == 50.0
 }
+
+test "a gauge can't be moved out of the district, or on top of another" {
+  var sheet = first_sheet()
+  expect sheet.move(1, Spot { x: 0, y: 0 }) fails Refusal.outside
+  expect sheet.move(1, Spot { x: 580, y: 679 }) fails Refusal.crowded
+  sheet.move(1, Spot { x: 580, y: 680 })
+  sheet.move(1, Spot { x: 580, y: 681 })
+  expect sheet.gauges[0].spot == Spot { x: 580, y: 681 }
+}
+
+test "names are trimmed, and can't be blank or shared" {
+  var sheet = first_sheet()
+  expect sheet.rename(1, "  ") fails Refusal.bad_name
+  expect sheet.rename(1, "old fort") fails Refusal.name_taken
+  sheet.rename(1, " कचहरी ")
+  sheet.rename(2, "OLD FORT")
+  expect sheet.gauges[..2].map(gauge => Text(gauge.name)) == ["कचहरी", "OLD FORT"]
+}
+
+test "there are from 1 to 24 gauges" {
+  var sheet = first_sheet()
+  for n in 0..12 { _ = sheet.add("New", Spot { x: 200 + 30 * n, y: 520 }) }
+  expect sheet.add("New", Spot { x: 800, y: 520 }) fails Refusal.full
+  for id in 1..24 { sheet.remove(id) }
+  expect sheet.remove(24) fails Refusal.last_gauge
+}

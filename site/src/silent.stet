@@ -1,7 +1,8 @@
 // For each silent gauge, the readings that would change the district's category.
-import ./desk { Silence }
+import ./desk
 import ./outlook { Band, Outlook }
 import ./rain { Rain }
+import ./silence as silences { Silence }
 import ./words
 
 live now = desk.day.map(day => desk.sheet.scale.judge(day.weighted))
