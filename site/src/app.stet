@@ -1,6 +1,7 @@
 // A rainfall calculator that weights each gauge by the land that's nearest to it.
 import icons { Icon }
 import widgets/shortcuts
+import widgets/toasts
 import widgets/tooltips
 import ./district
 import ./logbook
@@ -42,6 +43,7 @@ view Page() {
       <DistrictMap/>
       <div class="results"><Verdict/><SilentGauges/></div>
     </main>
+    <toasts.ToastList/>
     <tooltips.Tooltips/>
   </div>
 }

@@ -1,19 +1,31 @@
 // What the page knows. Other files read it here, and change it only through these functions.
+import widgets/toasts
 import ./category { Scale }
+import ./district { Spot }
 import ./logbook
+import ./sheet as sheets { Sheet }
 import ./silence
 import ./survey
 
 // The id of the gauge that the monitor is looking at.
 pub var selected: Int? = none
 
-pub live sheet = logbook.sheet
+// A gauge that's being dragged, and where it is now. It's only saved there once it's dropped.
+var held: (Int, Spot)? = none
+
+pub live sheet = with_move(logbook.sheet, @held) else logbook.sheet
 pub live gauges = @sheet.gauges
 pub live day = survey.survey(@sheet.stations())
 pub live silences = silence.find_silences(@sheet)
 
 // The silent gauge that's shown in full, which is the first unless another is selected.
 pub live featured = @silences.first_where(it => it.gauge.id == @selected) else @silences.first()
+
+fn with_move(take changed: Sheet, move: (Int, Spot)?) -> Sheet? {
+  (id, spot) = try move
+  changed.move(id, spot) catch _ { return none }
+  changed
+}
 
 pub fn select(id: Int?) { @selected = id }
 
@@ -29,3 +41,21 @@ pub fn switch(id: Int, is_on: Bool) {
 pub fn set_scale(scale: Scale) { logbook.change(it => it.scale = scale) }
 
 pub fn clear_readings() { logbook.change(it => it.clear_readings()) }
+
+// A gauge that's dragged too near another waits at the last spot that was allowed.
+pub fn drag(id: Int, spot: Spot) {
+  if with_move(logbook.sheet, (id, spot)) is not none { @held = (id, spot) }
+}
+
+pub fn drop() {
+  (id, spot) = @held.take() else return
+  logbook.change(it => it.move(id, spot)) catch refusal { explain(refusal) }
+}
+
+pub fn cancel_drag() { @held = none }
+
+pub fn nudge(id: Int, spot: Spot) {
+  logbook.change(it => it.move(id, spot), part_of: :nudging(id)) catch refusal { explain(refusal) }
+}
+
+fn explain(refusal: sheets.Refusal) { toasts.show(refusal.message, kind: :warning) }

@@ -5,7 +5,7 @@ import ./examples
 import ./sheet as sheets { Sheet }
 
 // A run of small changes that's undone as one step.
-pub type Burst = typing(id: Int)
+pub type Burst = typing(id: Int) | nudging(id: Int)
 
 var history = History<Sheet>.new()
 var burst: Burst? = none
@@ -17,7 +17,7 @@ pub live sheet = @store.value
 pub live can_undo = @history.can_undo()
 pub live can_redo = @history.can_redo()
 
-pub fn change(make_change: pure fn(edit Sheet), part_of: Burst? = none) {
+pub fn change<E>(make_change: pure fn(edit Sheet) fails E, part_of: Burst? = none) fails E {
   @store.read_again()
   before = copy @sheet
   @store.change(make_change)

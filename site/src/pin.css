@@ -5,6 +5,9 @@
   min-height: 0;
   padding: 0;
   border-radius: 1rem;
+  cursor: grab;
+  touch-action: none;
+  user-select: none;
   translate: -50% -50%;
   scale: calc(1 / var(--zoom));
 }
@@ -38,3 +41,4 @@ span {
 .silent b { border-style: dashed; border-color: var(--silent); color: var(--silent) }
 .pin[aria-pressed="true"] { z-index: 1 }
 .pin[aria-pressed="true"] b { background: var(--ink); color: var(--panel) }
+.pin:active { cursor: grabbing }

@@ -1,0 +1,86 @@
+import test_tabs { BrowserTab, css, open_blank_tab, open_tab }
+import ./helpers { drawn_area, shares, weighted }
+
+with test_tabs
+
+const dry_tank = "Dry Tank on the map"
+
+fn middle(tab: BrowserTab, target: Str) -> (F64, F64) {
+  box = tab.bounding_box(target)
+  (box.x + box.width / 2.0, box.y + box.height / 2.0)
+}
+
+fn is_near(a: (F64, F64), b: (F64, F64)) -> Bool { (a.0 - b.0).hypot(a.1 - b.1) < 2.0 }
+
+// Presses on a gauge and moves the pointer by some pixels, without letting go.
+fn pull(tab: BrowserTab, target: Str, dx: F64, dy: F64) {
+  (x, y) = middle(tab, target)
+  tab.point_at(css("body"), x, y)
+  tab.pointer_down()
+  tab.point_at(css("body"), x + dx, y + dy)
+}
+
+test "the arrow keys move a gauge, and a run of them is undone at once" {
+  tab = open_tab("/")
+  for _ in 0..10 { tab.press_in(dry_tank, "down") }
+  expect drawn_area(tab, ".patch[data-gauge='11']") == 98813
+  expect weighted(tab) == ["17.5 mm", "−2.6% from normal"]
+  tab.click("Undo")
+  expect weighted(tab)[0] == "18.5 mm" and tab.is_disabled("Undo")
+}
+
+test "a dragged gauge follows the pointer, and the patches follow the gauge" {
+  tab = open_tab("/")
+  (before, (x, y)) = (shares(tab), middle(tab, dry_tank))
+  pull(tab, dry_tank, -60.0, 40.0)
+  expect is_near(middle(tab, dry_tank), (x - 60.0, y + 40.0)) and shares(tab) != before
+  tab.pointer_up()
+  tab.reload()
+  expect is_near(middle(tab, dry_tank), (x - 60.0, y + 40.0))
+}
+
+test "a gauge follows the pointer on a zoomed map too, which stays still" {
+  tab = open_tab("/")
+  tab.click("Zoom in")
+  test_tabs.wait(1s)
+  ((x, y), other) = (middle(tab, "Old Fort on the map"), middle(tab, "Airstrip on the map"))
+  pull(tab, "Old Fort on the map", -20.0, -70.0)
+  tab.pointer_up()
+  expect is_near(middle(tab, "Old Fort on the map"), (x - 20.0, y - 70.0))
+  expect is_near(middle(tab, "Airstrip on the map"), other)
+}
+
+test "Escape abandons a drag, and a shaky click isn't one" {
+  tab = open_tab("/")
+  before = shares(tab)
+  pull(tab, dry_tank, -60.0, 40.0)
+  tab.press("escape")
+  tab.point_at(css("#map"), 200.0, 200.0)
+  tab.pointer_up()
+  pull(tab, dry_tank, 2.0, 1.0)
+  tab.pointer_up()
+  expect shares(tab) == before and tab.is_disabled("Undo")
+}
+
+test "a gauge stops at the border, and short of another gauge" {
+  tab = open_tab("/")
+  (x, y) = middle(tab, dry_tank)
+  pull(tab, dry_tank, 300.0, 0.0)
+  tab.pointer_up()
+  expect x + 40.0 < middle(tab, dry_tank).0 < x + 70.0 and (middle(tab, dry_tank).1 - y).abs() < 1.0
+
+  for _ in 0..12 { tab.press_in("Old Fort on the map", "right") }
+  expect tab.has_text(css(".toasts"), "a kilometer apart")
+}
+
+test "a touch that the browser takes away leaves the gauge where it was" {
+  tab = open_blank_tab()
+  tab.add_touch_screen()
+  tab.visit("/")
+  (before, (x, y)) = (shares(tab), middle(tab, dry_tank))
+  tab.finger_down(css("body"), x, y)
+  tab.finger_move(css("body"), x - 50.0, y + 50.0)
+  expect shares(tab) != before
+  tab.cancel_touch()
+  expect shares(tab) == before
+}
