@@ -60,7 +60,7 @@ main { display: grid; grid-template-columns: 23rem minmax(0, 1fr) 22.5rem; gap: 
 .panel p { margin: 0 }
 .panel > header p { color: var(--muted-foreground); font-size: 0.8rem }
 .problem { color: var(--destructive); font-size: 0.8rem }
-.results { display: grid; grid-template-columns: minmax(0, 1fr); gap: 1rem }
+.ground, .results { display: grid; grid-template-columns: minmax(0, 1fr); gap: 1rem }
 .panel > footer { display: flex; flex-wrap: wrap; gap: 0.5rem }
 
 .toolbar { display: flex; flex-wrap: wrap; gap: 0.35rem }

@@ -4,6 +4,7 @@ import widgets/shortcuts
 import widgets/toasts
 import widgets/tooltips
 import ./district
+import ./inspector { Inspector }
 import ./logbook
 import ./map { DistrictMap }
 import ./readings { Readings }
@@ -40,7 +41,7 @@ view Page() {
     </header>
     <main>
       <Readings/>
-      <DistrictMap/>
+      <div class="ground"><DistrictMap/><Inspector/></div>
       <div class="results"><Verdict/><SilentGauges/></div>
     </main>
     <toasts.ToastList/>

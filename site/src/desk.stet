@@ -5,6 +5,7 @@ import ./district { Spot }
 import ./logbook
 import ./sheet as sheets { Sheet }
 import ./silence
+import ./siting
 import ./survey
 
 // The id of the gauge that the monitor is looking at.
@@ -56,6 +57,26 @@ pub fn cancel_drag() { @held = none }
 
 pub fn nudge(id: Int, spot: Spot) {
   logbook.change(it => it.move(id, spot), part_of: :nudging(id)) catch refusal { explain(refusal) }
+}
+
+// Returns the new gauge's id.
+pub fn add_gauge() -> Int? {
+  logbook.change(it => {
+    _ = it.add(siting.unused_name(it.gauges), siting.widest_gap(it.gauges))
+  }) catch refusal {
+    explain(refusal)
+    return none
+  }
+
+  logbook.sheet.gauges.last()?.id
+}
+
+pub fn rename(id: Int, name: Str) {
+  logbook.change(it => it.rename(id, name)) catch refusal { explain(refusal) }
+}
+
+pub fn remove(id: Int) {
+  logbook.change(it => it.remove(id)) catch refusal { explain(refusal) }
 }
 
 fn explain(refusal: sheets.Refusal) { toasts.show(refusal.message, kind: :warning) }

@@ -21,7 +21,9 @@ pub view Pin(gauge: Gauge) {
     // The map would otherwise take this for the start of a pan.
     event.stop_propagation()
     if event.button != 0 or @grip is not none { return }
-    desk.select(gauge.id)
+
+    // The focus selects the gauge, once a field that was being typed in has kept its text.
+    Window.focus("pin-{gauge.id}")
     @grip = Grip { pointer: event.id, spot: gauge.spot, x: event.client_x, y: event.client_y }
   }
 
@@ -64,6 +66,7 @@ pub view Pin(gauge: Gauge) {
     aria-pressed={desk.selected == gauge.id}
     style.left="{100.0 * F64(gauge.spot.x) / F64(district.width)}%"
     style.top="{100.0 * F64(gauge.spot.y) / F64(district.height)}%"
+    on.click={desk.select(gauge.id)}
     on.focus={desk.select(gauge.id)}
     on.blur={logbook.end_burst()}
     on.pointerdown={grab(event)}

@@ -5,6 +5,7 @@ import extra/data_table
 import ./desk
 import ./logbook
 import ./rain { Percent }
+import ./sheet
 
 // A silent gauge has no `share`.
 data Row { id: Int, name: Text, entry: Text, is_on: Bool, is_mistake: Bool, share: Percent? }
@@ -60,6 +61,9 @@ pub view Readings() {
       >
         <Icon name={icons.eraser}/>"Clear for a new day"
       </button>
+      <button class="small" disabled={@rows.size == sheet.max_gauges} on.click={add_gauge()}>
+        <Icon name={icons.plus}/>"Add a gauge"
+      </button>
     </footer>
   </section>
 }
@@ -67,6 +71,10 @@ pub view Readings() {
 fn start_new_day() {
   desk.clear_readings()
   Window.focus("reading-{desk.gauges[0].id}")
+}
+
+fn add_gauge() {
+  if desk.add_gauge() is some(id) { Window.focus("reading-{id}") }
 }
 
 view Cell(row: Row, field: Text) {
