@@ -66,3 +66,4 @@ main { display: grid; grid-template-columns: 23rem minmax(0, 1fr) 22.5rem; gap: 
 .toolbar { display: flex; flex-wrap: wrap; gap: 0.35rem }
 .toolbar > button { color: inherit; background: #ffffff17; outline-color: white }
 .toolbar > button:hover:enabled { background: #ffffff30 }
+.comparison { grid-column: 1 / -1 }

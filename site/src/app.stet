@@ -3,6 +3,7 @@ import icons { Icon }
 import widgets/shortcuts
 import widgets/toasts
 import widgets/tooltips
+import ./comparison { Comparison }
 import ./district
 import ./inspector { Inspector }
 import ./logbook
@@ -43,6 +44,7 @@ view Page() {
       <Readings/>
       <div class="ground"><DistrictMap/><Inspector/></div>
       <div class="results"><Verdict/><SilentGauges/></div>
+      <Comparison/>
     </main>
     <toasts.ToastList/>
     <tooltips.Tooltips/>
