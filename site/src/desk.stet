@@ -3,6 +3,7 @@ import widgets/toasts
 import ./category { Scale }
 import ./district { Spot }
 import ./logbook
+import ./pasting
 import ./sheet as sheets { Sheet }
 import ./silence
 import ./siting
@@ -32,6 +33,20 @@ pub fn select(id: Int?) { @selected = id }
 
 pub fn enter(id: Int, entry: Str) {
   logbook.change(it => it.enter(id, entry), part_of: :typing(id))
+}
+
+pub fn paste(id: Int, rows: List<List<Text>>) {
+  first = @sheet.index_of(id) else return
+  entries = pasting.entries(rows, @gauges, first) catch mismatch {
+    toasts.show("Nothing was pasted. {mismatch.message()}", kind: :warning)
+    return
+  }
+
+  logbook.change(it => {
+    for entry in entries { it.enter(entry.id, entry.text) }
+  })
+
+  toasts.show("Pasted into {entries.size.with_noun("gauge", "gauges")}.")
 }
 
 pub fn switch(id: Int, is_on: Bool) {

@@ -2,6 +2,7 @@
 import fields
 import icons { Icon }
 import extra/data_table
+import extra/data_table/clipboard_text
 import ./desk
 import ./logbook
 import ./rain { Percent }
@@ -41,7 +42,7 @@ pub view Readings() {
   <section class="panel readings" aria-labelledby="readings-title">
     <header>
       <h2 id="readings-title">"The day's readings"</h2>
-      <p>"Leave a silent gauge blank. A dry one reads 0."</p>
+      <p>"Type them, or paste a column. Blank is silent, 0 is dry."</p>
     </header>
     <data_table.Table table={@table} label="Readings" cards={false} cell={Cell}/>
     <p class="total">
@@ -99,12 +100,21 @@ view Entry(row: Row) {
     placeholder="–"
     value={row.entry}
     on.input={desk.enter(row.id, value)}
+    on.paste={paste(row.id, event)}
     on.focus={desk.select(row.id)}
     on.blur={logbook.end_burst()}
     on.keydown.enter={focus_neighbor(row.id, 1)}
     on.keydown.down.prevent={focus_neighbor(row.id, 1)}
     on.keydown.up.prevent={focus_neighbor(row.id, -1)}
   />
+}
+
+// A single cell is left to the browser, which pastes it at the caret.
+fn paste(id: Int, event: TextEvent) {
+  cells = clipboard_text.read(event.text)
+  if cells.sum(row => row.size) <= 1 { return }
+  event.prevent_default()
+  desk.paste(id, cells)
 }
 
 fn focus_neighbor(id: Int, step: Int) {

@@ -1,0 +1,38 @@
+import test_tabs { BrowserTab, css, open_tab }
+
+with test_tabs
+
+fn on_map(tab: BrowserTab) -> Text { tab.texts(css(".pin b")).join(" ") }
+
+test "a column fills down, a blank cell is silent, and it's one step to undo" {
+  tab = open_tab("/")
+  before = on_map(tab)
+  tab.paste("Rain at Ghat Top", "12\r\n\r\nNA\r\n3.5\r\n")
+  expect on_map(tab) == "64.2 48.5 41.0 37.6 33.4 29.8 26.0 31.5 12.0 ? ? 3.5"
+  tab.click("Undo")
+  expect on_map(tab) == before
+}
+
+test "named readings go to their gauges, in any order" {
+  tab = open_tab("/")
+  tab.paste("Rain at Barrage", "salt road\t1\n\nOld Fort \t2\nMandi\t\n")
+  expect on_map(tab) == "64.2 2.0 ? 37.6 33.4 29.8 26.0 31.5 ? 6.4 0.0 1.0"
+}
+
+test "a single number is pasted as usual" {
+  tab = open_tab("/")
+  tab.paste("Rain at Ghat Top", "7.5")
+  expect tab.value("Rain at Ghat Top") == "7.5"
+}
+
+test "a paste that doesn't fit changes nothing" {
+  (text, reason) = each(
+    ("1\n2\n3", "room for 2 readings"),
+    ("Mandi\t1\nPune\t2", "No gauge is called “Pune”"),
+    ("Mandi\t1\nmandi\t2", "Mandi is listed twice"),
+    ("1\t2\t3", "Paste a column"),
+  )
+  tab = open_tab("/")
+  tab.paste("Rain at Dry Tank", text)
+  expect tab.has_text(css(".toasts"), reason) and tab.is_disabled("Undo")
+}
