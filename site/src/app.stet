@@ -1,5 +1,6 @@
 // A rainfall calculator that weights each gauge by the land that's nearest to it.
 import icons { Icon }
+import widgets/dialog
 import widgets/shortcuts
 import widgets/toasts
 import widgets/tooltips
@@ -46,6 +47,7 @@ view Page() {
       <div class="results"><Verdict/><SilentGauges/></div>
       <Comparison/>
     </main>
+    <dialog.ConfirmDialog/>
     <toasts.ToastList/>
     <tooltips.Tooltips/>
   </div>

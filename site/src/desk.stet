@@ -2,6 +2,7 @@
 import widgets/toasts
 import ./category { Scale }
 import ./district { Spot }
+import ./examples
 import ./logbook
 import ./pasting
 import ./sheet as sheets { Sheet }
@@ -57,6 +58,10 @@ pub fn switch(id: Int, is_on: Bool) {
 pub fn set_scale(scale: Scale) { logbook.change(it => it.scale = scale) }
 
 pub fn clear_readings() { logbook.change(it => it.clear_readings()) }
+
+pub fn show_example(day: examples.Day) { logbook.change(it => examples.enter_day(edit it, day)) }
+
+pub fn start_over() { logbook.change(it => it = examples.first_sheet()) }
 
 // A gauge that's dragged too near another waits at the last spot that was allowed.
 pub fn drag(id: Int, spot: Spot) {

@@ -1,4 +1,4 @@
-// The gauges that the page starts with, and a day of readings for them.
+// The gauges that the page starts with, and some days of readings for them.
 import ./category
 import ./district { Spot }
 import ./sheet { Name, Sheet }
@@ -19,15 +19,36 @@ const network: List<(Name, Spot)> = [
   ("Salt Road", Spot { x: 236, y: 700 }),
 ]
 
-pub fn first_sheet() -> Sheet {
-  build("64.2,48.5,41.0,37.6,33.4,29.8,26.0,31.5,,6.4,0,9.2") catch _ {
-    panic("the example breaks a rule")
-  }
+// `entries` has one for each gauge above, in order.
+pub table Day | label: Str               | entries: Str {
+  town_storm  | "A storm over the town"  | "64.2,48.5,41.0,37.6,33.4,29.8,26.0,31.5,,6.4,0,9.2"
+  wet_hills   | "Wet hills, a dry town"  | "1.2,3.4,0.6,0,0,0.4,2.0,4.8,104.6,52.3,,31.0"
+  lines_down  | "The lines are down"     | "22.4,,19.0,17.2,,20.6,24.1,26.3,,,8.8,15.5"
+  close_call  | "A close call"           | "64.2,48.5,41.0,37.6,33.4,29.8,26.0,31.5,28.2,6.4,0,9.2"
+  dry_spell   | "A break in the monsoon" | "0,0,0,0.4,0,0,0,0,6.2,1.1,0,"
 }
 
-fn build(entries: Str) -> Sheet {
+pub fn first_sheet() -> Sheet {
+  var example = starting_gauges() catch _ { panic("the example breaks a rule") }
+  enter_day(edit example, :town_storm)
+  example
+}
+
+fn starting_gauges() -> Sheet {
   var example = Sheet(network[0].0, network[0].1, category.usual_scale(18))
   for (name, spot) in network[1..] { _ = example.add(name, spot) }
-  for i, entry in entries.split(',').list() { example.enter(example.gauges[i].id, entry) }
   example
+}
+
+// The monitor's own gauges and thresholds are kept. One that she has moved or added gets the entry
+// of the starting gauge that's nearest to it.
+pub fn enter_day(edit target: Sheet, day: Day) {
+  entries = day.entries.split(',').list()
+  for gauge in copy target.gauges {
+    nearest = List
+        .filled_by(network.size, i => i)
+        .min_by(i => network[i].1.squared_distance(gauge.spot))
+      else never
+    target.enter(gauge.id, entries[nearest])
+  }
 }

@@ -1,9 +1,24 @@
 // The buttons that act on the whole sheet.
 import icons { Icon }
+import widgets/dialog
+import widgets/menus
+import widgets/toasts
+import ./bulletin
+import ./desk
+import ./examples
 import ./logbook
 
 pub view Toolbar() {
   <div class="toolbar">
+    <menus.Menu>
+      view label() { <Icon name={icons.cloud_sun_rain}/>"Example days" }
+      for day in examples.Day.all {
+        <menus.MenuItem on.click={desk.show_example(day)}>{day.label}</menus.MenuItem>
+      }
+      <hr/>
+      <menus.MenuItem on.click={start_over()}>"Start over…"</menus.MenuItem>
+    </menus.Menu>
+    <button on.click={copy_bulletin()}><Icon name={icons.clipboard_copy}/>"Copy bulletin"</button>
     <button
       class="ghost icon"
       aria-label="Undo"
@@ -23,4 +38,29 @@ pub view Toolbar() {
       <Icon name={icons.redo_2}/>
     </button>
   </div>
+}
+
+action start_over() {
+  skip if running
+
+  detail =
+    "Your gauges, readings, normal and thresholds will all be replaced by the first example's."
+  if await dialog.confirm(
+    "Start over?",
+    detail: detail,
+    accept: "Start over",
+    is_destructive: true,
+  ) {
+    desk.start_over()
+  }
+}
+
+action copy_bulletin() {
+  skip if running
+
+  if await Clipboard.write(bulletin.write(desk.sheet)) {
+    toasts.show("The bulletin is copied, ready to paste into a message.", kind: :success)
+  } else {
+    toasts.show("This browser wouldn't copy the bulletin.", kind: :error)
+  }
 }

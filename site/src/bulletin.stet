@@ -1,0 +1,39 @@
+// The day's results as plain text, to send to someone.
+import ./district
+import ./sheet as sheets { Sheet }
+import ./silence as silences
+import ./survey { Survey }
+import ./words
+
+pub fn write(sheet: Sheet) -> Text {
+  day = survey.survey(sheet.stations())
+    else return "{district.name} district: no gauge has reported."
+  (summary(sheet, day) + [""] + gauge_lines(sheet, day)).join("\n")
+}
+
+fn summary(sheet: Sheet, day: Survey) -> List<Text> {
+  scale = sheet.scale
+  var lines: List<Text> = [
+    "{district.name} district: {scale.judge(day.weighted).label}",
+    "Weighted by area: {day.weighted.rounded()} mm, {words.signed(scale.departure(day.weighted))} from a normal of {scale.normal} mm",
+    "Simple average: {day.simple.rounded()} mm",
+  ]
+  if words.close_call(scale, day.weighted) is some(warning) { lines.push(warning) }
+  lines
+}
+
+fn gauge_lines(sheet: Sheet, day: Survey) -> List<Text> {
+  var lines = List<Text>()
+  for i, gauge in sheet.gauges {
+    if gauge.rain() is some(depth) {
+      lines.push("{gauge.name}: {depth} mm, on {day.shares[i]}% of the land")
+    }
+  }
+
+  for silence in silences.find_silences(sheet) {
+    tipping = words.tipping(silence.outlook.bands, sheet.scale.judge(day.weighted))
+    lines.push("{silence.gauge.name}: silent. {tipping}")
+  }
+
+  lines
+}

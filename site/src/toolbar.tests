@@ -1,0 +1,66 @@
+import test_tabs { BrowserTab, css, open_tab, role }
+import ./helpers { category, simple, weighted }
+
+with test_tabs
+
+fn choose(tab: BrowserTab, item: Str) {
+  tab.click("Example days")
+  tab.click(item)
+}
+
+test "each example shows what its name says" {
+  tab = open_tab("/")
+  choose(tab, "Wet hills, a dry town")
+  expect category(tab) == "Large excess" and simple(tab)[2] == "would say Normal"
+  choose(tab, "The lines are down")
+  expect tab.count(css(".silence")) == 4
+  choose(tab, "A close call")
+  expect tab.count(css(".close-call")) == 1
+  choose(tab, "A break in the monsoon")
+  expect category(tab) == "Large deficient"
+}
+
+test "an example keeps her own gauges and normal, and starting over asks before it doesn't" {
+  tab = open_tab("/")
+  tab.click("Add a gauge")
+  tab.click("Normal & thresholds")
+  tab.type("Normal for the day", "9")
+  tab.click("Save")
+  choose(tab, "A close call")
+  choose(tab, "Start over…")
+  tab.click("Cancel")
+  expect tab.is_visible("13 of 13 reporting") and tab.is_visible("against a normal of 9.0 mm")
+  choose(tab, "Start over…")
+  tab.click(role(:button, "Start over"))
+  expect tab.is_visible("11 of 12 reporting") and weighted(tab) == ["18.5 mm", "+2.6% from normal"]
+}
+
+test "the bulletin has the day's figures, and names the silent gauge" {
+  tab = open_tab("/")
+  tab.click("Copy bulletin")
+  expect tab.copied() == """
+    Meghavali district: Normal
+    Weighted by area: 18.5 mm, +2.6% from a normal of 18.0 mm
+    Simple average: 29.8 mm
+
+    Collectorate: 64.2 mm, on 2.1% of the land
+    Old Fort: 48.5 mm, on 7.4% of the land
+    Mandi: 41.0 mm, on 5.2% of the land
+    Rail Yard: 37.6 mm, on 4.4% of the land
+    Barrage: 33.4 mm, on 3.6% of the land
+    College: 29.8 mm, on 5.4% of the land
+    Sugar Mill: 26.0 mm, on 6.7% of the land
+    Airstrip: 31.5 mm, on 5.0% of the land
+    Teak Depot: 6.4 mm, on 25.7% of the land
+    Dry Tank: 0.0 mm, on 13.2% of the land
+    Salt Road: 9.2 mm, on 21.3% of the land
+    Ghat Top: silent. At 28.3 mm, the district rises to Excess.
+    """
+}
+
+test "a bulletin with no readings claims no rain figure" {
+  tab = open_tab("/")
+  tab.click("Clear for a new day")
+  tab.click("Copy bulletin")
+  expect tab.copied() == "Meghavali district: no gauge has reported."
+}
