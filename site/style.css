@@ -1,6 +1,6 @@
 @import "stet/look";
 
-@palette { color: #1d6a96; gray: warm }
+@palette { color: #1d6a96; gray: neutral }
 
 :root {
   --font-size: 14px;
@@ -9,6 +9,9 @@
   --panel: light-dark(#fffdf8, #1a222a);
   --ink: light-dark(#15303f, #e6eef3);
   --line: light-dark(#e2dbcb, #2f3b46);
+  --background: var(--panel);
+  --popover: var(--panel);
+  --secondary: light-dark(#efeadf, #2a353f);
   --silent: light-dark(#a8480f, #f3a866);
 }
 
@@ -36,7 +39,7 @@
   align-items: center;
   justify-content: space-between;
   gap: 0.5rem 1.5rem;
-  padding: 0.75rem max(1.25rem, 50vw - 46rem);
+  padding: 0.75rem max(clamp(0.5rem, 2vw, 1.25rem), 50vw - 46rem);
   color: #eef5f8;
   background: repeating-linear-gradient(105deg, transparent 0 17px, #ffffff0d 17px 18px),
     linear-gradient(100deg, #12303f, #1c4c66);
@@ -44,8 +47,51 @@
 .masthead h1 { display: flex; align-items: center; gap: 0.5rem; font-size: 1.5rem; color: inherit }
 .masthead p { margin: 0; color: #bcd3de }
 
-main { max-width: 94.5rem; margin: 0 auto; padding: 1rem 1.25rem 2rem }
-main { display: grid; grid-template-columns: 23rem minmax(0, 1fr) 22.5rem; gap: 1rem; align-items: start }
+main {
+  display: grid;
+  grid-template: "verdict" "ground" "readings" "silent" "comparison" / minmax(0, 1fr);
+  align-items: start;
+  gap: 1rem;
+  max-width: 94.5rem;
+  margin: 0 auto;
+  padding: 1rem clamp(0.5rem, 2vw, 1.25rem);
+}
+.ground { grid-area: ground; display: grid; grid-template-columns: minmax(0, 1fr); gap: 1rem }
+.readings { grid-area: readings }
+.verdict { grid-area: verdict }
+.silent-gauges { grid-area: silent }
+.comparison { grid-area: comparison }
+
+@media (width >= 47rem) {
+  main {
+    grid-template:
+      "verdict ground" auto
+      "readings ground" auto
+      "readings silent" 1fr
+      "comparison comparison" / 23rem minmax(0, 1fr);
+  }
+}
+
+@media (width >= 76rem) {
+  main {
+    grid-template:
+      "readings ground verdict" auto
+      "readings ground silent" 1fr
+      "comparison comparison comparison" / 23rem minmax(0, 1fr) 22.5rem;
+  }
+  .ground { position: sticky; top: 0.5rem }
+}
+
+.method {
+  max-width: 46rem;
+  margin: 0 auto;
+  padding: 0 1.25rem 2rem;
+  color: var(--muted-foreground);
+  font-size: 0.8rem;
+  text-align: center;
+}
+
+@media (prefers-reduced-motion: reduce) { * { transition: none !important } }
 
 .panel {
   display: grid;
@@ -60,10 +106,8 @@ main { display: grid; grid-template-columns: 23rem minmax(0, 1fr) 22.5rem; gap: 
 .panel p { margin: 0 }
 .panel > header p { color: var(--muted-foreground); font-size: 0.8rem }
 .problem { color: var(--destructive); font-size: 0.8rem }
-.ground, .results { display: grid; grid-template-columns: minmax(0, 1fr); gap: 1rem }
 .panel > footer { display: flex; flex-wrap: wrap; gap: 0.5rem }
 
 .toolbar { display: flex; flex-wrap: wrap; gap: 0.35rem }
 .toolbar > button { color: inherit; background: #ffffff17; outline-color: white }
 .toolbar > button:hover:enabled { background: #ffffff30 }
-.comparison { grid-column: 1 / -1 }

@@ -44,9 +44,14 @@ view Page() {
     <main>
       <Readings/>
       <div class="ground"><DistrictMap/><Inspector/></div>
-      <div class="results"><Verdict/><SilentGauges/></div>
+      <Verdict/>
+      <SilentGauges/>
       <Comparison/>
     </main>
+    <footer class="method">
+      "This is Thiessen's method. The district is cut into plots 50 m square, and each goes to the nearest gauge that reported. "
+      "Shares are rounded so that they total 100%, but the average uses the areas themselves. Your entries stay in this browser."
+    </footer>
     <dialog.ConfirmDialog/>
     <toasts.ToastList/>
     <tooltips.Tooltips/>

@@ -61,3 +61,18 @@ test "Enter and the arrows go from one reading to the next" {
   tab.press("up")
   expect tab.is_focused("Rain at Old Fort")
 }
+
+test "the page fits a phone, a tablet and a laptop" {
+  tab = open_tab("/")
+  tab.type("Rain at Mandi", "oops")
+  for width in [360, 768, 1280] {
+    tab.resize(width, 800)
+    expect not tab.overflows_horizontally(css("html"))
+    expect tab.bounding_box("Mandi is on").x + 32.0 <= F64(width) - 8.0
+  }
+}
+
+test "a run of random steps doesn't break the page" {
+  set_time_limit(120s)
+  open_tab("/").run_random_steps(100)
+}

@@ -29,7 +29,7 @@ pub view DistrictMap() {
           <Unheard/>
           <Highlight/>
         </svg>
-        for gauge in desk.gauges { <Pin gauge={gauge}/> }
+        for gauge in desk.gauges { <Pin gauge={gauge} is_zoomed={@zoomed.scale >= 1.5}/> }
       </div>
     </Zoomable>
     <Legend/>

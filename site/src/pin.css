@@ -42,3 +42,6 @@ span {
 .pin[aria-pressed="true"] { z-index: 1 }
 .pin[aria-pressed="true"] b { background: var(--ink); color: var(--panel) }
 .pin:active { cursor: grabbing }
+
+/* A small map has no room for the names of gauges that are close together, until it's zoomed. */
+@container (width < 28rem) { .crowded[aria-pressed="false"] span { display: none } }

@@ -14,7 +14,7 @@ const step = district.plots_per_km / 2
 // Where the gauge and the pointer were when the press began.
 data Grip { pointer: Int, spot: Spot, x: F64, y: F64, has_moved: Bool = false }
 
-pub view Pin(gauge: Gauge) {
+pub view Pin(gauge: Gauge, is_zoomed: Bool) {
   var grip: Grip? = none
 
   fn grab(event: PointerEvent) {
@@ -62,6 +62,7 @@ pub view Pin(gauge: Gauge) {
     id="pin-{gauge.id}"
     class="pin plain"
     class.silent={gauge.rain() is none}
+    class.crowded={not is_zoomed and is_crowded(gauge)}
     aria-label="{gauge.name} on the map"
     aria-pressed={desk.selected == gauge.id}
     style.left="{100.0 * F64(gauge.spot.x) / F64(district.width)}%"
@@ -80,6 +81,13 @@ pub view Pin(gauge: Gauge) {
     </b>
     <span>{gauge.name}</span>
   </button>
+}
+
+fn is_crowded(gauge: Gauge) -> Bool {
+  reach = 8 * district.plots_per_km
+  desk.gauges.any(
+    other => other.id != gauge.id and other.spot.squared_distance(gauge.spot) < reach * reach
+  )
 }
 
 // The map is measured as it's drawn, so this holds at any zoom.

@@ -8,7 +8,7 @@ import ./words
 live now = desk.day.map(day => desk.sheet.scale.judge(day.weighted))
 
 pub view SilentGauges() {
-  <section class="panel" aria-labelledby="silent-title">
+  <section class="panel silent-gauges" aria-labelledby="silent-title">
     <header>
       <h2 id="silent-title">"Could a silent gauge change it?"</h2>
       if desk.silences.is_empty() {

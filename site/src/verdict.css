@@ -11,7 +11,13 @@ header { display: flex; align-items: center; justify-content: space-between }
   color: var(--on-tone);
   transition: background 0.3s;
 }
-.category { font-family: var(--font-heading); font-size: 1.7rem; font-weight: 700; line-height: 1.4; white-space: nowrap }
+.category {
+  font-family: var(--font-heading);
+  font-size: 1.7rem;
+  font-weight: 700;
+  line-height: 1.4;
+  white-space: nowrap;
+}
 .against { max-width: 6rem; font-size: 0.75rem; line-height: 1.2; text-align: end }
 .nothing { padding: 1rem 0; color: var(--muted-foreground) }
 
@@ -37,9 +43,29 @@ dt::before, .marker {
 dt::before { margin-inline-end: 0.35rem }
 .weighted dt::before, .marker.weighted { background: var(--ink); z-index: 1 }
 
-.ruler { position: relative; display: grid; grid-template-columns: repeat(5, 1fr); margin-top: 1rem; font-size: 0.68rem; line-height: 1.15; color: var(--muted-foreground) }
+.ruler {
+  position: relative;
+  display: grid;
+  grid-template-columns: repeat(5, 1fr);
+  margin-top: 1rem;
+  font-size: 0.68rem;
+  line-height: 1.15;
+  color: var(--muted-foreground);
+}
 .ruler span { padding-top: 0.3rem; border-top: 0.6rem solid var(--tone); text-align: center }
 .ruler b { position: absolute; top: -1.05rem; translate: -50%; font-weight: 400 }
-.marker { position: absolute; top: -0.15rem; width: 0.9rem; height: 0.9rem; translate: -50%; outline: 1.5px solid var(--panel); transition: left 0.3s }
+.marker {
+  position: absolute;
+  top: -0.15rem;
+  width: 0.9rem;
+  height: 0.9rem;
+  translate: -50%;
+  outline: 1.5px solid var(--panel);
+  transition: left 0.3s;
+}
 
-.close-call { padding-inline-start: 0.6rem; border-inline-start: 3px solid var(--silent); font-size: 0.8rem }
+.close-call {
+  padding-inline-start: 0.6rem;
+  border-inline-start: 3px solid var(--silent);
+  font-size: 0.8rem;
+}
