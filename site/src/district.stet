@@ -22,6 +22,7 @@ pub fn Spot.squared_distance(self, other: Spot) -> Int {
 pub data Span { from: Column, to: Column } where from < to
 
 pub fn Span.has(self, x: Int) -> Bool { @from <= x < @to }
+
 pub fn Span.size(self) -> Int { @to - @from }
 
 // The corners of the border, as (row, column), from north to south.

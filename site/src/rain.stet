@@ -41,6 +41,8 @@ test "a reading may be half typed, or have spaces round it" {
   expect read("0") == 0.0 and read("2000") == 2000.0
 }
 
+test "any depth reads back as it's written" (depth: Rain) { expect read("{depth}") == depth }
+
 test "what isn't a reading is never taken for zero" {
   entry = each("", " ", ".", "-", "NA", "-999", "-0", "1e2", "12.55", "1,200", "2000.1", "1.2.3")
   expect read(entry) is none

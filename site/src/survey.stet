@@ -25,7 +25,7 @@ pub fn survey(stations: [Station]) -> Survey? {
   claim (result is none) == stations.all(station => station.rain is none)
   claim if result is some(day) {
     day.patches == patches.divide(sites_of(stations), district.land)
-      and day.shares.size == stations.size
+      and day.shares == shares_of(day.patches.areas)
       and day.shares.sum(share => share.units) == 1000
       and day.weighted == weighted_average(stations, day.patches.areas)
       and day.simple == simple_average(stations)
