@@ -11,7 +11,7 @@
   --line: light-dark(#e2dbcb, #2f3b46);
   --background: var(--panel);
   --popover: var(--panel);
-  --secondary: light-dark(#efeadf, #2a353f);
+  --secondary: light-dark(#efeadf, #26303a);
   --silent: light-dark(#a8480f, #f3a866);
 }
 

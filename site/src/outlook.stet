@@ -143,6 +143,7 @@ fn band_from(from: Rain, line: Line, scale: Scale) -> Band {
       (depth <= to) == (scale.judge(line.at(depth)) == scale.judge(start))
     }
   } by {
+    // More rain leaves the category as it is until the total reaches the next threshold.
     category.holds_until_next_threshold(scale, start, line.at(depth))
   }
 

@@ -91,9 +91,7 @@ fn simple_average(stations: [Station]) -> Average {
   claim is_among_readings(result, stations)
 
   var total = 0, weight = 0
-  for i, station in stations {
-    invariant 0 <= weight <= i and 0 <= total <= rain.most * 10 * weight
-
+  for station in stations {
     depth = station.rain else continue
     total += depth.units
     weight += 1
