@@ -16,6 +16,9 @@ test "the shares total 100.0%, where rounding each alone would give 100.2%" {
   tab = open_tab("/")
   expect shares(tab).join(" ") == "2.1% 7.4% 5.2% 4.4% 3.6% 5.4% 6.7% 5.0% silent 25.7% 13.2% 21.3%"
   expect tab.texts(css(".total span")) == ["11 of 12 reporting", "Total 100.0%"]
+
+  // A share's bar is measured against the largest.
+  expect tab.attribute(css("tbody tr:nth-of-type(2) .track i"), "style") == "width: 28.8%;"
 }
 
 test "the map shows each reading, and colors its patch to match" {

@@ -14,6 +14,8 @@ test "each chart has its own widths and its own level" {
   tab = open_tab("/")
   expect tab.attribute(css("#by-area .column", text: "Old Fort"), "style") == "flex-grow: 51212;"
   expect tab.attribute(css("#by-count .column", text: "Old Fort"), "style") == "flex-grow: 1;"
+  expect tab.attribute(css("#by-area .column", text: "Mandi"), "data-tip")
+    == "Mandi: 41.0 mm, on 5.2% of the land"
   expect tab.texts(css(".level")) == ["18.5 mm", "29.8 mm"]
 
   // Heights are out of the wettest reading, 64.2 mm.

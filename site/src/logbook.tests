@@ -40,9 +40,12 @@ test "going back to a field is a new step" {
 
 test "a new day starts silent and not dry, and can be undone" {
   tab = open_tab("/")
+  tab.click("Mandi is on")
   tab.click("Clear for a new day")
+  expect tab.is_checked("Mandi is on")
   expect category(tab) == "" and tab.is_visible("0 of 12 reporting")
   expect tab.is_focused("Rain at Collectorate")
+  tab.click("Undo")
   tab.click("Undo")
   expect weighted(tab)[0] == "18.5 mm"
 }

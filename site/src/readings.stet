@@ -125,7 +125,9 @@ fn focus_neighbor(id: Int, step: Int) {
 view Share(row: Row) {
   if row.share is some(share) and @largest_share is some(largest) {
     <span class="share">
-      <span class="track"><i style.width="{100.0 * F64(share) / F64(largest)}%"></i></span>
+      <span class="track">
+        <i style.width="{(100.0 * F64(share) / F64(largest)).round_to(1)}%"></i>
+      </span>
       "{share}%"
     </span>
   } else {

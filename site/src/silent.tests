@@ -58,3 +58,11 @@ test "it says when no reading matters, and when one would decide alone" {
   enter_everywhere(tab, "")
   expect tippings(tab) == List.filled(12, "Its reading alone would set the category.")
 }
+
+test "the slider's colors change where the category does" {
+  tab = open_tab("/")
+  expect tab.attribute("Try a reading at Ghat Top", "max") == "92.5"
+  for (name, tenths) in [("normal", 283), ("excess", 457), ("large_excess", 186)] {
+    expect tab.attribute(css(".bands [data-category='{name}']"), "style") == "flex-grow: {tenths};"
+  }
+}

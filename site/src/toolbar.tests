@@ -58,6 +58,13 @@ test "the bulletin has the day's figures, and names the silent gauge" {
     """
 }
 
+test "the bulletin explains a close call" {
+  tab = open_tab("/")
+  choose(tab, "A close call")
+  tab.click("Copy bulletin")
+  expect (tab.copied() else "").contains("suggest Excess, but the unrounded average is Normal")
+}
+
 test "a bulletin with no readings claims no rain figure" {
   tab = open_tab("/")
   tab.click("Clear for a new day")
