@@ -1,8 +1,6 @@
 import test_tabs { BrowserTab, css }
 
-// The page tests' figures were worked out apart from this program, by measuring from every plot to
-// every gauge and adding up in exact fractions. A plot that's as near to two goes to the western
-// one.
+// The areas, averages and tipping points that page tests expect come from plot_by_plot.tests.
 
 pub fn shares(tab: BrowserTab) -> List<Text> { tab.texts(css(".share")) }
 

@@ -1,3 +1,6 @@
+import ./category { Scale }
+import ./plot_by_plot { Shown }
+
 fn station(x: district.Column, y: district.Row, depth: Rain?) -> Station {
   Station { spot: Spot { x, y }, rain: depth }
 }
@@ -32,4 +35,33 @@ test "a silent gauge is the same as no gauge" (stations: [Station; 4]) {
   with_silent = survey(stations) else return
   without = surveyed(stations.filter(it => it.rain is not none))
   expect with_silent.weighted == without.weighted and with_silent.simple == without.simple
+}
+
+fn shown(average: Average, scale: Scale) -> Shown {
+  Shown {
+    depth: average.rounded(),
+    departure: scale.departure(average),
+    category: scale.judge(average),
+  }
+}
+
+test "a survey agrees with the one made plot by plot" (stations: [Station; 5], scale: Scale) {
+  set_time_limit(120s)
+  day = survey(stations) else return
+  expect plot_by_plot.figures(stations, scale) == plot_by_plot.Figures {
+    areas: day.patches.areas,
+    shares: day.shares,
+    weighted: shown(day.weighted, scale),
+    simple: shown(day.simple, scale),
+  }
+}
+
+test "gauges on a grid, where whole rows and columns of plots are tied, agree too" {
+  var stations = List<Station>()
+  for y in [200, 400, 600, 800] {
+    for x in [300, 380, 460, 540, 620, 700] { stations.push(station(x, y, 1.0)) }
+  }
+
+  if each(false, true) { stations.reverse() }
+  expect surveyed(stations).patches.areas == plot_by_plot.areas(stations)
 }
