@@ -61,7 +61,12 @@ test "two tabs share the sheet, and neither can undo the other's work" {
 }
 
 test "a saved sheet that breaks the rules isn't used" {
-  (good, bad) = each((`"normal":18.0`, `"normal":0`), (`"x":640`, `"x":1`), (`"id":2,`, `"id":1,`))
+  (good, bad) = each(
+    (`"normal":18.0`, `"normal":0`),
+    (`"x":640`, `"x":1`),
+    (`"id":2,`, `"id":1,`),
+    (`"Barrage"`, `"mandi"`),
+  )
   tab = open_tab("/")
   tab.type("Rain at Ghat Top", "40")
   saved = tab.stored(:local, "sheet") else panic("nothing was saved")

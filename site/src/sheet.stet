@@ -32,8 +32,41 @@ pub type Sheet { pub readonly gauges: List<Gauge>, pub scale: Scale }
   claim every i, a in @gauges {
     every j, b in @gauges { i == j or (a.id != b.id and are_apart(a.spot, b.spot)) }
   }
+  // A pasted name can only mean one gauge.
+  claim every i, a in @gauges {
+    every j, b in @gauges { i == j or not is_same_name(a.name, b.name) }
+  }
 
+// A sheet as it's saved, which may have been edited by hand.
+pub data Unchecked { gauges: List<Gauge>, scale: Scale }
+
+pub Unchecked is Json
 pub Sheet is Json
+
+// A saved sheet is checked here, since a reader can't be left to compare names by itself.
+pub Sheet is StandIn {
+  fn stand_in(self) -> Unchecked { Unchecked { gauges: @gauges, scale: @scale } }
+  fn from_stand_in(take saved: Unchecked) -> Sheet? { checked(saved.gauges, saved.scale) }
+}
+
+fn checked(gauges: [Gauge], scale: Scale) -> Sheet? {
+  claim if result is some(sheet) { sheet.gauges == gauges and sheet.scale == scale }
+
+  if not (1 <= gauges.size <= max_gauges) { return none }
+  for i, gauge in gauges {
+    if not district.contains(gauge.spot) { return none }
+    if gauges[..i].any(other => clash(other, gauge)) { return none }
+  }
+
+  Sheet { gauges, scale }
+}
+
+// No sheet that the page has saved is ever turned away.
+pub proof fn every_sheet_passes(sheet: Sheet) { claim checked(sheet.gauges, sheet.scale) == sheet }
+
+fn clash(a: Gauge, b: Gauge) -> Bool {
+  a.id == b.id or not are_apart(a.spot, b.spot) or is_same_name(a.name, b.name)
+}
 
 fn are_apart(a: Spot, b: Spot) -> Bool { a.squared_distance(b) >= min_gap * min_gap }
 
@@ -92,6 +125,7 @@ pub fn Sheet.add(edit self, name: Name, spot: Spot) -> Int {
   if @gauges.size == max_gauges { fail Refusal.full }
   if not district.contains(spot) { fail Refusal.outside }
   if @gauges.any(other => not are_apart(other.spot, spot)) { fail Refusal.crowded }
+  if @gauges.any(other => is_same_name(other.name, name)) { fail Refusal.name_taken }
   var id = 1
   while @gauges.any(other => other.id == id) { id += 1 }
   @gauges.push(Gauge { id, name, spot })
@@ -120,7 +154,12 @@ pub fn Sheet.rename(edit self, id: Int, typed: Str) {
   @gauges[index].name = name
 }
 
-pub fn is_same_name(a: Str, b: Str) -> Bool { unicode.name_key(a) == unicode.name_key(b) }
+pub fn is_same_name(a: Str, b: Str) -> Bool {
+  claim never panics
+  claim terminates
+
+  unicode.name_key(a) == unicode.name_key(b)
+}
 
 pub fn Sheet.remove(edit self, id: Int) {
   index = @index_of(id) else return

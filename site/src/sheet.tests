@@ -39,10 +39,31 @@ test "names are trimmed, and can't be blank or shared" {
   expect sheet.gauges[..2].map(gauge => Text(gauge.name)) == ["कचहरी", "OLD FORT"]
 }
 
+test "a new gauge can't take a name that's in use" {
+  var sheet = first_sheet()
+  name: Name = each("Mandi", "MANDI", " mandi ")
+  expect sheet.add(name, Spot { x: 200, y: 520 }) fails Refusal.name_taken
+
+  expect sheet == first_sheet()
+}
+
 test "there are from 1 to 24 gauges" {
   var sheet = first_sheet()
-  for n in 0..12 { _ = sheet.add("New", Spot { x: 200 + 30 * n, y: 520 }) }
+  for n in 0..12 { _ = sheet.add("New {n}", Spot { x: 200 + 30 * n, y: 520 }) }
   expect sheet.add("New", Spot { x: 800, y: 520 }) fails Refusal.full
   for id in 1..24 { sheet.remove(id) }
   expect sheet.remove(24) fails Refusal.last_gauge
+}
+
+test "a sheet that the first version saved is read, and is saved in the same form" {
+  saved = [
+    `{"gauges":[{"id":1,"name":"Mandi","spot":{"x":704,"y":654},"entry":"4,1","is_on":true},`,
+    `{"id":7,"name":"Old Fort","spot":{"x":580,"y":660},"entry":"48.5","is_on":false}],`,
+    `"scale":{"normal":18.0,"large_deficient":60.0,"deficient":20.0,`,
+    `"excess":35.0,"large_excess":60.0}}`,
+  ].join("")
+  sheet = json.decode<Sheet>(saved)
+  expect sheet.gauges[1]
+    == Gauge { id: 7, name: "Old Fort", spot: Spot { x: 580, y: 660 }, entry: "48.5", is_on: false }
+  expect json.encode(sheet) == saved
 }

@@ -19,6 +19,8 @@ pub fn widest_gap(gauges: [Gauge]) -> Spot {
 }
 
 pub fn unused_name(gauges: [Gauge]) -> Name {
+  claim every gauge in gauges { not sheet.is_same_name(gauge.name, result) }
+
   var number = gauges.size + 1
   while gauges.any(gauge => sheet.is_same_name(gauge.name, "Gauge {number}")) { number += 1 }
   "Gauge {number}"
