@@ -1,7 +1,7 @@
 // The gauges that the page starts with, and some days of readings for them.
 import ./category
 import ./district { Spot }
-import ./sheet { Name, Sheet }
+import ./sheet { Gauge, Name, Sheet }
 
 // Eight of the twelve are in or near the town.
 const network: List<(Name, Spot)> = [
@@ -43,6 +43,12 @@ fn starting_gauges() -> Sheet {
 // The monitor's own gauges and thresholds are kept. One that she has moved or added gets the entry
 // of the starting gauge that's nearest to it.
 pub fn enter_day(edit target: Sheet, day: Day) {
+  claim target.scale == old target.scale and target.gauges.size == old target.gauges.size
+  claim every i, was in old target.gauges {
+    target.gauges[i]
+      == Gauge { ..was, entry: target.gauges[i].entry, is_on: target.gauges[i].is_on }
+  }
+
   entries = day.entries.split(',').list()
   for gauge in copy target.gauges {
     nearest = List

@@ -29,6 +29,15 @@ pub fn Draft.of(scale: Scale) -> Draft {
 }
 
 pub fn Draft.to_scale(self) -> Scale {
+  // Each figure is the one that she typed in its own field.
+  claim if succeeds {
+    rain.read(@normal) == result.normal
+      and Percent.read(@large_deficient.trim()) == result.large_deficient
+      and Percent.read(@deficient.trim()) == result.deficient
+      and Percent.read(@excess.trim()) == result.excess
+      and Percent.read(@large_excess.trim()) == result.large_excess
+  }
+
   normal = Normal.of(rain.read(@normal) else fail Problem.normal) else fail Problem.normal
   large_deficient = shortfall(@large_deficient) else fail Problem.shortfall
   deficient = shortfall(@deficient) else fail Problem.shortfall

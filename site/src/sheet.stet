@@ -93,16 +93,33 @@ pub fn Sheet.stations(self) -> List<Station> {
   @gauges.map(gauge => Station { spot: gauge.spot, rain: gauge.rain() })
 }
 
-pub fn Sheet.index_of(self, id: Int) -> Size? { @gauges.find_where(gauge => gauge.id == id) }
+pub fn Sheet.index_of(self, id: Int) -> Size? {
+  claim if result is some(index) { index < @gauges.size }
+  claim every i, gauge in @gauges { (result == i) == (gauge.id == id) }
+
+  @gauges.find_where(gauge => gauge.id == id)
+}
+
+spec fn Sheet.has(self, id: Int) -> Bool { @gauges.any(gauge => gauge.id == id) }
 
 // Entering something switches the gauge back on.
 pub fn Sheet.enter(edit self, id: Int, entry: Str) {
+  claim @scale == old @scale and @gauges.size == old @gauges.size
+  claim every i, was in old @gauges {
+    @gauges[i] == if was.id == id { Gauge { ..was, entry, is_on: true } } else { was }
+  }
+
   index = @index_of(id) else return
   @gauges[index].entry = entry
   @gauges[index].is_on = true
 }
 
 pub fn Sheet.switch(edit self, id: Int, is_on: Bool) {
+  claim @scale == old @scale and @gauges.size == old @gauges.size
+  claim every i, was in old @gauges {
+    @gauges[i] == if was.id == id { Gauge { ..was, is_on } } else { was }
+  }
+
   index = @index_of(id) else return
   @gauges[index].is_on = is_on
 }
@@ -110,6 +127,8 @@ pub fn Sheet.switch(edit self, id: Int, is_on: Bool) {
 // Starts a new day, on which nothing has been heard from any gauge.
 pub fn Sheet.clear_readings(edit self) {
   claim every gauge in @gauges { gauge.entry.is_empty() }
+  claim @scale == old @scale and @gauges.size == old @gauges.size
+  claim every i, was in old @gauges { @gauges[i] == Gauge { ..was, entry: "", is_on: true } }
 
   for edit gauge in @gauges {
     gauge.entry = ""
@@ -121,6 +140,11 @@ pub fn Sheet.clear_readings(edit self) {
 pub fn Sheet.add(edit self, name: Name, spot: Spot) -> Int {
   claim @gauges
     == if succeeds { old @gauges + [Gauge { id: result, name, spot }] } else { old @gauges }
+  claim @scale == old @scale
+  claim succeeds
+    == (old @gauges.size < max_gauges and district.contains(spot) and every other in old @gauges {
+      are_apart(other.spot, spot) and not is_same_name(other.name, name)
+    })
 
   if @gauges.size == max_gauges { fail Refusal.full }
   if not district.contains(spot) { fail Refusal.outside }
@@ -134,6 +158,16 @@ pub fn Sheet.add(edit self, name: Name, spot: Spot) -> Int {
 
 pub fn Sheet.move(edit self, id: Int, spot: Spot) {
   claim if fails { identical(self, old self) }
+  claim @scale == old @scale and @gauges.size == old @gauges.size
+  claim every i, was in old @gauges {
+    @gauges[i] == if succeeds and was.id == id { Gauge { ..was, spot } } else { was }
+  }
+
+  claim if old @has(id) {
+    succeeds
+      == (district.contains(spot)
+        and every other in old @gauges { other.id == id or are_apart(other.spot, spot) })
+  }
 
   index = @index_of(id) else return
   if not district.contains(spot) { fail Refusal.outside }
@@ -145,6 +179,19 @@ pub fn Sheet.move(edit self, id: Int, spot: Spot) {
 }
 
 pub fn Sheet.rename(edit self, id: Int, typed: Str) {
+  spec wanted = unicode.trim(typed)
+  claim @scale == old @scale and @gauges.size == old @gauges.size
+  claim every i, was in old @gauges {
+    @gauges[i] == Gauge { ..was, name: @gauges[i].name }
+      and @gauges[i].name == if succeeds and was.id == id { wanted } else { was.name }
+  }
+
+  claim if old @has(id) {
+    succeeds
+      == (Name.of(wanted) is not none
+        and every other in old @gauges { other.id == id or not is_same_name(other.name, wanted) })
+  }
+
   index = @index_of(id) else return
   name = Name.of(unicode.trim(typed)) else fail Refusal.bad_name
   if @gauges.any(other => other.id != id and is_same_name(other.name, name)) {
@@ -162,6 +209,10 @@ pub fn is_same_name(a: Str, b: Str) -> Bool {
 }
 
 pub fn Sheet.remove(edit self, id: Int) {
+  claim @scale == old @scale
+  claim @gauges == if fails { old @gauges } else { (old @gauges).filter(gauge => gauge.id != id) }
+  claim fails == (old @gauges.size == 1 and old @has(id))
+
   index = @index_of(id) else return
   if @gauges.size == 1 { fail Refusal.last_gauge }
   _ = @gauges.remove(index)
