@@ -37,17 +37,12 @@ pub fn enter(id: Int, entry: Str) {
 }
 
 pub fn paste(id: Int, rows: List<List<Text>>) {
-  first = @sheet.index_of(id) else return
-  entries = pasting.entries(rows, @gauges, first) catch mismatch {
+  filled = logbook.change(it => pasting.paste(edit it, id, rows)) catch mismatch {
     toasts.show("Nothing was pasted. {mismatch.message()}", kind: :warning)
     return
   }
 
-  logbook.change(it => {
-    for entry in entries { it.enter(entry.id, entry.text) }
-  })
-
-  toasts.show("Pasted into {entries.size.with_noun("gauge", "gauges")}.")
+  toasts.show("Pasted into {filled.with_noun("gauge", "gauges")}.")
 }
 
 pub fn switch(id: Int, is_on: Bool) {

@@ -17,13 +17,17 @@ pub live sheet = @store.value
 pub live can_undo = @history.can_undo()
 pub live can_redo = @history.can_redo()
 
-pub fn change<E>(make_change: pure fn(edit Sheet) fails E, part_of: Burst? = none) fails E {
+pub fn change<R: Owned, E>(
+  make_change: pure fn(edit Sheet) -> R fails E,
+  part_of: Burst? = none,
+) -> R fails E {
   @store.read_again()
   before = copy @sheet
-  @store.change(make_change)
-  if @sheet == before { return }
+  outcome = @store.change(make_change)
+  if @sheet == before { return outcome }
   if part_of is none or part_of != @burst { @history.record(before) }
   @burst = part_of
+  outcome
 }
 
 pub fn end_burst() { @burst = none }

@@ -19,6 +19,15 @@ test "named readings go to their gauges, in any order" {
   expect on_map(tab) == "64.2 2.0 ? 37.6 33.4 29.8 26.0 31.5 ? 6.4 0.0 1.0"
 }
 
+test "a paste switches on the gauges that it fills, and no others" {
+  tab = open_tab("/")
+  tab.click("Mandi is on")
+  tab.click("Barrage is on")
+  tab.paste("Rain at Old Fort", each("1\n2", "Mandi\t2\nOld Fort\t1"))
+  expect on_map(tab) == "64.2 1.0 2.0 37.6 ? 29.8 26.0 31.5 ? 6.4 0.0 9.2"
+  expect tab.has_text(css(".toasts"), "Pasted into 2 gauges.")
+}
+
 test "a single number is pasted as usual" {
   tab = open_tab("/")
   tab.paste("Rain at Ghat Top", "7.5")
