@@ -15,6 +15,20 @@ pub data Band { category: Category, from: Rain, to: Rain } where from <= to
 
 pub fn Band.has(self, depth: Rain) -> Bool { @from <= depth <= @to }
 
+// They run from no rain to the most with no gap, and each has a wetter category than the last.
+pub spec fn are_in_order(bands: [Band]) -> Bool {
+  bands.size > 0
+    and bands[0].from == 0
+    and bands[bands.size - 1].to == rain.most
+    and (every i in 1..bands.size { bands[i].from.units == bands[i - 1].to.units + 1 })
+    and every later in 0..bands.size {
+      every earlier in 0..later {
+        bands[earlier].to < bands[later].from
+          and Int(bands[earlier].category) < Int(bands[later].category)
+      }
+    }
+}
+
 // The district's average as a line in one gauge's reading. It starts at `if_dry`, and each tenth of
 // a millimeter adds the gauge's area to the total.
 pub data Line { if_dry: Average, area: Size }
@@ -27,7 +41,7 @@ pub fn Line.at(self, depth: Rain) -> Average {
 // `reporting` is the day with the gauge back on the map, and `bands` covers every reading.
 pub data Outlook { reporting: Survey, line: Line, bands: List<Band> }
 
-fn with_reading(stations: [Station], index: Size, depth: Rain) -> List<Station> {
+pub fn with_reading(stations: [Station], index: Size, depth: Rain) -> List<Station> {
   proved require index < stations.size
   claim result.size == stations.size
   claim every i, station in stations {
@@ -41,7 +55,7 @@ fn with_reading(stations: [Station], index: Size, depth: Rain) -> List<Station> 
 
 // The district's average if the gauge at `index` reported `depth`, and the others stayed as they
 // are.
-fn average_with(stations: [Station], index: Size, depth: Rain) -> Average {
+pub fn average_with(stations: [Station], index: Size, depth: Rain) -> Average {
   proved require index < stations.size
 
   (survey.survey(with_reading(stations, index, depth)) else never).weighted
@@ -64,10 +78,25 @@ pub fn outlook(stations: [Station], index: Size, scale: Scale) -> Outlook {
     }
   }
 
+  claim are_in_order(result.bands)
+
+  // The land that's hatched, and the share that the gauge would speak for, are those that it gets
+  // by reporting, whatever it reads.
+  claim every depth: Rain {
+    survey.survey(with_reading(stations, index, depth)) is some(day)
+      and result.reporting.patches == day.patches
+      and result.reporting.shares == day.shares
+  }
+
   reporting = survey.survey(with_reading(stations, index, 0)) else never
   line = Line { if_dry: reporting.weighted, area: reporting.patches.areas[index] }
   prove every depth: Rain { line.at(depth) == average_with(stations, index, depth) } by {
     is_straight_line(stations, index, line, depth)
+  }
+
+  prove every depth: Rain {
+    survey.sites_of(with_reading(stations, index, depth))
+      == survey.sites_of(with_reading(stations, index, 0))
   }
 
   Outlook { reporting, line, bands: solve(line, scale) }
@@ -99,11 +128,7 @@ fn solve(line: Line, scale: Scale) -> List<Band> {
     }
   }
 
-  // The bands are in order, and the category changes from each to the next.
-  claim every i in 1..result.size {
-    result[i].from.units == result[i - 1].to.units + 1
-      and result[i].category != result[i - 1].category
-  }
+  claim are_in_order(result)
 
   var bands = List<Band>(), next = 0
   while next <= most_tenths {

@@ -8,6 +8,13 @@ pub data Silence { gauge: Gauge, index: Size, outlook: Outlook }
 pub fn find_silences(sheet: Sheet) -> List<Silence> {
   claim result.map(silence => silence.gauge) == sheet.gauges.filter(gauge => gauge.rain() is none)
 
+  // Each outlook is that gauge's own, under the monitor's scale.
+  claim every silence in result {
+    silence.index < sheet.gauges.size
+      and sheet.gauges[silence.index] == silence.gauge
+      and silence.outlook == outlook.outlook(sheet.stations(), silence.index, sheet.scale)
+  }
+
   stations = sheet.stations()
   var found = List<Silence>()
   for index, gauge in sheet.gauges {
