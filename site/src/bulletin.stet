@@ -1,14 +1,14 @@
 // The day's results as plain text, to send to someone.
 import ./district
+import ./report { Silence }
 import ./sheet as sheets { Sheet }
-import ./silence as silences
 import ./survey { Survey }
 import ./words
 
 pub fn write(sheet: Sheet) -> Text {
-  day = survey.survey(sheet.stations())
-    else return "{district.name} district: no gauge has reported."
-  (summary(sheet, day) + [""] + gauge_lines(sheet, day)).join("\n")
+  worked_out = report.of_sheet(sheet)
+  day = worked_out.day else return "{district.name} district: no gauge has reported."
+  (summary(sheet, day) + [""] + gauge_lines(sheet, day, worked_out.silences)).join("\n")
 }
 
 fn summary(sheet: Sheet, day: Survey) -> List<Text> {
@@ -22,7 +22,7 @@ fn summary(sheet: Sheet, day: Survey) -> List<Text> {
   lines
 }
 
-fn gauge_lines(sheet: Sheet, day: Survey) -> List<Text> {
+fn gauge_lines(sheet: Sheet, day: Survey, silences: [Silence]) -> List<Text> {
   var lines = List<Text>()
   for i, gauge in sheet.gauges {
     if gauge.rain() is some(depth) {
@@ -30,9 +30,8 @@ fn gauge_lines(sheet: Sheet, day: Survey) -> List<Text> {
     }
   }
 
-  for silence in silences.find_silences(sheet) {
-    tipping = words.tipping(silence.outlook.bands, sheet.scale.judge(day.weighted))
-    lines.push("{silence.gauge.name}: silent. {tipping}")
+  for silence in silences {
+    lines.push("{silence.gauge.name}: silent. {words.tipping(silence.tipping)}")
   }
 
   lines

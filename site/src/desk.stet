@@ -5,10 +5,9 @@ import ./district { Spot }
 import ./examples
 import ./logbook
 import ./pasting
+import ./report
 import ./sheet as sheets { Sheet }
-import ./silence
 import ./siting
-import ./survey
 
 // The id of the gauge that the monitor is looking at.
 pub var selected: Int? = none
@@ -18,8 +17,10 @@ var held: (Int, Spot)? = none
 
 pub live sheet = with_move(logbook.sheet, @held) else logbook.sheet
 pub live gauges = @sheet.gauges
-pub live day = survey.survey(@sheet.stations())
-pub live silences = silence.find_silences(@sheet)
+live worked_out = report.of_sheet(@sheet)
+pub live day = @worked_out.day
+pub live now = @worked_out.category
+pub live silences = @worked_out.silences
 
 // The silent gauge that's shown in full, which is the first unless another is selected.
 pub live featured = @silences.first_where(it => it.gauge.id == @selected) else @silences.first()

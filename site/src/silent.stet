@@ -2,10 +2,8 @@
 import ./desk
 import ./outlook { Band, Outlook }
 import ./rain { Rain }
-import ./silence as silences { Silence }
+import ./report { Silence }
 import ./words
-
-live now = desk.day.map(day => desk.sheet.scale.judge(day.weighted))
 
 pub view SilentGauges() {
   <section class="panel silent-gauges" aria-labelledby="silent-title">
@@ -36,13 +34,13 @@ view SilentGauge(silence: Silence) {
       <b>{silence.gauge.name}</b>
       <small>"would speak for {silence.outlook.reporting.shares[silence.index]}%"</small>
     </button>
-    <p class="tipping">{words.tipping(silence.outlook.bands, @now)}</p>
+    <p class="tipping">{words.tipping(silence.tipping)}</p>
     if is_open {
       <ul>
         for band in silence.outlook.bands key band.category {
           <li data-category={band.category}>
             <span>
-              {band.category.label} if band.category == @now { <small>" as now"</small> }
+              {band.category.label} if band.category == desk.now { <small>" as now"</small> }
             </span>
             <span>{words.range(band)}</span>
           </li>
@@ -88,7 +86,7 @@ view Trial(name: Str, outlook: Outlook) {
 
 // The slider starts on the first reading that would raise the category.
 fn first_rise(bands: [Band]) -> Rain {
-  bands.first_where(band => @now is some(category) and Int(band.category) > Int(category))?.from
+  bands.first_where(band => desk.now is some(category) and Int(band.category) > Int(category))?.from
     else 0
 }
 

@@ -2,6 +2,7 @@
 import ./category { Category, Scale }
 import ./outlook { Band }
 import ./rain { Average, Percent }
+import ./tipping as tippings { Tipping, Turn }
 
 pub fn signed(percent: Percent) -> Text {
   if percent > 0 { "+{percent}%" } else if percent < 0 { "−{-percent}%" } else { "0.0%" }
@@ -36,26 +37,19 @@ pub fn close_call(scale: Scale, average: Average) -> Text? {
   "A close call. The rounded figures suggest {other.label}, but the unrounded average is {actual.label}."
 }
 
-// Names the readings nearest to today's category, on either side, that would change it.
-pub fn tipping(bands: [Band], now: Category?) -> Text {
-  category = now else return "Its reading alone would set the category."
-  at = bands.find_where(band => band.category == category)
-    else return "Any reading would change the category."
-
-  var sentences = List<Text>()
-  if bands.get(at - 1) is some(drier) {
-    sentences.push("At {drier.to} mm, the district falls to {drier.category.label}.")
+pub fn tipping(points: Tipping) -> Text {
+  match points {
+    :decides_alone => "Its reading alone would set the category."
+    :any_reading => "Any reading would change the category."
+    :nearest(none, none) => "No reading up to {rain.most} mm would change the category."
+    :nearest(some(fall), none) => turn(fall, "falls")
+    :nearest(none, some(rise)) => turn(rise, "rises")
+    :nearest(some(fall), some(rise)) => "{turn(fall, "falls")} {turn(rise, "rises")}"
   }
+}
 
-  if bands.get(at + 1) is some(wetter) {
-    sentences.push("At {wetter.from} mm, the district rises to {wetter.category.label}.")
-  }
-
-  if sentences.is_empty() {
-    return "No reading up to {rain.most} mm would change the category."
-  }
-
-  sentences.join(" ")
+fn turn(point: Turn, verb: Str) -> Text {
+  "At {point.reading} mm, the district {verb} to {point.category.label}."
 }
 
 pub fn range(band: Band) -> Text {

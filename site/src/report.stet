@@ -1,0 +1,68 @@
+// Works out all that the page and the bulletin say about a sheet.
+import ./category { Category }
+import ./outlook { Outlook }
+import ./rain { Rain }
+import ./sheet as sheets { Gauge, Sheet }
+import ./survey { Survey }
+import ./tipping { Tipping }
+
+// A silent gauge, and what it could do. `index` is its position on the sheet.
+pub data Silence { gauge: Gauge, index: Size, outlook: Outlook, tipping: Tipping }
+
+// There's no `day` and no `category` until some gauge has reported.
+pub data Report { day: Survey?, category: Category?, silences: List<Silence> }
+
+pub fn of_sheet(sheet: Sheet) -> Report {
+  claim result.day == survey.survey(sheet.stations())
+  claim result.category == result.day.map(day => sheet.scale.judge(day.weighted))
+  claim are_silences_of(sheet, result.category, result.silences)
+
+  day = survey.survey(sheet.stations())
+  now = day.map(it => sheet.scale.judge(it.weighted))
+  Report { day, category: now, silences: find_silences(sheet, now) }
+}
+
+// Every silent gauge is listed, with its own outlook and tipping points, under the monitor's scale.
+spec fn are_silences_of(sheet: Sheet, now: Category?, silences: [Silence]) -> Bool {
+  silences.map(silence => silence.gauge) == sheet.gauges.filter(gauge => gauge.rain() is none)
+    and every silence in silences { is_own(sheet, now, silence) }
+}
+
+spec fn is_own(sheet: Sheet, now: Category?, silence: Silence) -> Bool {
+  (stations, index) = (sheet.stations(), silence.index)
+  index < sheet.gauges.size
+    and sheet.gauges[index] == silence.gauge
+    and silence.outlook == outlook.outlook(stations, index, sheet.scale)
+    and (every depth: Rain {
+      silence.outlook.line.at(depth) == outlook.average_with(stations, index, depth)
+    })
+    and tipping.is_true(silence.tipping, now, silence.outlook.line, sheet.scale)
+}
+
+fn find_silences(sheet: Sheet, now: Category?) -> List<Silence> {
+  claim are_silences_of(sheet, now, result)
+
+  var found = List<Silence>()
+  for index, gauge in sheet.gauges {
+    invariant every silence in found { is_own(sheet, now, silence) }
+
+    if gauge.rain() is none { found.push(silence_at(sheet, index, now)) }
+  }
+
+  found
+}
+
+fn silence_at(sheet: Sheet, index: Size, now: Category?) -> Silence {
+  proved require index < sheet.gauges.size
+  claim result.index == index and is_own(sheet, now, result)
+
+  stations = sheet.stations()
+  ahead = outlook.outlook(stations, index, sheet.scale)
+  proof tipping.finds_nearest(ahead.bands, now, ahead.line, sheet.scale)
+  Silence {
+    gauge: sheet.gauges[index],
+    index,
+    tipping: tipping.find(ahead.bands, now),
+    outlook: ahead,
+  }
+}
