@@ -97,12 +97,45 @@ pub fn Scale.departure(self, average: Average) -> Percent {
   Percent.units(if gap < 0 { -size } else { size })
 }
 
+// What a reader would say, from holding the figure that's shown against her thresholds.
+spec fn read_from_departure(scale: Scale, shown: Percent) -> Category {
+  if shown <= -100 { return :no_rain }
+  if shown.units <= -scale.large_deficient.units { return :large_deficient }
+  if shown.units <= -scale.deficient.units { return :deficient }
+  if shown < scale.excess { return :normal }
+  if shown < scale.large_excess { :excess } else { :large_excess }
+}
+
+spec fn read_from_depth(scale: Scale, shown: Mm) -> Category {
+  (depth, normal) = (1000 * shown.units, scale.normal.units)
+  if depth == 0 { return :no_rain }
+  if depth <= normal * (1000 - scale.large_deficient.units) { return :large_deficient }
+  if depth <= normal * (1000 - scale.deficient.units) { return :deficient }
+  if depth < normal * (1000 + scale.excess.units) { return :normal }
+  if depth < normal * (1000 + scale.large_excess.units) { :excess } else { :large_excess }
+}
+
 // Gives the category that a reader would wrongly work out from the rounded average or the rounded
 // departure, if either would mislead her.
 pub fn Scale.lookalike(self, average: Average) -> Category? {
-  by_depth = Average { total: average.rounded().units, weight: 1 }
-  by_departure = Average { total: @normal.units * (1000 + @departure(average).units), weight: 1000 }
-  [@judge(by_depth), @judge(by_departure)].first_where(other => other != @judge(average))
+  spec actual = @judge(average)
+  spec from_depth = read_from_depth(self, average.rounded())
+  spec from_departure = read_from_departure(self, @departure(average))
+
+  claim (result is none) == (from_depth == actual and from_departure == actual)
+  claim if result is some(other) {
+    other != actual and (other == from_depth or other == from_departure)
+  }
+
+  by_depth = @judge(Average { total: average.rounded().units, weight: 1 })
+  [by_depth, @judge_departure(@departure(average))].first_where(other => other != @judge(average))
+}
+
+fn Scale.judge_departure(self, shown: Percent) -> Category {
+  require shown >= -100
+  claim result == read_from_departure(self, shown)
+
+  @judge(Average { total: @normal.units * (1000 + shown.units), weight: 1000 })
 }
 
 pub proof fn more_rain_is_never_drier(scale: Scale, less: Average, more: Average) {

@@ -80,7 +80,7 @@ view Trial(name: Str, outlook: Outlook) {
   </div>
   <p class="outcome">
     "{@tried} mm would make the average {@average.rounded()} mm: "
-    <b>{desk.sheet.scale.judge(@average).label}</b>
+    <b>{words.verdict(desk.sheet.scale, @average)}</b>
   </p>
 }
 

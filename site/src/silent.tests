@@ -43,6 +43,13 @@ test "trying a reading leaves the day's figures alone" {
   expect weighted(tab)[0] == "18.5 mm" and tab.value("Rain at Ghat Top") == ""
 }
 
+test "a reading that's tried says so if its rounded average is misleading" {
+  tab = open_tab("/")
+  tab.type("Try a reading at Ghat Top", "28.2")
+  expect tab.texts(css(".outcome"))
+    == ["28.2 mm would make the average 21.6 mm: Normal before rounding"]
+}
+
 test "choosing another silent gauge opens it, and hatches its land" {
   tab = open_tab("/")
   tab.click("Collectorate is on")

@@ -38,7 +38,7 @@ view Figures(day: Survey, scale: Scale) {
     </div>
     <div class="simple">
       <Figure title="Simple average" average={day.simple} scale={scale}/>
-      <dd>"would say {scale.judge(day.simple).label}"</dd>
+      <dd>"would say {words.verdict(scale, day.simple)}"</dd>
     </div>
   </dl>
   if words.close_call(scale, day.weighted) is some(warning) { <p class="close-call">{warning}</p> }

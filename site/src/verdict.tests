@@ -36,6 +36,15 @@ test "the category follows the unrounded average, and the page says when that's 
   expect helpers.category(tab) == "Excess" and tab.count(css(".close-call")) == 0
 }
 
+test "the simple average says so too, if its rounded figures are misleading" {
+  // The twelve readings add up to 345.5 mm, and Large excess begins at 12 times 28.8, or 345.6.
+  tab = open_tab("/")
+  tab.type("Rain at Ghat Top", "17.9")
+  expect simple(tab) == ["28.8 mm", "+60.0% from normal", "would say Excess before rounding"]
+  tab.type("Rain at Ghat Top", "18")
+  expect simple(tab) == ["28.8 mm", "+60.0% from normal", "would say Large excess"]
+}
+
 test "a dry day and a day with no readings are told apart" {
   tab = open_tab("/")
   enter_everywhere(tab, "0")

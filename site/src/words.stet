@@ -32,9 +32,18 @@ fn depth_at(scale: Scale, departure: Percent) -> Text {
 
 // Explains a category that the rounded figures seem to contradict.
 pub fn close_call(scale: Scale, average: Average) -> Text? {
+  claim (result is none) == (scale.lookalike(average) is none)
+
   other = try scale.lookalike(average)
   actual = scale.judge(average)
   "A close call. The rounded figures suggest {other.label}, but the unrounded average is {actual.label}."
+}
+
+// For a category that's shown beside rounded figures, where there's no room to explain a close
+// call.
+pub fn verdict(scale: Scale, average: Average) -> Text {
+  label = scale.judge(average).label
+  if scale.lookalike(average) is none { label } else { "{label} before rounding" }
 }
 
 pub fn tipping(points: Tipping) -> Text {
