@@ -6,6 +6,9 @@ import ./survey { Survey }
 import ./words
 
 pub fn write(sheet: Sheet) -> Text {
+  claim never panics
+  claim terminates
+
   worked_out = report.of_sheet(sheet)
   day = worked_out.day else return "{district.name} district: no gauge has reported."
   (summary(sheet, day) + [""] + gauge_lines(sheet, day, worked_out.silences)).join("\n")
@@ -23,6 +26,8 @@ fn summary(sheet: Sheet, day: Survey) -> List<Text> {
 }
 
 fn gauge_lines(sheet: Sheet, day: Survey, silences: [Silence]) -> List<Text> {
+  proved require day.shares.size == sheet.gauges.size
+
   var lines = List<Text>()
   for i, gauge in sheet.gauges {
     if gauge.rain() is some(depth) {

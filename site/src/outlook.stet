@@ -31,8 +31,7 @@ pub spec fn are_in_order(bands: [Band]) -> Bool {
 
 // The district's average as a line in one gauge's reading. It starts at `if_dry`, and each tenth of
 // a millimeter adds the gauge's area to the total.
-pub data Line { if_dry: Average, area: Size }
-  where area <= if_dry.weight and if_dry.total <= most_tenths * if_dry.weight
+pub data Line { if_dry: Average, area: Size } where area <= if_dry.weight and if_dry.is_possible()
 
 pub fn Line.at(self, depth: Rain) -> Average {
   Average { total: @if_dry.total + @area * depth.units, weight: @if_dry.weight }
@@ -56,13 +55,17 @@ pub fn with_reading(stations: [Station], index: Size, depth: Rain) -> List<Stati
 // The district's average if the gauge at `index` reported `depth`, and the others stayed as they
 // are.
 pub fn average_with(stations: [Station], index: Size, depth: Rain) -> Average {
-  proved require index < stations.size
+  proved require index < stations.size <= rain.max_weight
+  claim never panics
+  claim terminates
 
   (survey.survey(with_reading(stations, index, depth)) else never).weighted
 }
 
 pub fn outlook(stations: [Station], index: Size, scale: Scale) -> Outlook {
-  proved require index < stations.size
+  proved require index < stations.size <= rain.max_weight
+  claim never panics
+  claim terminates
 
   claim every depth: Rain {
     result.line.at(depth) == average_with(stations, index, depth)
@@ -89,6 +92,9 @@ pub fn outlook(stations: [Station], index: Size, scale: Scale) -> Outlook {
   }
 
   reporting = survey.survey(with_reading(stations, index, 0)) else never
+  prove 0 <= reporting.patches.areas[index] <= reporting.patches.areas.sum()
+  prove reporting.weighted.weight == reporting.patches.areas.sum()
+  prove reporting.weighted.total <= most_tenths * reporting.weighted.weight
   line = Line { if_dry: reporting.weighted, area: reporting.patches.areas[index] }
   prove every depth: Rain { line.at(depth) == average_with(stations, index, depth) } by {
     is_straight_line(stations, index, line, depth)
@@ -103,7 +109,7 @@ pub fn outlook(stations: [Station], index: Size, scale: Scale) -> Outlook {
 }
 
 proof fn is_straight_line(stations: [Station], index: Size, line: Line, depth: Rain) {
-  require index < stations.size
+  require index < stations.size <= rain.max_weight
   require survey.survey(with_reading(stations, index, 0)) is some(day)
     and line.if_dry == day.weighted
     and line.area == day.patches.areas[index]

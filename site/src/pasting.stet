@@ -45,6 +45,9 @@ spec fn is_filled(now: Gauge, was: Gauge, text: Str) -> Bool {
 
 // Pastes into the field of the gauge with this id, and returns how many gauges were filled in.
 pub fn paste(edit sheet: Sheet, id: Int, rows: [List<Text>]) -> Int {
+  claim never panics
+  claim terminates
+
   // It's all or nothing, since half a paste would mix two days' readings.
   claim if fails or old sheet.index_of(id) is none { identical(sheet, old sheet) }
   claim sheet.scale == old sheet.scale and sheet.gauges.size == old sheet.gauges.size

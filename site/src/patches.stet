@@ -113,6 +113,8 @@ spec fn plots_of(owner: Int, strips: [Strip]) -> Int {
 
 pub fn divide(sites: [Spot?], land: [Span]) -> Patches {
   proved require has_any(sites) and land.size <= district.height
+  claim never panics
+  claim terminates
   claim result.rows.size == land.size and result.areas.size == sites.size
   claim every y in 0..land.size { is_divided(sites, y, land[y], result.rows[y]) }
   claim every i in 0..sites.size { result.areas[i] == result.rows.sum(row => plots_of(i, row)) }

@@ -26,6 +26,9 @@ pub fn read(entry: Str) -> Rain? {
 // only rounded to be shown.
 pub data Average { total: Int, weight: Int } where total >= 0 and 0 < weight <= max_weight
 
+// Readings can't average more than the most that one of them can be.
+pub fn Average.is_possible(self) -> Bool { @total <= most * 10 * @weight }
+
 pub fn Average.rounded(self) -> Mm {
   claim 2 * (result.units * @weight - @total).abs() <= @weight
 
@@ -34,6 +37,9 @@ pub fn Average.rounded(self) -> Mm {
 
 // This is for placing marks on a drawing.
 pub fn Average.to_float(self) -> F64 { F64(@total) / F64(@weight) / 10.0 }
+
+// Any reading that the page names can be typed in as it's written.
+pub proof fn reads_back(depth: Rain) { claim read("{depth}") == depth }
 
 test "a reading may be half typed, or have spaces round it" {
   expect read("12.5") == 12.5 and read(" 7 ") == 7.0

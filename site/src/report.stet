@@ -13,21 +13,20 @@ pub data Silence { gauge: Gauge, index: Size, outlook: Outlook, tipping: Tipping
 pub data Report { day: Survey?, category: Category?, silences: List<Silence> }
 
 pub fn of_sheet(sheet: Sheet) -> Report {
+  claim never panics
+  claim terminates
   claim result.day == survey.survey(sheet.stations())
   claim result.category == result.day.map(day => sheet.scale.judge(day.weighted))
-  claim are_silences_of(sheet, result.category, result.silences)
+  claim result.silences.map(silence => silence.gauge)
+    == sheet.gauges.filter(gauge => gauge.rain() is none)
+  claim every silence in result.silences { is_own(sheet, result.category, silence) }
 
   day = survey.survey(sheet.stations())
   now = day.map(it => sheet.scale.judge(it.weighted))
   Report { day, category: now, silences: find_silences(sheet, now) }
 }
 
-// Every silent gauge is listed, with its own outlook and tipping points, under the monitor's scale.
-spec fn are_silences_of(sheet: Sheet, now: Category?, silences: [Silence]) -> Bool {
-  silences.map(silence => silence.gauge) == sheet.gauges.filter(gauge => gauge.rain() is none)
-    and every silence in silences { is_own(sheet, now, silence) }
-}
-
+// The outlook and the tipping points are this gauge's own, under the monitor's scale.
 spec fn is_own(sheet: Sheet, now: Category?, silence: Silence) -> Bool {
   (stations, index) = (sheet.stations(), silence.index)
   index < sheet.gauges.size
@@ -40,7 +39,8 @@ spec fn is_own(sheet: Sheet, now: Category?, silence: Silence) -> Bool {
 }
 
 fn find_silences(sheet: Sheet, now: Category?) -> List<Silence> {
-  claim are_silences_of(sheet, now, result)
+  claim result.map(silence => silence.gauge) == sheet.gauges.filter(gauge => gauge.rain() is none)
+  claim every silence in result { is_own(sheet, now, silence) }
 
   var found = List<Silence>()
   for index, gauge in sheet.gauges {

@@ -9,6 +9,7 @@ pub data Station { spot: Spot, rain: Rain? }
 // `shares` has each gauge's part of the district as it's shown. The weighted average doesn't use
 // those rounded figures, but the areas themselves.
 pub data Survey { patches: Patches, shares: List<Percent>, weighted: Average, simple: Average }
+  where weighted.is_possible() and simple.is_possible()
 
 pub fn sites_of(stations: [Station]) -> List<Spot?> {
   claim result.size == stations.size
@@ -22,6 +23,8 @@ pub fn sites_of(stations: [Station]) -> List<Spot?> {
 // There's no survey of a day when every gauge is silent.
 pub fn survey(stations: [Station]) -> Survey? {
   require stations.size <= rain.max_weight
+  claim never panics
+  claim terminates
   claim (result is none) == stations.all(station => station.rain is none)
   claim if result is some(day) {
     day.patches == patches.divide(sites_of(stations), district.land)
@@ -66,7 +69,7 @@ pub fn weighted_average(stations: [Station], areas: [Int]) -> Average {
   }
 
   claim never panics
-  claim result.weight == areas.sum()
+  claim result.weight == areas.sum() and result.is_possible()
   claim result.total == range_list(0, areas.size).sum(i => volume(stations[i], areas[i]))
   claim is_among_readings(result, stations)
 
@@ -87,6 +90,7 @@ fn simple_average(stations: [Station]) -> Average {
   proved require stations.size <= rain.max_weight
   claim never panics
   claim result.weight == stations.count(station => station.rain is not none)
+    and result.is_possible()
   claim result.total == stations.sum(station => volume(station, 1))
   claim is_among_readings(result, stations)
 
