@@ -25,6 +25,8 @@ test "a gauge can't be moved out of the district, or on top of another" {
   var sheet = first_sheet()
   expect sheet.move(1, Spot { x: 0, y: 0 }) fails Refusal.outside
   expect sheet.move(1, Spot { x: 580, y: 679 }) fails Refusal.crowded
+  expect sheet.move(1, Spot { x: 594, y: 674 }) fails Refusal.crowded
+  sheet.move(1, Spot { x: 596, y: 672 })
   sheet.move(1, Spot { x: 580, y: 680 })
   sheet.move(1, Spot { x: 580, y: 681 })
   expect sheet.gauges[0].spot == Spot { x: 580, y: 681 }
