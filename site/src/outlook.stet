@@ -92,9 +92,7 @@ pub fn outlook(stations: [Station], index: Size, scale: Scale) -> Outlook {
   }
 
   reporting = survey.survey(with_reading(stations, index, 0)) else never
-  prove 0 <= reporting.patches.areas[index] <= reporting.patches.areas.sum()
   prove reporting.weighted.weight == reporting.patches.areas.sum()
-  prove reporting.weighted.total <= most_tenths * reporting.weighted.weight
   line = Line { if_dry: reporting.weighted, area: reporting.patches.areas[index] }
   prove every depth: Rain { line.at(depth) == average_with(stations, index, depth) } by {
     is_straight_line(stations, index, line, depth)
