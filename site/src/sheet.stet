@@ -43,7 +43,8 @@ pub data Unchecked { gauges: List<Gauge>, scale: Scale }
 pub Unchecked is Json
 pub Sheet is Json
 
-// A saved sheet is checked here, since a reader can't be left to compare names by itself.
+// A saved sheet is checked here, since the check that Stet would derive from the claims can't be
+// proved to compare names without a panic.
 pub Sheet is StandIn {
   fn stand_in(self) -> Unchecked { Unchecked { gauges: @gauges, scale: @scale } }
   fn from_stand_in(take saved: Unchecked) -> Sheet? { checked(saved.gauges, saved.scale) }
