@@ -58,4 +58,15 @@ pub proof fn finds_nearest(bands: [Band], now: Category?, line: Line, scale: Sca
   }
 
   claim is_true(find(bands, now), now, line, scale)
+
+  // Every reading is in some band, and the bands' order then compares it with today's.
+  prove every depth: Rain {
+    any i in 0..bands.size {
+      bands[i].has(depth) and bands[i].category == given(line, scale, depth)
+    }
+  }
+
+  prove every band in bands {
+    given(line, scale, band.from) == band.category and given(line, scale, band.to) == band.category
+  }
 }
