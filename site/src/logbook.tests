@@ -60,6 +60,15 @@ test "two tabs share the sheet, and neither can undo the other's work" {
   expect first.value("Rain at Barrage") == "33.4" and first.value("Rain at Mandi") == "12"
 }
 
+test "Undo in a tab that slept through another's work doesn't erase it" {
+  tab = open_tab("/")
+  tab.type("Rain at Mandi", "12")
+  saved = tab.stored(:local, "sheet") else panic("nothing was saved")
+  tab.store(:local, "sheet", saved.replace("33.4", "99.9"), is_heard: false)
+  tab.click("Undo")
+  expect tab.value("Rain at Barrage") == "99.9" and tab.is_disabled("Undo")
+}
+
 test "a saved sheet that breaks the rules isn't used" {
   (good, bad) = each(
     (`"normal":18.0`, `"normal":0`),

@@ -43,3 +43,14 @@ test "thresholds that cross are refused, and a dialog that's left changes nothin
   tab.click("Normal & thresholds")
   expect tab.value("Normal for the day") == "18.0" and tab.value("Deficient threshold") == "20"
 }
+
+test "saving a threshold keeps a normal that another tab set meanwhile" {
+  (first, second) = (open_thresholds(), open_thresholds())
+  first.type("Excess threshold", "30")
+  second.type("Normal for the day", "9")
+  second.click("Save")
+  expect first.value("Normal for the day") == "9.0" and first.value("Excess threshold") == "30"
+  first.click("Save")
+  expect second.texts(css(".against")) == ["against a normal of 9.0 mm"]
+  expect second.texts(css(".ruler b"))[2] == "+30%"
+}
