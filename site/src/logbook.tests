@@ -1,4 +1,6 @@
-import test_tabs { css, open_tab }
+import json
+import test_tabs { BrowserTab, css, open_tab }
+import ./district { Spot }
 import ./helpers { category, weighted }
 
 with test_tabs
@@ -67,6 +69,54 @@ test "Undo in a tab that slept through another's work doesn't erase it" {
   tab.store(:local, "sheet", saved.replace("33.4", "99.9"), is_heard: false)
   tab.click("Undo")
   expect tab.value("Rain at Barrage") == "99.9" and tab.is_disabled("Undo")
+}
+
+fn saved_sheet(tab: BrowserTab) -> Sheet {
+  json.decode<Sheet>(tab.stored(:local, "sheet") else panic("nothing was saved"))
+}
+
+type Control = reading | paste | switch | pin | name | add | remove | threshold | undo | redo
+
+test "whichever control is used, what another tab has just saved is kept" {
+  (control, is_heard) = (each(Control.all), each(true, false))
+  tab = open_tab("/")
+  tab.type("Rain at College", "1")
+  tab.type("Rain at Mandi", "2")
+  tab.click("Undo")
+  if control == :threshold { tab.click("Normal & thresholds") }
+
+  // The other tab changes each kind of thing that a sheet holds.
+  var theirs = saved_sheet(tab)
+  theirs.enter(1, "99.9")
+  theirs.switch(1, false)
+  theirs.rename(1, "Kacheri")
+  theirs.move(1, Spot { x: 650, y: 770 })
+  theirs.scale.normal = 9
+  theirs.scale.deficient = 25
+  tab.store(:local, "sheet", json.encode(theirs), is_heard: is_heard)
+
+  match control {
+    :reading => tab.type("Rain at Mandi", "3")
+    :paste => tab.paste("Rain at Mandi", "3\n4")
+    :switch => tab.click("Mandi is on")
+    :pin => tab.press_in("Mandi on the map", "up")
+    :name => {
+      tab.type("Gauge's name", "Bazaar")
+      tab.press("enter")
+    }
+    :add => tab.click("Add a gauge")
+    :remove => tab.click("Remove Mandi")
+    :threshold => {
+      tab.type("Excess threshold", "30")
+      tab.click("Save")
+    }
+    :undo => if tab.is_enabled("Undo") { tab.click("Undo") }
+    :redo => if tab.is_enabled("Redo") { tab.click("Redo") }
+  }
+
+  now = saved_sheet(tab)
+  expect now.gauges[0] == theirs.gauges[0] and now.scale.normal == 9 and now.scale.deficient == 25
+  expect (now == theirs) == (control is :undo | :redo)
 }
 
 test "a saved sheet that breaks the rules isn't used" {
