@@ -17,11 +17,15 @@ pub live sheet = @store.value
 pub live can_undo = @history.can_undo()
 pub live can_redo = @history.can_redo()
 
+// A tab that the browser has put to sleep doesn't hear of other tabs' saves. So this comes before
+// anything that writes to the sheet, or decides what to write.
+pub fn catch_up() { @store.read_again() }
+
 pub fn change<R: Owned, E>(
   make_change: pure fn(edit Sheet) -> R fails E,
   part_of: Burst? = none,
 ) -> R fails E {
-  @store.read_again()
+  catch_up()
   before = copy @sheet
   outcome = @store.change(make_change)
   if @sheet == before { return outcome }
@@ -33,12 +37,14 @@ pub fn change<R: Owned, E>(
 pub fn end_burst() { @burst = none }
 
 pub fn undo() {
+  catch_up()
   var earlier = copy @sheet
   if @history.undo(edit earlier) { @store.set(earlier) }
   end_burst()
 }
 
 pub fn redo() {
+  catch_up()
   var later = copy @sheet
   if @history.redo(edit later) { @store.set(later) }
   end_burst()

@@ -28,6 +28,21 @@ pub fn Draft.of(scale: Scale) -> Draft {
   }
 }
 
+// Keeps the fields that have been changed since `basis`, and takes the rest from `latest`.
+pub fn Draft.carried_over(self, basis: Draft, latest: Draft) -> Draft {
+  Draft {
+    normal: newer(@normal, basis.normal, latest.normal),
+    large_deficient: newer(@large_deficient, basis.large_deficient, latest.large_deficient),
+    deficient: newer(@deficient, basis.deficient, latest.deficient),
+    excess: newer(@excess, basis.excess, latest.excess),
+    large_excess: newer(@large_excess, basis.large_excess, latest.large_excess),
+  }
+}
+
+fn newer(typed: Str, basis: Str, latest: Str) -> Text {
+  if typed == basis { latest } else { typed }
+}
+
 pub fn Draft.to_scale(self) -> Scale {
   // Each figure is the one that she typed in its own field.
   claim if succeeds {
@@ -54,6 +69,19 @@ fn surplus(text: Str) -> Surplus? { Surplus.of(try Percent.read(text.trim())) }
 
 test "a draft that isn't touched gives its scale back" (scale: Scale) {
   expect Draft.of(scale).to_scale() == scale
+}
+
+test "each field follows the sheet unless it's been changed" (was: Scale, now: Scale) {
+  (basis, latest) = (Draft.of(was), Draft.of(now))
+  typed = Draft {
+    normal: "a",
+    large_deficient: "b",
+    deficient: "c",
+    excess: "d",
+    large_excess: "e",
+  }
+
+  expect basis.carried_over(basis, latest) == latest and typed.carried_over(basis, latest) == typed
 }
 
 test "each mistake has its own message" {

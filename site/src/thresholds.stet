@@ -2,16 +2,33 @@
 import widgets/dialog
 import ./category { Category, Scale }
 import ./desk
+import ./logbook
 import ./scale_draft { Draft }
 import ./words
 
 pub view Thresholds(on.close) {
+  var basis = Draft.of(desk.sheet.scale)
   var draft = Draft.of(desk.sheet.scale)
   var problem: Text? = none
 
   live scale = try_scale(@draft)
 
+  // Another tab may change the scale while this is open, and saving mustn't change it back.
+  fn follow_sheet() {
+    latest = Draft.of(desk.sheet.scale)
+    @draft = @draft.carried_over(@basis, latest)
+    @basis = latest
+  }
+
+  task keep_up {
+    restart on desk.sheet.scale
+
+    follow_sheet()
+  }
+
   fn save() {
+    logbook.catch_up()
+    follow_sheet()
     chosen = @draft.to_scale() catch mistake {
       @problem = mistake.message
       return
