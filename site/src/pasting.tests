@@ -34,6 +34,13 @@ test "a single number is pasted as usual" {
   expect tab.value("Rain at Ghat Top") == "7.5"
 }
 
+test "one cell replaces the reading that was there" {
+  tab = open_tab("/")
+  tab.type("Rain at Mandi", "12")
+  tab.paste("Rain at Mandi", "7.5\r\n")
+  expect tab.value("Rain at Mandi") == "7.5"
+}
+
 test "a paste that doesn't fit changes nothing" {
   (text, reason) = each(
     ("1\n2\n3", "room for 2 readings"),
