@@ -1,4 +1,5 @@
 import test_tabs { BrowserTab, css, open_tab }
+import ./rain { Rain }
 
 with test_tabs
 
@@ -39,6 +40,19 @@ test "one cell replaces the reading that was there" {
   tab.type("Rain at Mandi", "12")
   tab.paste("Rain at Mandi", "7.5\r\n")
   expect tab.value("Rain at Mandi") == "7.5"
+}
+
+test "a gauge reads just what its cell held, however long the column" (cells: [Rain?; 3]) {
+  (count, ending) = (each(1..=3), each("\n", "\r\n"))
+  tab = open_tab("/")
+  var expected = tab.texts(css(".pin b")), column = ""
+  for i, cell in cells[..count] {
+    column.add((cell.map(depth => "{depth}") else "") + ending)
+    expected[2 + i] = cell.map(depth => "{depth}") else "?"
+  }
+
+  tab.paste("Rain at Mandi", column)
+  expect tab.texts(css(".pin b")) == expected
 }
 
 test "a paste that doesn't fit changes nothing" {
