@@ -42,6 +42,12 @@ test "one cell replaces the reading that was there" {
   expect tab.value("Rain at Mandi") == "7.5"
 }
 
+test "a paste with no text leaves the reading alone" {
+  tab = open_tab("/")
+  tab.paste("Rain at Mandi", "", html: "<img>")
+  expect tab.value("Rain at Mandi") == "41.0"
+}
+
 test "a gauge reads just what its cell held, however long the column" (cells: [Rain?; 3]) {
   (count, ending) = (each(1..=3), each("\n", "\r\n"))
   tab = open_tab("/")

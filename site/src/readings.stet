@@ -109,12 +109,12 @@ view Entry(row: Row) {
   />
 }
 
-// A single cell is left to the browser, which pastes it at the caret.
+// Even a single cell replaces the entry. At the caret, its digits would join the old reading's.
 fn paste(id: Int, event: TextEvent) {
-  cells = clipboard_text.read(event.text)
-  if cells.sum(row => row.size) <= 1 { return }
   event.prevent_default()
-  desk.paste(id, cells)
+
+  // A copied picture has no text, and isn't a blank cell.
+  if not event.text.is_empty() { desk.paste(id, clipboard_text.read(event.text)) }
 }
 
 fn focus_neighbor(id: Int, step: Int) {
