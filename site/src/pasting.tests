@@ -1,5 +1,4 @@
 import test_tabs { BrowserTab, css, open_tab }
-import ./rain { Rain }
 
 with test_tabs
 
@@ -48,13 +47,15 @@ test "a paste with no text leaves the reading alone" {
   expect tab.value("Rain at Mandi") == "41.0"
 }
 
-test "a gauge reads just what its cell held, however long the column" (cells: [Rain?; 3]) {
-  (count, ending) = (each(1..=3), each("\n", "\r\n"))
+test "a gauge reads just what its cell held, however long the column" {
+  kinds = [("", "?"), ("0", "0.0"), ("7.5", "7.5"), ("NA", "?")]
+  (count, first, ending) = (each(1, 2, 10), each(0..kinds.size), each("\n", "\r\n"))
   tab = open_tab("/")
   var expected = tab.texts(css(".pin b")), column = ""
-  for i, cell in cells[..count] {
-    column.add((cell.map(depth => "{depth}") else "") + ending)
-    expected[2 + i] = cell.map(depth => "{depth}") else "?"
+  for i in 0..count {
+    (cell, shown) = kinds[(first + i) % kinds.size]
+    column.add(cell + ending)
+    expected[2 + i] = shown
   }
 
   tab.paste("Rain at Mandi", column)
