@@ -41,6 +41,12 @@ test "one cell replaces the reading that was there" {
   expect tab.value("Rain at Mandi") == "7.5"
 }
 
+test "the no-break spaces round a web page's cells aren't part of the reading" {
+  tab = open_tab("/")
+  tab.paste("Rain at Old Fort", each("\u{a0}1\n2\u{a0}", "Mandi\u{a0}\t2\u{a0}\nOld Fort\t\u{a0}1"))
+  expect on_map(tab).starts_with("64.2 1.0 2.0 37.6")
+}
+
 test "a paste with no text leaves the reading alone" {
   tab = open_tab("/")
   tab.paste("Rain at Mandi", "", html: "<img>")
