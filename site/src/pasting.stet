@@ -1,5 +1,6 @@
 // Reads cells that were copied from a spreadsheet: either a column of readings, which fills down
 // from one gauge, or a column of names beside a column of readings.
+import unicode
 import ./sheet as sheets { Gauge, Sheet }
 
 pub type Mismatch = shape | too_many(room: Int) | unknown(name: Text) | repeated(name: Text)
@@ -22,7 +23,7 @@ spec fn is_gap(row: [Text]) -> Bool {
 }
 
 spec fn is_for(row: [Text], gauge: Gauge) -> Bool {
-  row.size == 2 and not is_gap(row) and sheets.is_same_name(gauge.name, row[0].trim())
+  row.size == 2 and not is_gap(row) and sheets.is_same_name(gauge.name, unicode.trim(row[0]))
 }
 
 // Each row that isn't a gap is for some gauge, and no gauge has two.
@@ -56,7 +57,7 @@ pub fn paste(edit sheet: Sheet, id: Int, rows: [List<Text>]) -> Int {
   claim if is_column(rows) and old sheet.index_of(id) is some(top) {
     succeeds == (top + rows.size <= sheet.gauges.size) and every i, was in old sheet.gauges {
       if succeeds and top <= i < top + rows.size {
-        is_filled(sheet.gauges[i], was, rows[i - top][0].trim())
+        is_filled(sheet.gauges[i], was, unicode.trim(rows[i - top][0]))
       } else {
         sheet.gauges[i] == was
       }
@@ -67,7 +68,7 @@ pub fn paste(edit sheet: Sheet, id: Int, rows: [List<Text>]) -> Int {
   claim if not is_column(rows) and old sheet.index_of(id) is not none {
     succeeds == is_roll_call(rows, old sheet.gauges) and every i, was in old sheet.gauges {
       (every row in rows {
-        if succeeds and is_for(row, was) { is_filled(sheet.gauges[i], was, row[1].trim()) }
+        if succeeds and is_for(row, was) { is_filled(sheet.gauges[i], was, unicode.trim(row[1])) }
       }) and (sheet.gauges[i] == was or any row in rows { is_for(row, was) })
     }
   }
@@ -111,10 +112,10 @@ fn match_names(rows: [List<Text>], sheet: Sheet) -> List<Text?> {
 
     if row.all(cell => cell.is_blank()) { continue }
     [name, text] = row else fail Mismatch.shape
-    index = sheet.gauges.find_where(it => sheets.is_same_name(it.name, name.trim()))
+    index = sheet.gauges.find_where(it => sheets.is_same_name(it.name, unicode.trim(name)))
       else fail Mismatch.unknown(name)
     if entries[index] is not none { fail Mismatch.repeated(sheet.gauges[index].name) }
-    entries[index] = text.trim()
+    entries[index] = unicode.trim(text)
   }
 
   entries
@@ -123,7 +124,7 @@ fn match_names(rows: [List<Text>], sheet: Sheet) -> List<Text?> {
 spec fn are_matched(rows: [List<Text>], gauges: [Gauge], entries: [Text?]) -> Bool {
   entries.size == gauges.size and every i, gauge in gauges {
     (every row in rows {
-      if is_for(row, gauge) { entries[i] is some(text) and text == row[1].trim() }
+      if is_for(row, gauge) { entries[i] is some(text) and text == unicode.trim(row[1]) }
     }) and (entries[i] is none or any row in rows { is_for(row, gauge) })
   }
 }
@@ -132,7 +133,7 @@ spec fn are_matched(rows: [List<Text>], gauges: [Gauge], entries: [Text?]) -> Bo
 fn fill_down(rows: [List<Text>], count: Size, first: Size) -> List<Text?> {
   if rows.size > count - first { fail Mismatch.too_many(count - first) }
   List.filled_by(count, i => if first <= i < first + rows.size {
-    some(Text(rows[i - first][0].trim()))
+    some(Text(unicode.trim(rows[i - first][0])))
   } else {
     none
   })
