@@ -31,6 +31,14 @@ test "a reading is undone whole, and not a digit at a time" {
   expect tab.value("Rain at Ghat Top") == "40.0"
 }
 
+test "Ctrl+Z after a paste takes back the paste, and not a digit of some other reading" {
+  tab = open_tab("/")
+  tab.type("Rain at Salt Road", "55")
+  tab.paste("Rain at Collectorate", "1\n2")
+  tab.press("ctrl+z")
+  expect tab.value("Rain at Salt Road") == "55" and tab.value("Rain at Collectorate") == "64.2"
+}
+
 test "going back to a field is a new step" {
   tab = open_tab("/")
   tab.type("Rain at Mandi", "12")
