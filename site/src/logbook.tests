@@ -39,6 +39,27 @@ test "Ctrl+Z after a paste takes back the paste, and not a digit of some other r
   expect tab.value("Rain at Salt Road") == "55" and tab.value("Rain at Collectorate") == "64.2"
 }
 
+test "wherever the focus is, the keys undo and redo a whole step, or leave the readings alone" {
+  step = each("type", "paste", "clear")
+  place = each("Rain at Mandi", "Rain at Salt Road", "Mandi is on", "Gauge's name")
+  tab = open_tab("/")
+  tab.type("Rain at Salt Road", "55")
+  before = tab.texts(css(".pin b"))
+  match step {
+    "type" => tab.type("Rain at Mandi", "123")
+    "paste" => tab.paste("Rain at Mandi", "1\n2")
+    else => tab.click("Clear for a new day")
+  }
+
+  after = tab.texts(css(".pin b"))
+  tab.press_in(place, "ctrl+z")
+
+  // In the name's field, the keys are for the name.
+  expect tab.texts(css(".pin b")) == if place == "Gauge's name" { after } else { before }
+  tab.press("ctrl+shift+z")
+  expect tab.texts(css(".pin b")) == after
+}
+
 test "going back to a field is a new step" {
   tab = open_tab("/")
   tab.type("Rain at Mandi", "12")
