@@ -1,37 +1,20 @@
 // A rainfall calculator that weights each gauge by the land that's nearest to it.
 import icons { Icon }
 import widgets/dialog
-import widgets/shortcuts
 import widgets/toasts
 import widgets/tooltips
 import ./comparison { Comparison }
 import ./district
 import ./inspector { Inspector }
-import ./logbook
 import ./map { DistrictMap }
 import ./readings { Readings }
 import ./silent { SilentGauges }
 import ./toolbar { Toolbar }
+import ./undo_keys
 import ./verdict { Verdict }
 
-type Command = undo | redo
-
-const commands: List<shortcuts.Command<Command>> = [
-  shortcuts.Command { id: Command.undo, label: "Undo", keys: "mod+z" },
-  shortcuts.Command { id: Command.redo, label: "Redo", keys: "mod+shift+z" },
-]
-
-fn run(command: Command) {
-  match command {
-    :undo => logbook.undo()
-    :redo => logbook.redo()
-  }
-}
-
 view Page() {
-  var keys = shortcuts.Listener()
-
-  <div class="page" on.keydown={if @keys.press(event, commands) is some(command) { run(command) }}>
+  <div class="page" on.keydown={undo_keys.press(event)}>
     <header class="masthead">
       <hgroup>
         <h1><Icon name={icons.cloud_rain}/>"Rain Over the Whole District"</h1>

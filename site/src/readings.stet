@@ -7,6 +7,7 @@ import ./desk
 import ./logbook
 import ./rain { Percent }
 import ./sheet
+import ./undo_keys
 
 // A silent gauge has no `share`.
 data Row { id: Int, name: Text, entry: Text, is_on: Bool, is_mistake: Bool, share: Percent? }
@@ -100,9 +101,11 @@ view Entry(row: Row) {
     placeholder="–"
     value={row.entry}
     on.input={desk.enter(row.id, value)}
+    on.beforeinput={undo_keys.refuse_browser_undo(event)}
     on.paste={paste(row.id, event)}
     on.focus={desk.select(row.id)}
     on.blur={logbook.end_burst()}
+    on.keydown={undo_keys.press_in_reading(event)}
     on.keydown.enter={focus_neighbor(row.id, 1)}
     on.keydown.down.prevent={focus_neighbor(row.id, 1)}
     on.keydown.up.prevent={focus_neighbor(row.id, -1)}
