@@ -65,6 +65,14 @@ test "Enter and the arrows go from one reading to the next" {
   expect tab.is_focused("Rain at Old Fort")
 }
 
+test "a reading that's typed after Enter replaces the one that was there" {
+  tab = open_tab("/")
+  tab.type("Rain at Mandi", "12")
+  tab.press_in("Rain at Old Fort", "enter")
+  tab.press("5")
+  expect tab.value("Rain at Mandi") == "5"
+}
+
 test "the page fits a phone, a tablet and a laptop" {
   tab = open_tab("/")
   tab.type("Rain at Mandi", "oops")
