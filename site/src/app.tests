@@ -73,6 +73,23 @@ test "a reading that's typed after Enter replaces the one that was there" {
   expect tab.value("Rain at Mandi") == "5"
 }
 
+test "by whichever keys she goes through the readings, each holds just what she types there" {
+  (start, step, keys) = each(
+    (1, 1, "enter"),
+    (1, 1, "down"),
+    (1, 1, "tab tab"),
+    (12, -1, "up"),
+    (12, -1, "shift+tab shift+tab"),
+  )
+  tab = open_tab("/")
+  tab.focus(css("#reading-{start}"))
+  for count in 1..=9 {
+    for key in keys.words() { tab.press(key) }
+    tab.press("{count}")
+    expect tab.value(css("#reading-{start + step * count}")) == "{count}"
+  }
+}
+
 test "the page fits a phone, a tablet and a laptop" {
   tab = open_tab("/")
   tab.type("Rain at Mandi", "oops")
