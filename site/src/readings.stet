@@ -1,4 +1,5 @@
 // The table where the day's readings are entered, beside each gauge's share of the district.
+import browser
 import fields
 import icons { Icon }
 import extra/data_table
@@ -120,9 +121,14 @@ fn paste(id: Int, event: TextEvent) {
   if not event.text.is_empty() { desk.paste(id, clipboard_text.read(event.text)) }
 }
 
+// The old entry is selected, as it is after Tab, so that what's typed next replaces it.
 fn focus_neighbor(id: Int, step: Int) {
   index = desk.sheet.index_of(id) else return
-  if desk.gauges.get(index + step) is some(next) { Window.focus("reading-{next.id}") }
+  next = desk.gauges.get(index + step) else return
+  Window.focus("reading-{next.id}")
+  if document.get_element_by_id("reading-{next.id}")?.as<HTMLInputElement>() is some(field) {
+    field.select()
+  }
 }
 
 view Share(row: Row) {
