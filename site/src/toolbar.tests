@@ -35,6 +35,19 @@ test "an example keeps her own gauges and normal, and starting over asks before 
   expect tab.is_visible("11 of 12 reporting") and weighted(tab) == ["18.5 mm", "+2.6% from normal"]
 }
 
+test "an example asks before it replaces readings of her own" {
+  tab = open_tab("/")
+  tab.type("Rain at Mandi", "77")
+  choose(tab, "A close call")
+  expect tab.value(css("#reading-3")) == "77"
+  tab.click("Cancel")
+  tab.reload()
+  expect tab.value("Rain at Mandi") == "77"
+  choose(tab, "A close call")
+  tab.click("Replace them")
+  expect tab.value("Rain at Mandi") == "41.0"
+}
+
 test "the bulletin has the day's figures, and names the silent gauge" {
   tab = open_tab("/")
   tab.click("Copy bulletin")
