@@ -4,6 +4,7 @@ import widgets/dialog
 import widgets/toasts
 import widgets/tooltips
 import ./comparison { Comparison }
+import ./desk
 import ./district
 import ./inspector { Inspector }
 import ./map { DistrictMap }
@@ -12,6 +13,13 @@ import ./silent { SilentGauges }
 import ./toolbar { Toolbar }
 import ./undo_keys
 import ./verdict { Verdict }
+
+// An example never takes the place of her own work unless she has agreed.
+claim before desk.show_example(_) {
+  dialog.confirm returned true or desk.has_own_readings() returned false
+}
+
+claim before desk.start_over() { dialog.confirm returned true }
 
 view Page() {
   <div class="page" on.keydown={undo_keys.press(event)}>

@@ -55,6 +55,11 @@ pub fn set_scale(scale: Scale) { logbook.change(it => it.scale = scale) }
 
 pub fn clear_readings() { logbook.change(it => it.clear_readings()) }
 
+pub fn has_own_readings() -> Bool {
+  logbook.catch_up()
+  examples.has_own_readings(logbook.sheet)
+}
+
 pub fn show_example(day: examples.Day) { logbook.change(it => examples.enter_day(edit it, day)) }
 
 pub fn start_over() { logbook.change(it => it = examples.first_sheet()) }

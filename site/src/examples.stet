@@ -40,21 +40,36 @@ fn starting_gauges() -> Sheet {
   example
 }
 
-// The monitor's own gauges and thresholds are kept. One that she has moved or added gets the entry
-// of the starting gauge that's nearest to it.
+// A gauge that she has moved or added gets the entry of the starting gauge that's nearest to it.
+fn Day.entry_at(self, spot: Spot) -> Text {
+  nearest =
+    List.filled_by(network.size, i => i).min_by(i => network[i].1.squared_distance(spot)) else never
+  @entries.split(',').list()[nearest]
+}
+
+// Whether the sheet has entries that no example day could put back.
+pub fn has_own_readings(day_sheet: Sheet) -> Bool {
+  gauges = day_sheet.gauges
+  gauges.any(gauge => not gauge.entry.is_blank())
+    and Day.all.all(day => gauges.any(gauge => gauge.entry != day.entry_at(gauge.spot)))
+}
+
+// The monitor's own gauges and thresholds are kept.
 pub fn enter_day(edit target: Sheet, day: Day) {
   claim target.scale == old target.scale and target.gauges.size == old target.gauges.size
   claim every i, was in old target.gauges {
-    target.gauges[i]
-      == Gauge { ..was, entry: target.gauges[i].entry, is_on: target.gauges[i].is_on }
+    target.gauges[i] == Gauge { ..was, entry: day.entry_at(was.spot), is_on: true }
   }
 
-  entries = day.entries.split(',').list()
-  for gauge in copy target.gauges {
-    nearest = List
-        .filled_by(network.size, i => i)
-        .min_by(i => network[i].1.squared_distance(gauge.spot))
-      else never
-    target.enter(gauge.id, entries[nearest])
-  }
+  for gauge in copy target.gauges { target.enter(gauge.id, day.entry_at(gauge.spot)) }
+}
+
+test "a change to any one entry makes the readings her own" {
+  var changed = first_sheet()
+  enter_day(edit changed, each(Day.all))
+  expect not has_own_readings(changed)
+  changed.enter(each(1..=12), each("77", "oops"))
+  expect has_own_readings(changed)
+  changed.clear_readings()
+  expect not has_own_readings(changed)
 }
