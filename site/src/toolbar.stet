@@ -13,7 +13,7 @@ pub view Toolbar() {
     <menus.Menu>
       view label() { <Icon name={icons.cloud_sun_rain}/>"Example days" }
       for day in examples.Day.all {
-        <menus.MenuItem on.click={desk.show_example(day)}>{day.label}</menus.MenuItem>
+        <menus.MenuItem on.click={show_example(day)}>{day.label}</menus.MenuItem>
       }
       <hr/>
       <menus.MenuItem on.click={start_over()}>"Start over…"</menus.MenuItem>
@@ -38,6 +38,23 @@ pub view Toolbar() {
       <Icon name={icons.redo_2}/>
     </button>
   </div>
+}
+
+action show_example(day: examples.Day) {
+  skip if running
+
+  if desk.has_own_readings() {
+    detail = "The example's readings will take the place of the ones that you've entered."
+    is_agreed = await dialog.confirm(
+      "Replace your readings?",
+      detail: detail,
+      accept: "Replace them",
+      is_destructive: true,
+    )
+    if not is_agreed { return }
+  }
+
+  desk.show_example(day)
 }
 
 action start_over() {

@@ -27,6 +27,7 @@ test "an example keeps her own gauges and normal, and starting over asks before 
   tab.type("Normal for the day", "9")
   tab.click("Save")
   choose(tab, "A close call")
+  tab.click("Replace them")
   choose(tab, "Start over…")
   tab.click("Cancel")
   expect tab.is_visible("13 of 13 reporting") and tab.is_visible("against a normal of 9.0 mm")
