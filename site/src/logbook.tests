@@ -1,5 +1,5 @@
 import json
-import test_tabs { BrowserTab, css, open_tab }
+import test_tabs { BrowserTab, css, open_blank_tab, open_tab, wait }
 import ./district { Spot }
 import ./helpers { category, weighted }
 
@@ -161,6 +161,18 @@ test "a saved sheet that breaks the rules isn't used" {
   tab.store(:local, "sheet", saved.replace(good, bad))
   tab.reload()
   expect weighted(tab)[0] == "18.5 mm"
+}
+
+const warning = "couldn't be read"
+
+test "she's told when the example is shown in place of her sheet" {
+  tab = open_blank_tab()
+  tab.store(:local, "sheet", `{"gauges":[{"id":1,"name":"Man`)
+  tab.visit("/")
+  tab.type("Rain at Mandi", "12")
+  wait(1m)
+  expect tab.has_text(css("body"), warning)
+  expect tab.stored(:local, "sheet.unread") == `{"gauges":[{"id":1,"name":"Man`
 }
 
 test "the sums still work when the browser can't save" {
