@@ -148,6 +148,8 @@ test "whichever control is used, what another tab has just saved is kept" {
   expect (now == theirs) == (control is :undo | :redo)
 }
 
+const warning = "couldn't be read"
+
 test "a saved sheet that breaks the rules isn't used" {
   (good, bad) = each(
     (`"normal":18.0`, `"normal":0`),
@@ -160,10 +162,8 @@ test "a saved sheet that breaks the rules isn't used" {
   saved = tab.stored(:local, "sheet") else panic("nothing was saved")
   tab.store(:local, "sheet", saved.replace(good, bad))
   tab.reload()
-  expect weighted(tab)[0] == "18.5 mm"
+  expect weighted(tab)[0] == "18.5 mm" and tab.has_text(css("body"), warning)
 }
-
-const warning = "couldn't be read"
 
 test "she's told when the example is shown in place of her sheet" {
   tab = open_blank_tab()
@@ -173,6 +173,16 @@ test "she's told when the example is shown in place of her sheet" {
   wait(1m)
   expect tab.has_text(css("body"), warning)
   expect tab.stored(:local, "sheet.unread") == `{"gauges":[{"id":1,"name":"Man`
+}
+
+test "however much of a save is left, the page shows her sheet or says that it doesn't" {
+  (quarters, is_reloaded) = (each(0..=4), each(true, false))
+  tab = open_tab("/")
+  tab.type("Rain at Ghat Top", "40")
+  saved = tab.stored(:local, "sheet") else panic("nothing was saved")
+  tab.store(:local, "sheet", saved.first_bytes(saved.size * quarters / 4))
+  if is_reloaded { tab.reload() }
+  expect (tab.value("Rain at Ghat Top") == "40") != tab.has_text(css("body"), warning)
 }
 
 test "the sums still work when the browser can't save" {
