@@ -1,6 +1,7 @@
 // Keeps the sheet in the browser, along with the steps that can be undone.
 import storage
 import extra/undo { History }
+import widgets/toasts
 import ./examples
 import ./sheet as sheets { Sheet }
 
@@ -16,6 +17,17 @@ live store = storage.slot("sheet", examples.first_sheet(), on.outside_change: fo
 pub live sheet = @store.value
 pub live can_undo = @history.can_undo()
 pub live can_redo = @history.can_redo()
+
+// The example would otherwise pass for her own sheet. The warning stays until it's dismissed.
+task warn_if_unreadable {
+  run while @store.is_unreadable and @store.found is none
+
+  toasts.show(
+    "Your saved sheet couldn't be read. These gauges, readings and thresholds are only an example.",
+    kind: :error,
+    duration: 0s,
+  )
+}
 
 // A tab that the browser has put to sleep doesn't hear of other tabs' saves. So this comes before
 // anything that writes to the sheet, or decides what to write.
