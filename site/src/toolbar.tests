@@ -79,6 +79,22 @@ test "the bulletin explains a close call" {
   expect (tab.copied() else "").contains("suggest Excess, but the unrounded average is Normal")
 }
 
+test "the bulletin warns that two silent gauges could do what neither can alone" {
+  tab = open_tab("/")
+  tab.paste("Rain at Old Fort", "\n41\n37.6\n33.4\n29.8\n\n31.5\n30\n30\n30\n30")
+  tab.click("Copy bulletin")
+  expect category(tab) == "Large excess"
+  expect (tab.copied() else "").ends_with("""
+    Old Fort: silent. No reading up to 2000 mm would change the category.
+    Sugar Mill: silent. No reading up to 2000 mm would change the category.
+    Each answer supposes that the others stay silent.
+    """)
+
+  tab.type("Rain at Old Fort", "0")
+  tab.type("Rain at Sugar Mill", "0")
+  expect category(tab) == "Excess"
+}
+
 test "a bulletin with no readings claims no rain figure" {
   tab = open_tab("/")
   tab.click("Clear for a new day")
