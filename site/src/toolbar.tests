@@ -95,6 +95,19 @@ test "the bulletin warns that two silent gauges could do what neither can alone"
   expect category(tab) == "Excess"
 }
 
+test "the bulletin says all that the page does of silent gauges and close calls" {
+  tab = open_tab("/")
+  choose(tab, each(examples.Day.all).label)
+  if each(false, true) { tab.click("Mandi is on") }
+  tab.click("Copy bulletin")
+  sent = tab.copied() else ""
+  for sentence in tab.texts(css(".tipping, .close-call, .silent-gauges:has(.silence) header p")) {
+    expect sent.contains(sentence)
+  }
+
+  expect sent.contains("others stay silent") == (tab.count(css(".silence")) > 1)
+}
+
 test "a bulletin with no readings claims no rain figure" {
   tab = open_tab("/")
   tab.click("Clear for a new day")
