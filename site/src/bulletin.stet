@@ -39,5 +39,6 @@ fn gauge_lines(sheet: Sheet, day: Survey, silences: [Silence]) -> List<Text> {
     lines.push("{silence.gauge.name}: silent. {words.tipping(silence.tipping)}")
   }
 
+  if words.proviso(silences.size) is some(proviso) { lines.push(proviso) }
   lines
 }

@@ -13,8 +13,8 @@ pub view SilentGauges() {
         <p>
           "Every gauge has reported. Switch one off, and its neighbors will share out its land."
         </p>
-      } else if desk.silences.size > 1 {
-        <p>"Each answer supposes that the others stay silent."</p>
+      } else if words.proviso(desk.silences.size) is some(proviso) {
+        <p>{proviso}</p>
       }
     </header>
     for silence in desk.silences key silence.gauge.id { <SilentGauge silence={silence}/> }

@@ -57,6 +57,11 @@ pub fn tipping(points: Tipping) -> Text {
   }
 }
 
+// Silent gauges may do together what none of them could alone.
+pub fn proviso(silent_count: Size) -> Text? {
+  if silent_count > 1 { "Each answer supposes that the others stay silent." } else { none }
+}
+
 fn turn(point: Turn, verb: Str) -> Text {
   "At {point.reading} mm, the district {verb} to {point.category.label}."
 }
