@@ -1,4 +1,4 @@
-import test_tabs { css, open_tab }
+import test_tabs { BrowserTab, css, open_tab }
 import ./helpers { shares, weighted }
 
 with test_tabs
@@ -56,4 +56,20 @@ test "there's a most and a fewest gauges" {
 
   tab.focus("Rain at Collectorate")
   expect tab.is_disabled("Remove Collectorate") and shares(tab) == ["100.0%"]
+}
+
+fn tab_to(tab: BrowserTab, target: Str) {
+  for _ in 0..80 {
+    if tab.is_focused(target) { return }
+    tab.press("tab")
+  }
+
+  panic("Tab never reaches {target}")
+}
+
+test "a gauge that's chosen with Enter is still chosen when Tab reaches its name" {
+  tab = open_tab("/")
+  tab.press_in("Mandi on the map", "enter")
+  tab_to(tab, "Gauge's name")
+  expect tab.value("Gauge's name") == "Mandi"
 }

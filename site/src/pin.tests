@@ -84,3 +84,9 @@ test "a touch that the browser takes away leaves the gauge where it was" {
   tab.cancel_touch()
   expect shares(tab) == before
 }
+
+test "with Shift, an arrow moves a gauge by one plot" {
+  tab = open_tab("/")
+  tab.press_in(dry_tank, "shift+down")
+  expect (tab.stored(:local, "sheet") else "").contains(`"x":750,"y":385`)
+}
