@@ -73,3 +73,19 @@ test "a gauge that's chosen with Enter is still chosen when Tab reaches its name
   tab_to(tab, "Gauge's name")
   expect tab.value("Gauge's name") == "Mandi"
 }
+
+test "any gauge can be renamed and removed with nothing but keys" {
+  set_time_limit(120s)
+  id = each(1..=12)
+  tab = open_tab("/")
+  var names = tab.texts(css(".name"))
+  tab_to(tab, css("#pin-{id}"))
+  tab.press("space")
+  tab_to(tab, "Gauge's name")
+  tab.press("x")
+  tab.press("tab")
+  names[id - 1] = "x"
+  expect tab.texts(css(".name")) == names
+  tab.press("enter")
+  expect tab.texts(css(".name")) == names.filter(name => name != "x")
+}
