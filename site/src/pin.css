@@ -40,8 +40,11 @@ span {
 }
 .silent b { border-style: dashed; border-color: var(--silent); color: var(--silent) }
 .pin[aria-pressed="true"] { z-index: 1 }
+.pin:focus-visible { z-index: 2 }
 .pin[aria-pressed="true"] b { background: var(--ink); color: var(--panel) }
 .pin:active { cursor: grabbing }
 
 /* A small map has no room for the names of gauges that are close together, until it's zoomed. */
-@container (width < 28rem) { .crowded[aria-pressed="false"] span { display: none } }
+@container (width < 28rem) {
+  .crowded[aria-pressed="false"]:not(:focus-visible) span { display: none }
+}

@@ -1,4 +1,7 @@
 // A gauge on the map, which can be dragged, or moved with the arrow keys.
+//
+// A press or a move selects it. The focus doesn't, since Tab passes the other pins on its way to
+// the selected gauge's name.
 import page
 import ./desk
 import ./district { Spot }
@@ -8,8 +11,8 @@ import ./sheet { Gauge }
 // A press that strays less than this many pixels is a click, and leaves the gauge where it is.
 const slack = 4.0
 
-// An arrow key moves a gauge by half a kilometer.
-const step = district.plots_per_km / 2
+// An arrow key moves a gauge by half a kilometer, or with Shift by one plot.
+const stride = district.plots_per_km / 2
 
 // Where the gauge and the pointer were when the press began.
 data Grip { pointer: Int, spot: Spot, x: F64, y: F64, has_moved: Bool = false }
@@ -22,7 +25,7 @@ pub view Pin(gauge: Gauge, is_zoomed: Bool) {
     event.stop_propagation()
     if event.button != 0 or @grip is not none { return }
 
-    // The focus selects the gauge, once a field that was being typed in has kept its text.
+    // This has a name that was being typed kept, before another gauge is selected.
     Window.focus("pin-{gauge.id}")
     @grip = Grip { pointer: event.id, spot: gauge.spot, x: event.client_x, y: event.client_y }
   }
@@ -33,6 +36,7 @@ pub view Pin(gauge: Gauge, is_zoomed: Bool) {
     (dx, dy) = (event.client_x - start.x, event.client_y - start.y)
     if not start.has_moved and dx.hypot(dy) < slack { return }
     @grip = Grip { ..start, has_moved: true }
+    desk.select(gauge.id)
     if spot_after(start.spot, dx, dy) is some(spot) { desk.drag(gauge.id, spot) }
   }
 
@@ -52,6 +56,8 @@ pub view Pin(gauge: Gauge, is_zoomed: Bool) {
     event.prevent_default()
     event.stop_propagation()
     if @grip is not none { return }
+    step = if event.shift { 1 } else { stride }
+    desk.select(gauge.id)
     desk.nudge(
       gauge.id,
       district.pull_inside(gauge.spot.x + east * step, gauge.spot.y + south * step),
@@ -68,7 +74,6 @@ pub view Pin(gauge: Gauge, is_zoomed: Bool) {
     style.left="{100.0 * F64(gauge.spot.x) / F64(district.width)}%"
     style.top="{100.0 * F64(gauge.spot.y) / F64(district.height)}%"
     on.click={desk.select(gauge.id)}
-    on.focus={desk.select(gauge.id)}
     on.blur={logbook.end_burst()}
     on.pointerdown={grab(event)}
     on.pointermove={follow(event)}

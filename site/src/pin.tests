@@ -34,6 +34,7 @@ test "a dragged gauge follows the pointer, and the patches follow the gauge" {
   (before, (x, y)) = (shares(tab), middle(tab, dry_tank))
   pull(tab, dry_tank, -60.0, 40.0)
   expect is_near(middle(tab, dry_tank), (x - 60.0, y + 40.0)) and shares(tab) != before
+  expect tab.value("Gauge's name") == "Dry Tank"
   tab.pointer_up()
   tab.reload()
   expect is_near(middle(tab, dry_tank), (x - 60.0, y + 40.0))
@@ -89,4 +90,5 @@ test "with Shift, an arrow moves a gauge by one plot" {
   tab = open_tab("/")
   tab.press_in(dry_tank, "shift+down")
   expect (tab.stored(:local, "sheet") else "").contains(`"x":750,"y":385`)
+  expect tab.value("Gauge's name") == "Dry Tank"
 }
