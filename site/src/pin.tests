@@ -92,3 +92,26 @@ test "with Shift, an arrow moves a gauge by one plot" {
   expect (tab.stored(:local, "sheet") else "").contains(`"x":750,"y":385`)
   expect tab.value("Gauge's name") == "Dry Tank"
 }
+
+test "a drag is forgotten if its gauge goes" {
+  tab = open_tab("/")
+  tab.click("Add a gauge")
+  start = middle(tab, "Gauge 13 on the map")
+  pull(tab, "Gauge 13 on the map", 40.0, 10.0)
+  tab.press("ctrl+z")
+  tab.pointer_up()
+  tab.click("Add a gauge")
+  expect is_near(middle(tab, "Gauge 13 on the map"), start)
+}
+
+test "a second finger on another gauge doesn't lose the first one's move" {
+  tab = open_tab("/")
+  ((x, y), other) = (middle(tab, dry_tank), middle(tab, "Salt Road on the map"))
+  tab.finger_down(css("body"), x, y)
+  tab.finger_move(css("body"), x - 40.0, y)
+  tab.finger_down(css("body"), other.0, other.1, finger: 2)
+  tab.finger_move(css("body"), other.0 + 40.0, other.1, finger: 2)
+  tab.finger_up()
+  tab.finger_up(finger: 2)
+  expect is_near(middle(tab, dry_tank), (x - 40.0, y))
+}
