@@ -115,3 +115,40 @@ test "a second finger on another gauge doesn't lose the first one's move" {
   tab.finger_up(finger: 2)
   expect is_near(middle(tab, dry_tank), (x - 40.0, y))
 }
+
+type Interruption = second_tap | second_drag | longer_drag | undo | removal_elsewhere
+
+test "whatever interrupts a drag, its move is kept if its gauge is, and what shows is saved" {
+  (interruption, added) = (each(Interruption.all), "Gauge 13 on the map")
+  tab = open_tab("/")
+  tab.type("Rain at Ghat Top", "40")
+  without = tab.stored(:local, "sheet")
+  tab.click("Add a gauge")
+  ((x, y), other) = (middle(tab, added), middle(tab, "Salt Road on the map"))
+  tab.finger_down(css("body"), x, y)
+  tab.finger_move(css("body"), x + 40.0, y)
+  match interruption {
+    :undo => tab.press("ctrl+z")
+    :removal_elsewhere => tab.store(:local, "sheet", without)
+    else => tab.finger_down(css("body"), other.0, other.1, finger: 2)
+  }
+
+  if interruption is :second_drag | :longer_drag {
+    tab.finger_move(css("body"), other.0 + 40.0, other.1, finger: 2)
+  }
+
+  if interruption is :second_tap | :second_drag { tab.finger_up(finger: 2) }
+  tab.finger_up()
+  if interruption == :longer_drag { tab.finger_up(finger: 2) }
+  is_gone = interruption is :undo | :removal_elsewhere
+  if is_gone { tab.click("Add a gauge") }
+  expect is_near(middle(tab, added), (if is_gone { x } else { x + 40.0 }, y))
+
+  // Nothing is left holding on, so the next drag works.
+  start = middle(tab, dry_tank)
+  pull(tab, dry_tank, 0.0, 30.0)
+  tab.pointer_up()
+  shown = shares(tab)
+  tab.reload()
+  expect shares(tab) == shown and is_near(middle(tab, dry_tank), (start.0, start.1 + 30.0))
+}
