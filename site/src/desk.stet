@@ -64,17 +64,33 @@ pub fn show_example(day: examples.Day) { logbook.change(it => examples.enter_day
 
 pub fn start_over() { logbook.change(it => it = examples.first_sheet()) }
 
-// A gauge that's dragged too near another waits at the last spot that was allowed.
+// One gauge is dragged at a time. If it comes too near another, it waits at the last spot that was
+// allowed.
 pub fn drag(id: Int, spot: Spot) {
-  if with_move(logbook.sheet, (id, spot)) is not none { @held = (id, spot) }
+  if @held is some((other, _)) and other != id { return }
+  if with_move(logbook.sheet, (id, spot)) is none { return }
+  @held = (id, spot)
+  @selected = id
 }
 
-pub fn drop() {
-  (id, spot) = @held.take() else return
+pub fn drop(id: Int) {
+  spot = let_go(id) else return
   logbook.change(it => it.move(id, spot)) catch refusal { explain(refusal) }
 }
 
-pub fn cancel_drag() { @held = none }
+pub fn cancel_drag(id: Int) { _ = let_go(id) }
+
+fn let_go(id: Int) -> Spot? {
+  if @held?.0 != id { return none }
+  @held.take()?.1
+}
+
+// Undo or another tab may remove the gauge, whose pin then never hears the pointer lift.
+task forget_drag {
+  run while @held is some((id, _)) and logbook.sheet.index_of(id) is none
+
+  @held = none
+}
 
 pub fn nudge(id: Int, spot: Spot) {
   logbook.change(it => it.move(id, spot), part_of: :nudging(id)) catch refusal { explain(refusal) }

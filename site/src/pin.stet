@@ -36,18 +36,17 @@ pub view Pin(gauge: Gauge, is_zoomed: Bool) {
     (dx, dy) = (event.client_x - start.x, event.client_y - start.y)
     if not start.has_moved and dx.hypot(dy) < slack { return }
     @grip = Grip { ..start, has_moved: true }
-    desk.select(gauge.id)
     if spot_after(start.spot, dx, dy) is some(spot) { desk.drag(gauge.id, spot) }
   }
 
   fn release(event: PointerEvent) {
     if @grip?.pointer != event.id { return }
     @grip = none
-    desk.drop()
+    desk.drop(gauge.id)
   }
 
   fn cancel() {
-    if @grip.take() is not none { desk.cancel_drag() }
+    if @grip.take() is not none { desk.cancel_drag(gauge.id) }
   }
 
   fn press(event: KeyEvent) {
