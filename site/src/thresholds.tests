@@ -54,3 +54,12 @@ test "saving a threshold keeps a normal that another tab set meanwhile" {
   expect second.texts(css(".against")) == ["against a normal of 9.0 mm"]
   expect second.texts(css(".ruler b"))[2] == "+30%"
 }
+
+test "a stray click beside the dialog doesn't throw away what's been typed" {
+  tab = open_thresholds()
+  tab.type("Normal for the day", "21")
+  tab.point_at(css("dialog"), -60.0, 20.0)
+  tab.pointer_down()
+  tab.pointer_up()
+  expect tab.is_visible("Save") and tab.value("Normal for the day") == "21"
+}
