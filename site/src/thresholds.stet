@@ -43,7 +43,7 @@ pub view Thresholds(on.close) {
     @problem = none
   }
 
-  <dialog.Dialog aria-label="Normal and thresholds" on.close={on.close()}>
+  <dialog.AlertDialog aria-label="Normal and thresholds" on.close={on.close()}>
     <form on.submit={save()} on.input={@problem = none}>
       <h2>"Normal and thresholds"</h2>
       <label>
@@ -65,7 +65,7 @@ pub view Thresholds(on.close) {
         <button class="primary">"Save"</button>
       </footer>
     </form>
-  </dialog.Dialog>
+  </dialog.AlertDialog>
 }
 
 fn try_scale(draft: Draft) -> Scale? {
