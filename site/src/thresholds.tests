@@ -63,3 +63,17 @@ test "a stray click beside the dialog doesn't throw away what's been typed" {
   tab.pointer_up()
   expect tab.is_visible("Save") and tab.value("Normal for the day") == "21"
 }
+
+test "a figure with two decimals is refused for that reason" {
+  (field, typed) = each(
+    ("Normal for the day", "18.25"),
+    ("Large excess threshold", "59.95"),
+    ("Excess threshold", "19.95"),
+    ("Deficient threshold", "19.95"),
+    ("Large deficient threshold", "59.95"),
+  )
+  tab = open_thresholds()
+  tab.type(field, typed)
+  tab.click("Save")
+  expect tab.has_text(role(:alert), "one decimal at most")
+}
