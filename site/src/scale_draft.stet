@@ -12,8 +12,8 @@ pub data Draft {
 
 pub table Problem | message: Str {
   normal          | "Normal rain has to be from 0.1 to 2000 mm, with one decimal at most."
-  shortfall       | "A threshold below normal has to be from 0.1 to 99.9%, with no sign."
-  surplus         | "A threshold above normal has to be from 0.1 to 1000%, with no sign."
+  shortfall       | "A threshold below normal has to be from 0.1 to 99.9%, with no sign and one decimal at most."
+  surplus         | "A threshold above normal has to be from 0.1 to 1000%, with no sign and one decimal at most."
   dry_order       | "Large deficient has to be further below normal than Deficient."
   wet_order       | "Large excess has to be further above normal than Excess."
 }
