@@ -43,6 +43,12 @@ fn newer(typed: Str, basis: Str, latest: Str) -> Text {
   if typed == basis { latest } else { typed }
 }
 
+spec fn are_in_order(nearer: Str, further: Str, most: Percent) -> Bool {
+  Percent.read(nearer.trim()) is some(near)
+    and Percent.read(further.trim()) is some(far)
+    and 0.1 <= near < far <= most
+}
+
 pub fn Draft.to_scale(self) -> Scale {
   // Each figure is the one that she typed in its own field.
   claim if succeeds {
@@ -52,6 +58,12 @@ pub fn Draft.to_scale(self) -> Scale {
       and Percent.read(@excess.trim()) == result.excess
       and Percent.read(@large_excess.trim()) == result.large_excess
   }
+
+  // Figures that are in range and in order are never refused.
+  claim succeeds
+    == ((rain.read(@normal) is some(depth) and depth > 0)
+      and are_in_order(@deficient, @large_deficient, 99.9)
+      and are_in_order(@excess, @large_excess, 1000))
 
   normal = Normal.of(rain.read(@normal) else fail Problem.normal) else fail Problem.normal
   large_deficient = shortfall(@large_deficient) else fail Problem.shortfall
