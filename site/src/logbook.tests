@@ -100,6 +100,17 @@ test "Undo in a tab that slept through another's work doesn't erase it" {
   expect tab.value("Rain at Barrage") == "99.9" and tab.is_disabled("Undo")
 }
 
+test "a tab that slept through another's work shows it on waking" {
+  tab = open_tab("/")
+  tab.type("Rain at Mandi", "12")
+  saved = tab.stored(:local, "sheet") else panic("nothing was saved")
+  tab.hide()
+  tab.store(:local, "sheet", saved.replace("33.4", "99.9"), is_heard: false)
+  tab.show()
+  tab.click("Copy bulletin")
+  expect (tab.copied() else "").contains("Barrage: 99.9 mm")
+}
+
 fn saved_sheet(tab: BrowserTab) -> Sheet {
   json.decode<Sheet>(tab.stored(:local, "sheet") else panic("nothing was saved"))
 }
