@@ -33,6 +33,13 @@ task warn_if_unreadable {
 // anything that writes to the sheet, or decides what to write.
 pub fn catch_up() { @store.read_again() }
 
+task catch_up_on_waking {
+  loop {
+    await Window.wait_for(["visibilitychange", "pageshow"])
+    catch_up()
+  }
+}
+
 pub fn change<R: Owned, E>(
   make_change: pure fn(edit Sheet) -> R fails E,
   part_of: Burst? = none,

@@ -202,4 +202,10 @@ test "the sums still work when the browser can't save" {
   tab.type("Rain at Ghat Top", "40")
   tab.type("Rain at Mandi", "41")
   expect weighted(tab)[0] == "23.5 mm"
+
+  // Reading the saved sheet again doesn't drop what couldn't be saved.
+  tab.hide()
+  tab.show()
+  tab.click("Undo")
+  expect tab.value("Rain at Mandi") == "41.0" and weighted(tab)[0] == "23.5 mm"
 }
