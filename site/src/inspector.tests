@@ -79,6 +79,7 @@ test "any gauge can be renamed and removed with nothing but keys" {
   id = each(1..=12)
   tab = open_tab("/")
   var names = tab.texts(css(".name"))
+  tab.focus("Add a gauge")
   tab_to(tab, css("#pin-{id}"))
   tab.press("space")
   tab_to(tab, "Gauge's name")
