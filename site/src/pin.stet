@@ -25,7 +25,7 @@ pub view Pin(gauge: Gauge, is_zoomed: Bool) {
     event.stop_propagation()
     if event.button != 0 or @grip is not none { return }
 
-    // This has a name that was being typed kept, before another gauge is selected.
+    // Taking the focus saves a name that's being typed, before this gauge is selected.
     Window.focus("pin-{gauge.id}")
     @grip = Grip { pointer: event.id, spot: gauge.spot, x: event.client_x, y: event.client_y }
   }

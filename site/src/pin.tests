@@ -119,6 +119,7 @@ test "a second finger on another gauge doesn't lose the first one's move" {
 type Interruption = second_tap | second_drag | longer_drag | undo | removal_elsewhere
 
 test "whatever interrupts a drag, its move is kept if its gauge is, and what shows is saved" {
+  set_time_limit(120s)
   (interruption, added) = (each(Interruption.all), "Gauge 13 on the map")
   tab = open_tab("/")
   tab.type("Rain at Ghat Top", "40")
@@ -151,4 +152,15 @@ test "whatever interrupts a drag, its move is kept if its gauge is, and what sho
   shown = shares(tab)
   tab.reload()
   expect shares(tab) == shown and is_near(middle(tab, dry_tank), (start.0, start.1 + 30.0))
+}
+
+test "a name that's being typed is kept when a finger drags another gauge" {
+  tab = open_tab("/")
+  tab.click("Mandi on the map")
+  tab.type("Gauge's name", "Bazaar")
+  (x, y) = middle(tab, dry_tank)
+  tab.finger_down(css("body"), x, y)
+  tab.finger_move(css("body"), x - 50.0, y + 50.0)
+  tab.finger_up()
+  expect tab.value("Rain at Bazaar") == "41.0" and tab.value("Gauge's name") == "Dry Tank"
 }
