@@ -41,3 +41,9 @@ pub fn simple(tab: BrowserTab) -> List<Text> { tab.texts(css(".simple dd")) }
 pub fn enter_everywhere(tab: BrowserTab, entry: Str) {
   for id in 1..=12 { tab.type(css("#reading-{id}"), entry) }
 }
+
+// Copies the bulletin, and returns its lines.
+pub fn bulletin(tab: BrowserTab) -> List<Text> {
+  tab.click("Copy bulletin")
+  (tab.copied() else panic("nothing was copied")).lines().map(line => Text(line))
+}
