@@ -47,3 +47,8 @@ pub fn bulletin(tab: BrowserTab) -> List<Text> {
   tab.click("Copy bulletin")
   (tab.copied() else panic("nothing was copied")).lines().map(line => Text(line))
 }
+
+pub fn choose(tab: BrowserTab, item: Str) {
+  tab.click("Example days")
+  tab.click(item)
+}

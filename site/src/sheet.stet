@@ -36,6 +36,12 @@ pub type Sheet { pub readonly gauges: List<Gauge>, pub scale: Scale }
   claim every i, a in @gauges {
     every j, b in @gauges { i == j or not is_same_name(a.name, b.name) }
   }
+  // Only its own switch turns a gauge on or off.
+  claim every method except [switch] {
+    every was in old @gauges {
+      every now in @gauges { now.id != was.id or now.is_on == was.is_on }
+    }
+  }
 
 // A sheet as it's saved, which may have been edited by hand.
 pub data Unchecked { gauges: List<Gauge>, scale: Scale }

@@ -1,12 +1,7 @@
-import test_tabs { BrowserTab, css, open_tab, role }
-import ./helpers { category, simple, weighted }
+import test_tabs { css, open_tab, role }
+import ./helpers { category, choose, simple, weighted }
 
 with test_tabs
-
-fn choose(tab: BrowserTab, item: Str) {
-  tab.click("Example days")
-  tab.click(item)
-}
 
 test "each example shows what its name says" {
   tab = open_tab("/")

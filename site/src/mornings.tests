@@ -1,0 +1,103 @@
+// Takes the steps of a morning in any order, and holds the page against a plain list of what each
+// gauge should have. The list follows the owner's words, and shares no rule with the program.
+import test_tabs { BrowserTab, css, open_tab, role }
+import ./examples { Day }
+import ./helpers { choose }
+
+with test_tabs
+
+// Steps go to the last four gauges, so that they often meet.
+type Place = Int where 8 <= it < 12
+
+table Typed | text: Str {
+  blank     | ""
+  dry       | "0"
+  wet       | "9.2"
+  word      | "nil"
+}
+
+type Step =
+  | enter(Place, Typed)
+  | paste_column(Place, Typed)
+  | paste_named(Place, Typed)
+  | switch(Place)
+  | nudge(Place)
+  | clear
+  | example(Day)
+  | start_over
+  | reload
+
+// A step that has a true beside it is also undone and redone.
+type Steps = List<(Step, Bool)> where it.size <= 12
+
+data Line { entry: Text, is_on: Bool = true }
+
+fn opening_lines() -> List<Line> {
+  Day.town_storm.entries.split(',').list().map(entry => Line { entry })
+}
+
+fn after(take lines: List<Line>, step: Step) -> List<Line> {
+  match step {
+    :enter(place, typed) | :paste_named(place, typed) => lines[place].entry = typed.text
+    :paste_column(top, typed) => for place in top..12 { lines[place].entry = typed.text }
+    :switch(place) => lines[place].is_on = not lines[place].is_on
+    :clear => for edit line in lines { line.entry = "" }
+    :example(day) => for i, entry in day.entries.split(',').list() { lines[i].entry = entry }
+    :start_over => return opening_lines()
+    :nudge(_) | :reload => {}
+  }
+
+  lines
+}
+
+fn perform(tab: BrowserTab, step: Step) {
+  names = tab.texts(css(".name"))
+  match step {
+    :enter(place, typed) => tab.type("Rain at {names[place]}", typed.text)
+    :paste_column(top, typed) =>
+      tab.paste("Rain at {names[top]}", "{typed.text}\n".repeat(12 - top))
+    :paste_named(place, typed) => tab.paste("Rain at Mandi", "{names[place]}\t{typed.text}")
+    :switch(place) => tab.click("{names[place]} is on")
+    :nudge(place) => tab.press_in("{names[place]} on the map", "shift+up")
+    :clear => if tab.is_enabled("Clear for a new day") { tab.click("Clear for a new day") }
+    :example(day) => {
+      choose(tab, day.label)
+      if tab.is_visible("Replace them") { tab.click("Replace them") }
+    }
+    :start_over => {
+      choose(tab, "Start over…")
+      tab.click(role(:button, "Start over"))
+    }
+    :reload => tab.reload()
+  }
+}
+
+fn counts(line: Line) -> Bool { line.is_on and line.entry.to_float() is not none }
+
+fn expect_shown(tab: BrowserTab, lines: [Line]) {
+  (names, shares) = (tab.texts(css(".name")), helpers.shares(tab))
+  for i, line in lines {
+    expect tab.is_checked("{names[i]} is on") == line.is_on
+    expect tab.value("Rain at {names[i]}") == line.entry
+    expect shares[i].ends_with("%") == counts(line)
+    expect (shares[i] == "switched off") == not line.is_on
+  }
+}
+
+test "after any steps, each gauge has the entry and the switch that she left it" (steps: Steps) {
+  set_time_limit(120s)
+  tab = open_tab("/")
+  var lines = opening_lines()
+  for (step, is_undone) in steps {
+    before = copy lines
+    perform(tab, step)
+    lines = after(lines, step)
+    if is_undone and lines != before {
+      tab.click("Undo")
+      expect_shown(tab, before)
+      tab.click("Redo")
+    }
+
+    expect_shown(tab, lines)
+  }
+}
