@@ -41,7 +41,8 @@ test "a gauge that's switched off gives up its land, and keeps its entry" {
   tab = open_tab("/")
   before = shares(tab)
   tab.click("Dry Tank is on")
-  expect shares(tab)[9..] == ["30.3%", "silent", "21.3%"] and tab.value("Rain at Dry Tank") == "0"
+  expect shares(tab)[9..] == ["30.3%", "switched off", "21.3%"]
+    and tab.value("Rain at Dry Tank") == "0"
   tab.click("Dry Tank is on")
   expect shares(tab) == before
 }

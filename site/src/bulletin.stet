@@ -36,7 +36,8 @@ fn gauge_lines(sheet: Sheet, day: Survey, silences: [Silence]) -> List<Text> {
   }
 
   for silence in silences {
-    lines.push("{silence.gauge.name}: silent. {words.tipping(silence.tipping)}")
+    reason = if silence.gauge.is_on { "silent" } else { "switched off" }
+    lines.push("{silence.gauge.name}: {reason}. {words.tipping(silence.tipping)}")
   }
 
   if words.proviso(silences.size) is some(proviso) { lines.push(proviso) }

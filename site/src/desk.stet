@@ -43,7 +43,7 @@ pub fn paste(id: Int, rows: List<List<Text>>) {
     return
   }
 
-  toasts.show("Pasted into {filled.with_noun("gauge", "gauges")}.")
+  toasts.show(pasting.message(filled))
 }
 
 pub fn switch(id: Int, is_on: Bool) {

@@ -54,11 +54,11 @@ pub fn has_own_readings(day_sheet: Sheet) -> Bool {
     and Day.all.all(day => gauges.any(gauge => gauge.entry != day.entry_at(gauge.spot)))
 }
 
-// The monitor's own gauges and thresholds are kept.
+// The monitor's own gauges, switches and thresholds are kept.
 pub fn enter_day(edit target: Sheet, day: Day) {
   claim target.scale == old target.scale and target.gauges.size == old target.gauges.size
   claim every i, was in old target.gauges {
-    target.gauges[i] == Gauge { ..was, entry: day.entry_at(was.spot), is_on: true }
+    target.gauges[i] == Gauge { ..was, entry: day.entry_at(was.spot) }
   }
 
   for gauge in copy target.gauges { target.enter(gauge.id, day.entry_at(gauge.spot)) }

@@ -64,7 +64,8 @@ fn expect_figures(sheet: Sheet) {
     claims_on_land.push("would speak for {plot_by_plot.shares(areas)[i]}%")
     sentences.push(sentence(plot_by_plot.runs(stations, i, sheet.scale), day.weighted.category))
     tab.click("What if {gauge.name} reported")
-    expect drawn_area(tab, ".unheard") == areas[i] and helpers.shares(tab)[i] == "silent"
+    expect drawn_area(tab, ".unheard") == areas[i]
+    expect helpers.shares(tab)[i] == if gauge.is_on { "silent" } else { "switched off" }
   }
 
   expect tab.texts(css(".tipping")) == sentences

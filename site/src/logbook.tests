@@ -73,7 +73,7 @@ test "a new day starts silent and not dry, and can be undone" {
   tab = open_tab("/")
   tab.click("Mandi is on")
   tab.click("Clear for a new day")
-  expect tab.is_checked("Mandi is on")
+  expect not tab.is_checked("Mandi is on")
   expect category(tab) == "" and tab.is_visible("0 of 12 reporting")
   expect tab.is_focused("Rain at Collectorate")
   tab.click("Undo")

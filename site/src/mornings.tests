@@ -1,5 +1,6 @@
 // Takes the steps of a morning in any order, and holds the page against a plain list of what each
 // gauge should have. The list follows the owner's words, and shares no rule with the program.
+import random
 import test_tabs { BrowserTab, css, open_tab, role }
 import ./examples { Day }
 import ./helpers { choose }
@@ -27,8 +28,21 @@ type Step =
   | start_over
   | reload
 
-// A step that has a true beside it is also undone and redone.
-type Steps = List<(Step, Bool)> where it.size <= 12
+fn draw_step(edit rng: random.Rng) -> Step {
+  (place, typed) = (Place(8 + rng.below(4)), Typed.all[rng.below(Typed.all.size)])
+  steps: List<Step> = [
+    :enter(place, typed),
+    :paste_column(place, typed),
+    :paste_named(place, typed),
+    :switch(place),
+    :nudge(place),
+    :clear,
+    :example(Day.all[rng.below(Day.all.size)]),
+    :start_over,
+    :reload,
+  ]
+  steps[rng.below(steps.size)]
+}
 
 data Line { entry: Text, is_on: Bool = true }
 
@@ -53,7 +67,12 @@ fn after(take lines: List<Line>, step: Step) -> List<Line> {
 fn perform(tab: BrowserTab, step: Step) {
   names = tab.texts(css(".name"))
   match step {
-    :enter(place, typed) => tab.type("Rain at {names[place]}", typed.text)
+    :enter(place, typed) => {
+      tab.type("Rain at {names[place]}", typed.text)
+
+      // All that's typed before she leaves the field is one step.
+      tab.press("tab")
+    }
     :paste_column(top, typed) =>
       tab.paste("Rain at {names[top]}", "{typed.text}\n".repeat(12 - top))
     :paste_named(place, typed) => tab.paste("Rain at Mandi", "{names[place]}\t{typed.text}")
@@ -75,20 +94,21 @@ fn perform(tab: BrowserTab, step: Step) {
 fn counts(line: Line) -> Bool { line.is_on and line.entry.to_float() is not none }
 
 fn expect_shown(tab: BrowserTab, lines: [Line]) {
-  (names, shares) = (tab.texts(css(".name")), helpers.shares(tab))
+  shares = helpers.shares(tab)
   for i, line in lines {
-    expect tab.is_checked("{names[i]} is on") == line.is_on
-    expect tab.value("Rain at {names[i]}") == line.entry
+    expect tab.is_checked(css("tbody tr:nth-of-type({i + 1}) [role=switch]")) == line.is_on
+    expect tab.value(css("#reading-{i + 1}")) == line.entry
     expect shares[i].ends_with("%") == counts(line)
     expect (shares[i] == "switched off") == not line.is_on
   }
 }
 
-test "after any steps, each gauge has the entry and the switch that she left it" (steps: Steps) {
+test "after any steps, each gauge has the entry and the switch that she left it" {
   set_time_limit(120s)
   tab = open_tab("/")
-  var lines = opening_lines()
-  for (step, is_undone) in steps {
+  var rng = random.new(each(0..12)), lines = opening_lines()
+  for _ in 0..20 {
+    (step, is_undone) = (draw_step(edit rng), rng.below(3) == 0)
     before = copy lines
     perform(tab, step)
     lines = after(lines, step)

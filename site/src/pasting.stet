@@ -40,12 +40,10 @@ spec fn is_roll_call(rows: [List<Text>], gauges: [Gauge]) -> Bool {
     }
 }
 
-spec fn is_filled(now: Gauge, was: Gauge, text: Str) -> Bool {
-  now == Gauge { ..was, entry: text, is_on: true }
-}
+spec fn is_filled(now: Gauge, was: Gauge, text: Str) -> Bool { now == Gauge { ..was, entry: text } }
 
-// Pastes into the field of the gauge with this id, and returns how many gauges were filled in.
-pub fn paste(edit sheet: Sheet, id: Int, rows: [List<Text>]) -> Int {
+// Pastes into the field of the gauge with this id, and returns the gauges that were filled in.
+pub fn paste(edit sheet: Sheet, id: Int, rows: [List<Text>]) -> List<Gauge> {
   claim never panics
   claim terminates
 
@@ -73,7 +71,7 @@ pub fn paste(edit sheet: Sheet, id: Int, rows: [List<Text>]) -> Int {
     }
   }
 
-  first = sheet.index_of(id) else return 0
+  first = sheet.index_of(id) else return []
   entries = if rows.all(row => row.size == 1) {
     fill_down(rows, sheet.gauges.size, first)
   } else {
@@ -81,7 +79,22 @@ pub fn paste(edit sheet: Sheet, id: Int, rows: [List<Text>]) -> Int {
   }
 
   enter_all(edit sheet, entries)
-  entries.count(entry => entry is not none)
+  var filled = List<Gauge>()
+  for i, gauge in sheet.gauges {
+    if entries[i] is not none { filled.push(gauge) }
+  }
+
+  filled
+}
+
+pub fn message(filled: [Gauge]) -> Text {
+  done = "Pasted into {filled.size.with_noun("gauge", "gauges")}"
+  match filled.count(gauge => not gauge.is_on) {
+    0 => "{done}."
+    1 if filled.size == 1 => "{done}, which is switched off."
+    1 => "{done}. 1 of them is switched off."
+    off => "{done}. {off} of them are switched off."
+  }
 }
 
 // `entries` has a place for each gauge, which is none if the paste leaves that gauge alone.

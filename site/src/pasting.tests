@@ -19,13 +19,27 @@ test "named readings go to their gauges, in any order" {
   expect on_map(tab) == "64.2 2.0 ? 37.6 33.4 29.8 26.0 31.5 ? 6.4 0.0 1.0"
 }
 
-test "a paste switches on the gauges that it fills, and no others" {
+test "a paste fills a gauge that's off, but leaves it off" {
   tab = open_tab("/")
   tab.click("Mandi is on")
   tab.click("Barrage is on")
   tab.paste("Rain at Old Fort", each("1\n2", "Mandi\t2\nOld Fort\t1"))
-  expect on_map(tab) == "64.2 1.0 2.0 37.6 ? 29.8 26.0 31.5 ? 6.4 0.0 9.2"
-  expect tab.has_text(css(".toasts"), "Pasted into 2 gauges.")
+  expect on_map(tab) == "64.2 1.0 ? 37.6 ? 29.8 26.0 31.5 ? 6.4 0.0 9.2"
+  expect tab.value("Rain at Mandi") == "2"
+  expect tab.has_text(css(".toasts"), "Pasted into 2 gauges. 1 of them is switched off.")
+}
+
+test "a paste's message counts just the gauges that it filled, and those of them that are off" {
+  (text, said) = each(
+    ("Old Fort\t1\nCollege\t2", "Pasted into 2 gauges."),
+    ("1", "Pasted into 1 gauge, which is switched off."),
+    ("1\n2\n\n4", "Pasted into 4 gauges. 2 of them are switched off."),
+  )
+  tab = open_tab("/")
+  for name in ["Mandi", "Barrage", "Salt Road"] { tab.click("{name} is on") }
+  tab.paste("Rain at Mandi", text)
+  expect tab.has_text(css(".toasts"), said)
+  expect tab.has_text(css(".toasts"), "switched off") == said.contains("switched off")
 }
 
 test "a single number is pasted as usual" {

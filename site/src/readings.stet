@@ -141,7 +141,13 @@ view Share(row: Row) {
     </span>
   } else {
     <span class="share none">
-      if row.is_mistake { "not a reading" } else { "silent" }
+      if not row.is_on {
+        "switched off"
+      } else if row.is_mistake {
+        "not a reading"
+      } else {
+        "silent"
+      }
     </span>
   }
 }

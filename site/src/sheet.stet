@@ -109,16 +109,14 @@ pub fn Sheet.index_of(self, id: Int) -> Size? {
 
 spec fn Sheet.has(self, id: Int) -> Bool { @gauges.any(gauge => gauge.id == id) }
 
-// Entering something switches the gauge back on.
 pub fn Sheet.enter(edit self, id: Int, entry: Str) {
   claim @scale == old @scale and @gauges.size == old @gauges.size
   claim every i, was in old @gauges {
-    @gauges[i] == if was.id == id { Gauge { ..was, entry, is_on: true } } else { was }
+    @gauges[i] == if was.id == id { Gauge { ..was, entry } } else { was }
   }
 
   index = @index_of(id) else return
   @gauges[index].entry = entry
-  @gauges[index].is_on = true
 }
 
 pub fn Sheet.switch(edit self, id: Int, is_on: Bool) {
@@ -135,12 +133,9 @@ pub fn Sheet.switch(edit self, id: Int, is_on: Bool) {
 pub fn Sheet.clear_readings(edit self) {
   claim every gauge in @gauges { gauge.entry.is_empty() }
   claim @scale == old @scale and @gauges.size == old @gauges.size
-  claim every i, was in old @gauges { @gauges[i] == Gauge { ..was, entry: "", is_on: true } }
+  claim every i, was in old @gauges { @gauges[i] == Gauge { ..was, entry: "" } }
 
-  for edit gauge in @gauges {
-    gauge.entry = ""
-    gauge.is_on = true
-  }
+  for edit gauge in @gauges { gauge.entry = "" }
 }
 
 // Returns the new gauge's id. It's silent until it has an entry.

@@ -13,11 +13,13 @@ test "a mistake leaves the gauge silent, and not at its last reading" {
   expect not sheet.gauges[8].has_bad_entry()
 }
 
-test "a gauge that's switched off keeps its entry, and comes back on with a new one" {
+test "a gauge that's switched off keeps its entry and takes a new one, but stays silent" {
   var sheet = first_sheet()
   sheet.switch(2, false)
   expect readings(sheet)[1] is none and sheet.gauges[1].entry == "48.5"
   sheet.enter(2, "50")
+  expect readings(sheet)[1] is none
+  sheet.switch(2, true)
   expect readings(sheet)[1] == 50.0
 }
 
