@@ -1,5 +1,5 @@
 import test_tabs { css, open_tab }
-import ./helpers { bulletin, category, shares, weighted }
+import ./helpers { bulletin, category, shares, simple, weighted }
 
 with test_tabs
 
@@ -15,4 +15,32 @@ test "a faulty gauge stays off through a new day's list, and keeps its entry" {
   expect bulletin(tab).any(line => line.starts_with("Teak Depot: switched off. "))
   tab.click("Teak Depot is on")
   expect category(tab) == "Deficient" and weighted(tab)[0] == "13.3 mm"
+}
+
+test "a gauge with a trace keeps its land, and doesn't take the town's rain" {
+  tab = open_tab("/")
+  tab.click("Clear for a new day")
+  entries = List.filled(8, "30") + ["trace", "TR", " t ", "Trace"]
+  if each(false, true) {
+    tab.paste("Rain at Collectorate", entries.join("\n"))
+  } else {
+    for i, entry in entries { tab.type(css("#reading-{i + 1}"), entry) }
+  }
+
+  expect category(tab) == "Deficient" and weighted(tab) == ["11.9 mm", "−34.0% from normal"]
+  expect simple(tab)[0] == "20.0 mm" and tab.is_visible("12 of 12 reporting")
+  expect tab.count(css(".problem, [aria-invalid=true]")) == 0
+  expect tab.texts(css(".pin b"))[7..] == ["30.0", "trace", "trace", "trace", "trace"]
+  expect bulletin(tab).has("Ghat Top: trace, on 15.7% of the land")
+}
+
+test "a day with only a trace is No rain, and another word is still flagged" {
+  tab = open_tab("/")
+  tab.click("Clear for a new day")
+  tab.type("Rain at Mandi", "TR")
+  tab.type("Rain at Salt Road", "nil")
+  expect category(tab) == "No rain" and weighted(tab)[0] == "0.0 mm"
+  expect tab.is_visible("1 of 12 reporting")
+  expect shares(tab)[2] == "100.0%" and shares(tab)[11] == "not a reading"
+  expect tab.count(css(".problem, [aria-invalid=true]")) == 2
 }
