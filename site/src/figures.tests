@@ -44,7 +44,7 @@ fn sentence(runs: [Run], today: Category) -> Text {
 
 // At least one gauge has to have reported.
 fn expect_figures(sheet: Sheet) {
-  (tab, stations) = (open_sheet(sheet), sheet.stations())
+  (tab, stations) = (open_sheet(sheet), plot_by_plot.reports(sheet))
   day = plot_by_plot.figures(stations, sheet.scale)
   expect helpers.category(tab) == day.weighted.category.label
   expect helpers.weighted(tab) == lines(day.weighted)
@@ -108,4 +108,12 @@ fn scattered_sheet(seed: Int) -> Sheet {
 test "so does a sheet with its own gauges, readings and thresholds" {
   set_time_limit(120s)
   expect_figures(scattered_sheet(each(0..10)))
+}
+
+test "so does a sheet that has traces among its readings" {
+  set_time_limit(120s)
+  seed = each(0..4)
+  var rng = random.new(seed), sheet = scattered_sheet(seed)
+  for spelling in ["trace", "Tr", " T "] { sheet.enter(2 + rng.below(11), spelling) }
+  expect_figures(sheet)
 }

@@ -14,6 +14,7 @@ table Typed | text: Str {
   blank     | ""
   dry       | "0"
   wet       | "9.2"
+  trace     | "Tr"
   word      | "nil"
 }
 
@@ -91,7 +92,7 @@ fn perform(tab: BrowserTab, step: Step) {
   }
 }
 
-fn counts(line: Line) -> Bool { line.is_on and line.entry.to_float() is not none }
+fn counts(line: Line) -> Bool { line.is_on and line.entry != "" and line.entry != "nil" }
 
 fn expect_shown(tab: BrowserTab, lines: [Line]) {
   shares = helpers.shares(tab)

@@ -9,7 +9,21 @@ import ./category { Category, Scale }
 import ./district { Spot }
 import ./examples
 import ./rain { Mm, Percent, Rain }
+import ./sheet as sheets { Sheet }
 import ./survey { Station }
+
+// What each gauge reported. A trace is 0 mm, and any other word is no report.
+pub fn reports(sheet: Sheet) -> List<Station> {
+  sheet.gauges.map(gauge => Station {
+    spot: gauge.spot,
+    rain: if gauge.is_on { depth_of(gauge.entry.trim()) } else { none },
+  })
+}
+
+fn depth_of(entry: Str) -> Rain? {
+  if entry.upper_ascii() is "TRACE" | "TR" | "T" { return 0 }
+  Rain.of(try Mm.read(entry))
+}
 
 // The number of plots that are nearest to each gauge. One that's as near to several stays with the
 // owner of the plot to its west if that's among them, and otherwise goes to the first on the sheet.
@@ -126,7 +140,7 @@ fn usual(normal: category.Normal) -> Scale {
 }
 
 // The day that the page opens on.
-fn storm() -> List<Station> { examples.first_sheet().stations() }
+fn storm() -> List<Station> { reports(examples.first_sheet()) }
 
 // Gauges are numbered from 1, as on the page, where Ghat Top is 9 and Dry Tank is 11.
 fn storm_with(number: Size, depth: Rain?) -> List<Station> {

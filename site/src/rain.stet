@@ -12,10 +12,14 @@ pub const max_weight = district.width * district.height
 
 pub type Rain = Mm where 0 <= it <= most
 
+// A trace is rain that was too slight to measure.
+pub fn is_trace(entry: Str) -> Bool { entry.trim().lower_ascii() is "trace" | "tr" | "t" }
+
 // Reads what was typed for a gauge. Anything that isn't a depth of rain is no reading at all.
 pub fn read(entry: Str) -> Rain? {
   claim if entry.trim().is_empty() { result is none }
-  claim if result is some(depth) { Mm.read(entry.trim()) == depth }
+  claim if is_trace(entry) { result == 0 }
+  claim if result is some(depth) { is_trace(entry) or Mm.read(entry.trim()) == depth }
 
   // This leaves out signs and exponents, which no gauge's reading has.
   if not entry.trim().bytes.all(byte => byte.is_digit() or byte == '.') { return none }
@@ -49,9 +53,24 @@ test "a reading may be half typed, or have spaces round it" {
 
 test "any depth reads back as it's written" (depth: Rain) { expect read("{depth}") == depth }
 
+type Spaces = Int where 0 <= it <= 3
+
+test "a trace is 0 mm, in any case and spacing" (is_upper: [Bool; 5], left: Spaces, right: Spaces) {
+  var word = ""
+  for i in 0..each(1, 2, 5) {
+    word.add((if is_upper[i] { "TRACE" } else { "trace" })[i..i + 1])
+  }
+
+  expect read(" ".repeat(left) + word + " ".repeat(right)) == 0.0
+}
+
 test "what isn't a reading is never taken for zero" {
   entry = each("", " ", ".", "-", "NA", "-999", "-0", "1e2", "12.55", "1,200", "2000.1", "1.2.3")
   expect read(entry) is none
+}
+
+test "no other word is a trace" {
+  expect read(each("nil", "tra", "trac", "traces", "tt", "t r", "T.", "0t", "t 5")) is none
 }
 
 test "an average is shown to the nearest tenth, and a half goes up" {
