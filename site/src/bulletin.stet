@@ -31,7 +31,7 @@ fn gauge_lines(sheet: Sheet, day: Survey, silences: [Silence]) -> List<Text> {
   var lines = List<Text>()
   for i, gauge in sheet.gauges {
     if gauge.rain() is some(depth) {
-      lines.push("{gauge.name}: {depth} mm, on {day.shares[i]}% of the land")
+      lines.push("{gauge.name}: {words.reading(gauge.entry, depth)}, on {day.shares[i]}% of the land")
     }
   }
 

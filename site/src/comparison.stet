@@ -3,8 +3,9 @@ import ./desk
 import ./rain { Average, Percent, Rain }
 import ./shade { shade_of }
 import ./survey { Survey }
+import ./words
 
-data Bar { key id: Int, name: Text, depth: Rain, area: Int, share: Percent }
+data Bar { key id: Int, name: Text, reading: Text, depth: Rain, area: Int, share: Percent }
 
 // The gauges that reported, from the wettest to the driest.
 fn bars_of(day: Survey) -> List<Bar> {
@@ -14,6 +15,7 @@ fn bars_of(day: Survey) -> List<Bar> {
     bars.push(Bar {
       id: gauge.id,
       name: gauge.name,
+      reading: words.reading(gauge.entry, depth),
       depth,
       area: day.patches.areas[i],
       share: day.shares[i],
@@ -62,7 +64,7 @@ view Chart(bars: List<Bar>, average: Average, is_by_area: Bool) {
       <div
         class="column"
         class.selected={desk.selected == bar.id}
-        data-tip="{bar.name}: {bar.depth} mm, on {bar.share}% of the land"
+        data-tip="{bar.name}: {bar.reading}, on {bar.share}% of the land"
         style.flex-grow={if is_by_area { bar.area } else { 1 }}
       >
         <i

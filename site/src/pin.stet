@@ -6,6 +6,7 @@ import page
 import ./desk
 import ./district { Spot }
 import ./logbook
+import ./rain
 import ./sheet { Gauge }
 
 // A press that strays less than this many pixels is a click, and leaves the gauge where it is.
@@ -81,7 +82,11 @@ pub view Pin(gauge: Gauge, is_zoomed: Bool) {
     on.keydown={press(event)}
   >
     <b>
-      if gauge.rain() is some(depth) { "{depth}" } else { "?" }
+      if gauge.rain() is some(depth) {
+        if rain.is_trace(gauge.entry) { "trace" } else { "{depth}" }
+      } else {
+        "?"
+      }
     </b>
     <span>{gauge.name}</span>
   </button>

@@ -15,11 +15,13 @@ pub type Rain = Mm where 0 <= it <= most
 // A trace is rain that was too slight to measure.
 pub fn is_trace(entry: Str) -> Bool { entry.trim().lower_ascii() is "trace" | "tr" | "t" }
 
-// Reads what was typed for a gauge. Anything that isn't a depth of rain is no reading at all.
+// Reads what was typed for a gauge. Anything but a depth of rain or a trace is no reading at all.
 pub fn read(entry: Str) -> Rain? {
   claim if entry.trim().is_empty() { result is none }
   claim if is_trace(entry) { result == 0 }
   claim if result is some(depth) { is_trace(entry) or Mm.read(entry.trim()) == depth }
+
+  if is_trace(entry) { return 0 }
 
   // This leaves out signs and exponents, which no gauge's reading has.
   if not entry.trim().bytes.all(byte => byte.is_digit() or byte == '.') { return none }

@@ -44,7 +44,9 @@ pub view Readings() {
   <section class="panel readings" aria-labelledby="readings-title">
     <header>
       <h2 id="readings-title">"The day's readings"</h2>
-      <p>"Type them, or paste a column. Blank is silent, 0 is dry."</p>
+      <p>
+        "Type them, or paste a column. Blank is silent, 0 is dry, and “trace” or T counts as 0 mm."
+      </p>
     </header>
     <data_table.Table table={@table} label="Readings" cards={false} cell={Cell}/>
     <p class="total">
@@ -53,7 +55,7 @@ pub view Readings() {
     </p>
     if @rows.any(row => row.is_mistake) {
       <p class="problem" role="alert">
-        "A reading is from 0 to {rain.most} mm, with one decimal at most. A gauge with anything else is left out as silent."
+        "A reading is from 0 to {rain.most} mm, with one decimal at most, or “trace”. A gauge with anything else is left out as silent."
       </p>
     }
     <footer>

@@ -32,6 +32,9 @@ test "a gauge with a trace keeps its land, and doesn't take the town's rain" {
   expect tab.count(css(".problem, [aria-invalid=true]")) == 0
   expect tab.texts(css(".pin b"))[7..] == ["30.0", "trace", "trace", "trace", "trace"]
   expect bulletin(tab).has("Ghat Top: trace, on 15.7% of the land")
+  expect tab.attribute(css("#by-area .column", text: "Ghat Top"), "data-tip")
+    == "Ghat Top: trace, on 15.7% of the land"
+  expect tab.has_text(css(".readings header"), "trace")
 }
 
 test "a day with only a trace is No rain, and another word is still flagged" {
@@ -43,4 +46,11 @@ test "a day with only a trace is No rain, and another word is still flagged" {
   expect tab.is_visible("1 of 12 reporting")
   expect shares(tab)[2] == "100.0%" and shares(tab)[11] == "not a reading"
   expect tab.count(css(".problem, [aria-invalid=true]")) == 2
+}
+
+test "a trace at a gauge that's off isn't a report" {
+  tab = open_tab("/")
+  tab.click("Mandi is on")
+  tab.type("Rain at Mandi", "T")
+  expect tab.texts(css(".pin b"))[2] == "?" and tab.is_visible("10 of 12 reporting")
 }

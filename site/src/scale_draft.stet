@@ -98,7 +98,7 @@ test "each field follows the sheet unless it's been changed" (was: Scale, now: S
 
 test "each mistake has its own message" {
   usual = Draft.of(category.usual_scale(18))
-  expect Draft { ..usual, normal: "0" }.to_scale() fails Problem.normal
+  expect Draft { ..usual, normal: each("0", "trace") }.to_scale() fails Problem.normal
   expect Draft { ..usual, deficient: "-20" }.to_scale() fails Problem.shortfall
   expect Draft { ..usual, large_deficient: "100" }.to_scale() fails Problem.shortfall
   expect Draft { ..usual, excess: "" }.to_scale() fails Problem.surplus

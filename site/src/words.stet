@@ -1,7 +1,7 @@
 // Puts the results into words.
 import ./category { Category, Scale }
 import ./outlook { Band }
-import ./rain { Average, Percent }
+import ./rain { Average, Percent, Rain }
 import ./tipping as tippings { Tipping, Turn }
 
 pub fn signed(percent: Percent) -> Text {
@@ -10,6 +10,11 @@ pub fn signed(percent: Percent) -> Text {
 
 // A threshold is usually a whole number, which reads better without its ".0".
 pub fn threshold(percent: Percent) -> Text { signed(percent).replace(".0%", "%") }
+
+// `depth` is what the entry counts as.
+pub fn reading(entry: Str, depth: Rain) -> Text {
+  if rain.is_trace(entry) { "trace" } else { "{depth} mm" }
+}
 
 // The average at which a category begins, written out in full.
 pub fn limit(scale: Scale, category: Category) -> Text {
