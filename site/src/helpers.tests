@@ -52,3 +52,8 @@ pub fn choose(tab: BrowserTab, item: Str) {
   tab.click("Example days")
   tab.click(item)
 }
+
+// The gauges whose rows say "example".
+pub fn marked(tab: BrowserTab) -> List<Text> { tab.texts(css("tr:has(.example-mark) .name")) }
+
+pub fn notice(tab: BrowserTab) -> Text { tab.texts(css(".verdict .invented p")).join("") }

@@ -1,0 +1,115 @@
+import test_tabs { BrowserTab, css, open_blank_tab, open_tab }
+import ./helpers { bulletin, choose, marked, notice, weighted }
+
+with test_tabs
+
+const remove = "Remove the example's readings"
+
+fn open_with_town_at_20() -> BrowserTab {
+  tab = open_tab("/")
+  for id in 1..=8 { tab.type(css("#reading-{id}"), "20") }
+  tab
+}
+
+test "a first visit says that its readings are invented" {
+  tab = open_tab("/")
+  expect helpers.category(tab) == "Normal" and weighted(tab)[0] == "18.5 mm"
+  expect bulletin(tab)[0] == "EXAMPLE: 11 readings here are invented."
+  expect tab.texts(css(".example-mark")) == List.filled(11, "example")
+  expect not marked(tab).has("Ghat Top")
+}
+
+test "the example's readings that she skipped are pointed out, and can be removed in one step" {
+  tab = open_with_town_at_20()
+  tab.reload()
+  expect helpers.category(tab) == "Deficient" and weighted(tab)[0] == "11.6 mm"
+  expect notice(tab) == "3 example readings count in this result."
+  expect marked(tab) == ["Teak Depot", "Dry Tank", "Salt Road"]
+
+  tab.click(remove)
+  expect helpers.category(tab) == "Normal" and weighted(tab)[0] == "20.0 mm"
+  expect tab.is_visible("8 of 12 reporting") and notice(tab) == "" and marked(tab) == []
+  expect bulletin(tab)[0] == "Meghavali district: Normal"
+
+  tab.click("Undo")
+  expect marked(tab) == ["Teak Depot", "Dry Tank", "Salt Road"] and weighted(tab)[0] == "11.6 mm"
+}
+
+test "an example's reading at a gauge that's off isn't counted, but is removed with the rest" {
+  tab = open_with_town_at_20()
+  tab.paste("Rain at Dry Tank", "0")
+  expect notice(tab) == "2 example readings count in this result."
+  tab.click("Salt Road is on")
+  expect notice(tab) == "1 example reading counts in this result."
+  expect bulletin(tab)[0] == "EXAMPLE: 1 reading here is invented."
+
+  tab.click(remove)
+  tab.click("Salt Road is on")
+  expect tab.value("Rain at Salt Road") == "" and tab.value("Rain at Dry Tank") == "0"
+  expect helpers.category(tab) == "Deficient" and weighted(tab)[0] == "13.4 mm"
+  expect tab.is_visible("9 of 12 reporting")
+}
+
+test "changing a gauge doesn't make its reading hers, but pasting the same figure does" {
+  tab = open_tab("/")
+  tab.click("Mandi on the map")
+  tab.type("Gauge's name", "Bazaar")
+  tab.press("enter")
+  tab.press_in("Bazaar on the map", "up")
+  tab.click("Bazaar is on")
+  tab.click("Bazaar is on")
+  expect marked(tab).has("Bazaar")
+  choose(tab, "A close call")
+  expect not tab.is_visible("Replace them") and tab.value("Rain at Ghat Top") == "28.2"
+
+  tab.paste("Rain at Bazaar", "41.0")
+  choose(tab, "The lines are down")
+  expect tab.is_visible("Replace them") and tab.value("Rain at Bazaar") == "41.0"
+}
+
+// The text that the page saved before it marked anything.
+fn old_save(gauges: [Gauge]) -> Text {
+  rows = gauges.map(
+    gauge => [
+      `{"id":`, "{gauge.id}", `,"name":"`, gauge.name, `","spot":{"x":`, "{gauge.spot.x}", `,"y":`,
+      "{gauge.spot.y}", `},"entry":"`, gauge.entry, `","is_on":`, "{gauge.is_on}", `}`,
+    ].join("")
+  )
+  scale = `{"normal":9.0,"large_deficient":70.0,"deficient":25.0,"excess":35.0,"large_excess":80.0}`
+  [`{"gauges":[`, rows.join(","), `],"scale":`, scale, `}`].join("")
+}
+
+fn open_old(gauges: [Gauge]) -> BrowserTab {
+  tab = open_blank_tab()
+  tab.store(:local, "sheet", old_save(gauges))
+  tab.visit("/")
+  tab
+}
+
+fn wet_hills() -> List<Gauge> {
+  entries = ["1.2", "3.4", "0.6", "0", "0", "0.4", "2.0", "4.8", "104.6", "52.3", "", "31.0"]
+  List.filled_by(12, i => Gauge {
+    id: i + 1,
+    name: network[i].0,
+    spot: network[i].1,
+    entry: entries[i],
+  })
+}
+
+test "an older sheet is marked if it's an example day, and otherwise is all hers" {
+  (at_mandi, count) = each(("0.6", 11), ("77", 0), ("", 0))
+  var gauges = wet_hills()
+  gauges[2].entry = at_mandi
+  gauges[4].is_on = false
+  gauges[5].name = "Campus"
+  tab = open_old(gauges)
+  expect marked(tab).size == count and tab.value("Rain at Mandi") == at_mandi
+  expect tab.texts(css(".name")) == gauges.map(gauge => Text(gauge.name))
+  expect not tab.is_checked("Barrage is on") and tab.is_visible("against a normal of 9.0 mm")
+  expect tab.texts(css(".ruler b")) == ["−70%", "−25%", "+35%", "+80%"]
+
+  // It's the same once it's been saved again.
+  tab.click("Barrage is on")
+  tab.reload()
+  expect marked(tab).size == count
+}
