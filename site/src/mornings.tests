@@ -3,7 +3,7 @@
 import random
 import test_tabs { BrowserTab, css, open_tab, role }
 import ./examples { Day }
-import ./helpers { choose }
+import ./helpers { bulletin, choose, marked, notice }
 
 with test_tabs
 
@@ -26,6 +26,7 @@ type Step =
   | nudge(Place)
   | clear
   | example(Day)
+  | remove_examples
   | start_over
   | reload
 
@@ -39,25 +40,38 @@ fn draw_step(edit rng: random.Rng) -> Step {
     :nudge(place),
     :clear,
     :example(Day.all[rng.below(Day.all.size)]),
+    :remove_examples,
     :start_over,
     :reload,
   ]
   steps[rng.below(steps.size)]
 }
 
-data Line { entry: Text, is_on: Bool = true }
+// A blank is nobody's.
+data Line { entry: Text = "", is_on: Bool = true, is_hers: Bool = false }
 
-fn opening_lines() -> List<Line> {
-  Day.town_storm.entries.split(',').list().map(entry => Line { entry })
+fn Line.counts(self) -> Bool { @is_on and @entry != "" and @entry != "nil" }
+fn Line.is_invented(self) -> Bool { @entry != "" and not @is_hers }
+
+fn Line.write(edit self, entry: Str, is_hers: Bool) {
+  @entry = entry
+  @is_hers = is_hers and entry != ""
 }
+
+fn opening_lines() -> List<Line> { after(List.filled(12, Line {}), :example(:town_storm)) }
 
 fn after(take lines: List<Line>, step: Step) -> List<Line> {
   match step {
-    :enter(place, typed) | :paste_named(place, typed) => lines[place].entry = typed.text
-    :paste_column(top, typed) => for place in top..12 { lines[place].entry = typed.text }
+    :enter(place, typed) | :paste_named(place, typed) => lines[place].write(typed.text, true)
+    :paste_column(top, typed) => for place in top..12 { lines[place].write(typed.text, true) }
     :switch(place) => lines[place].is_on = not lines[place].is_on
-    :clear => for edit line in lines { line.entry = "" }
-    :example(day) => for i, entry in day.entries.split(',').list() { lines[i].entry = entry }
+    :clear => for edit line in lines { line.write("", true) }
+    :example(day) => for i, entry in day.entries.split(',').list() { lines[i].write(entry, false) }
+    :remove_examples => if lines.any(line => line.is_invented() and line.counts()) {
+      for edit line in lines {
+        if line.is_invented() { line.entry = "" }
+      }
+    }
     :start_over => return opening_lines()
     :nudge(_) | :reload => {}
   }
@@ -65,7 +79,7 @@ fn after(take lines: List<Line>, step: Step) -> List<Line> {
   lines
 }
 
-fn perform(tab: BrowserTab, step: Step) {
+fn perform(tab: BrowserTab, step: Step, has_own: Bool) {
   names = tab.texts(css(".name"))
   match step {
     :enter(place, typed) => {
@@ -82,8 +96,10 @@ fn perform(tab: BrowserTab, step: Step) {
     :clear => if tab.is_enabled("Clear for a new day") { tab.click("Clear for a new day") }
     :example(day) => {
       choose(tab, day.label)
-      if tab.is_visible("Replace them") { tab.click("Replace them") }
+      expect tab.is_visible("Replace them") == has_own
+      if has_own { tab.click("Replace them") }
     }
+    :remove_examples => if notice(tab) != "" { tab.click("Remove the example's readings") }
     :start_over => {
       choose(tab, "Start over…")
       tab.click(role(:button, "Start over"))
@@ -92,26 +108,33 @@ fn perform(tab: BrowserTab, step: Step) {
   }
 }
 
-fn counts(line: Line) -> Bool { line.is_on and line.entry != "" and line.entry != "nil" }
-
 fn expect_shown(tab: BrowserTab, lines: [Line]) {
-  shares = helpers.shares(tab)
+  (names, shares, marks) = (tab.texts(css(".name")), helpers.shares(tab), marked(tab))
   for i, line in lines {
     expect tab.is_checked(css("tbody tr:nth-of-type({i + 1}) [role=switch]")) == line.is_on
     expect tab.value(css("#reading-{i + 1}")) == line.entry
-    expect shares[i].ends_with("%") == counts(line)
+    expect shares[i].ends_with("%") == line.counts()
     expect (shares[i] == "switched off") == not line.is_on
+    expect marks.has(names[i]) == line.is_invented()
+  }
+
+  invented = lines.count(line => line.is_invented() and line.counts())
+  if invented == 0 {
+    expect notice(tab) == "" and bulletin(tab)[0].starts_with("Meghavali district: ")
+  } else {
+    expect notice(tab).starts_with("{invented} example reading")
+    expect bulletin(tab)[0].starts_with("EXAMPLE: {invented} reading")
   }
 }
 
-test "after any steps, each gauge has the entry and the switch that she left it" {
+test "after any steps, each gauge is as she left it, and whatever is invented is pointed out" {
   set_time_limit(120s)
   tab = open_tab("/")
   var rng = random.new(each(0..12)), lines = opening_lines()
   for _ in 0..20 {
     (step, is_undone) = (draw_step(edit rng), rng.below(3) == 0)
     before = copy lines
-    perform(tab, step)
+    perform(tab, step, lines.any(line => line.is_hers))
     lines = after(lines, step)
     if is_undone and lines != before {
       tab.click("Undo")
