@@ -9,6 +9,18 @@ pub fn write(sheet: Sheet) -> Text {
   claim never panics
   claim terminates
 
+  // Whoever reads it is told first if it rests on an example.
+  spec invented = sheet.gauges.count(gauge => gauge.is_example and gauge.rain() is not none)
+  claim if invented > 0 { result.starts_with("EXAMPLE: {invented} reading") }
+
+  match sheet.invented_count() {
+    0 => results(sheet)
+    1 => "EXAMPLE: 1 reading here is invented.\n{results(sheet)}"
+    count => "EXAMPLE: {count} readings here are invented.\n{results(sheet)}"
+  }
+}
+
+fn results(sheet: Sheet) -> Text {
   worked_out = report.of_sheet(sheet)
   day = worked_out.day else return "{district.name} district: no gauge has reported."
   (summary(sheet, day) + [""] + gauge_lines(sheet, day, worked_out.silences)).join("\n")
@@ -31,7 +43,9 @@ fn gauge_lines(sheet: Sheet, day: Survey, silences: [Silence]) -> List<Text> {
   var lines = List<Text>()
   for i, gauge in sheet.gauges {
     if gauge.rain() is some(depth) {
-      lines.push("{gauge.name}: {words.reading(gauge.entry, depth)}, on {day.shares[i]}% of the land")
+      lines.push(
+        "{gauge.name}: {words.reading(gauge.entry, depth)}, on {day.shares[i]}% of the land"
+      )
     }
   }
 

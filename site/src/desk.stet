@@ -55,9 +55,11 @@ pub fn set_scale(scale: Scale) { logbook.change(it => it.scale = scale) }
 
 pub fn clear_readings() { logbook.change(it => it.clear_readings()) }
 
+pub fn remove_examples() { logbook.change(it => it.remove_examples()) }
+
 pub fn has_own_readings() -> Bool {
   logbook.catch_up()
-  examples.has_own_readings(logbook.sheet)
+  logbook.sheet.has_own_readings()
 }
 
 pub fn show_example(day: examples.Day) { logbook.change(it => examples.enter_day(edit it, day)) }

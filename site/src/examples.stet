@@ -47,29 +47,51 @@ fn Day.entry_at(self, spot: Spot) -> Text {
   @entries.split(',').list()[nearest]
 }
 
-// Whether the sheet has entries that no example day could put back.
-pub fn has_own_readings(day_sheet: Sheet) -> Bool {
-  gauges = day_sheet.gauges
-  gauges.any(gauge => not gauge.entry.is_blank())
-    and Day.all.all(day => gauges.any(gauge => gauge.entry != day.entry_at(gauge.spot)))
-}
-
 // The monitor's own gauges, switches and thresholds are kept.
 pub fn enter_day(edit target: Sheet, day: Day) {
   claim target.scale == old target.scale and target.gauges.size == old target.gauges.size
   claim every i, was in old target.gauges {
-    target.gauges[i] == Gauge { ..was, entry: day.entry_at(was.spot) }
+    entry = day.entry_at(was.spot)
+    target.gauges[i] == Gauge { ..was, entry, is_example: not entry.is_blank() }
   }
 
-  for gauge in copy target.gauges { target.enter(gauge.id, day.entry_at(gauge.spot)) }
+  for gauge in copy target.gauges { target.enter_example(gauge.id, day.entry_at(gauge.spot)) }
+}
+
+// For a sheet that was saved without marks. If all its entries are one example day's, they're
+// marked, and otherwise they're hers.
+pub fn mark_if_example(edit older: Sheet) {
+  claim older.scale == old older.scale and older.gauges.size == old older.gauges.size
+  claim older.gauges == old older.gauges or every i, was in old older.gauges {
+    older.gauges[i] == Gauge { ..was, is_example: not was.entry.is_blank() }
+  }
+
+  if not Day.all.any(day => older.gauges.all(gauge => day.could_have_left(gauge))) { return }
+  for at, gauge in copy older.gauges {
+    invariant older.scale == old older.scale and older.gauges.size == old older.gauges.size
+    invariant every i, was in old older.gauges {
+      older.gauges[i]
+        == if i < at { Gauge { ..was, is_example: not was.entry.is_blank() } } else { was }
+    }
+
+    older.enter_example(gauge.id, gauge.entry)
+  }
+}
+
+// A gauge that was moved after the day was entered still has its starting entry, and one that was
+// added has none.
+fn Day.could_have_left(self, gauge: Gauge) -> Bool {
+  entries = @entries.split(',').list()
+  starting = if 1 <= gauge.id <= entries.size { entries[gauge.id - 1] } else { "" }
+  gauge.entry == @entry_at(gauge.spot) or gauge.entry == starting
 }
 
 test "a change to any one entry makes the readings her own" {
   var changed = first_sheet()
   enter_day(edit changed, each(Day.all))
-  expect not has_own_readings(changed)
+  expect not changed.has_own_readings()
   changed.enter(each(1..=12), each("77", "oops"))
-  expect has_own_readings(changed)
+  expect changed.has_own_readings()
   changed.clear_readings()
-  expect not has_own_readings(changed)
+  expect not changed.has_own_readings()
 }

@@ -113,3 +113,56 @@ test "an older sheet is marked if it's an example day, and otherwise is all hers
   tab.reload()
   expect marked(tab).size == count
 }
+
+test "an older sheet is marked whether its gauges were changed before the example or after it" {
+  var sheet = first_sheet()
+  is_changed_first = each(false, true)
+  if not is_changed_first { enter_day(edit sheet, :wet_hills) }
+  sheet.move(3, Spot { x: 300, y: 690 })
+  _ = sheet.add("Ford", Spot { x: 500, y: 200 })
+  sheet.remove(2)
+  if is_changed_first { enter_day(edit sheet, :wet_hills) }
+
+  filled = sheet.gauges.filter(gauge => gauge.entry != "")
+  expect marked(open_old(sheet.gauges)) == filled.map(gauge => Text(gauge.name))
+}
+
+test "an older sheet that mixes two example days is hers" {
+  var gauges = wet_hills()
+  gauges[0].entry = "64.2"
+  expect marked(open_old(gauges)) == []
+}
+
+test "the example's very figures are hers if she typed them, even after a reload" {
+  tab = open_tab("/")
+  for gauge in first_sheet().gauges { tab.type("Rain at {gauge.name}", gauge.entry) }
+  tab.reload()
+  expect marked(tab) == [] and notice(tab) == "" and weighted(tab)[0] == "18.5 mm"
+}
+
+test "one key makes a reading hers though its text doesn't change, and the rows stay put" {
+  tab = open_tab("/")
+  before = tab.bounding_box(css(".readings")).height
+  tab.press_in("Rain at Teak Depot", "enter")
+  expect marked(tab).has("Dry Tank")
+  tab.press("0")
+  expect not marked(tab).has("Dry Tank") and tab.value("Rain at Dry Tank") == "0"
+  expect tab.bounding_box(css(".readings")).height == before
+}
+
+test "an example day asks for an entry of hers that's flagged or switched off, but not for spaces" {
+  (entry, is_asked) = each(("oops", true), ("5", true), ("  ", false))
+  tab = open_tab("/")
+  tab.type("Rain at Mandi", entry)
+  if each(false, true) { tab.click("Mandi is on") }
+  choose(tab, "A close call")
+  expect tab.is_visible("Replace them") == is_asked
+}
+
+test "Ctrl+Z brings the example's readings back, though their button has gone" {
+  tab = open_tab("/")
+  tab.press_in(remove, "enter")
+  expect tab.is_visible("0 of 12 reporting")
+  tab.press("ctrl+z")
+  expect marked(tab).size == 11
+}

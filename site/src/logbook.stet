@@ -1,4 +1,5 @@
 // Keeps the sheet in the browser, along with the steps that can be undone.
+import json { Json }
 import storage
 import extra/undo { History }
 import widgets/toasts
@@ -12,11 +13,26 @@ var history = History<Sheet>.new()
 var burst: Burst? = none
 
 // Undoing past another tab's change would erase it, so the steps are forgotten then.
-live store = storage.slot("sheet", examples.first_sheet(), on.outside_change: forget_steps())
+live store = storage.slot(
+  "sheet",
+  examples.first_sheet(),
+  from_text: read_saved,
+  on.outside_change: forget_steps(),
+)
 
 pub live sheet = @store.value
 pub live can_undo = @history.can_undo()
 pub live can_redo = @history.can_redo()
+
+// Each saved gauge says whether its entry is an example's, unless an older page saved it.
+data Mark is Json { is_example: Bool }
+data Marks is Json { gauges: List<Mark> }
+
+fn read_saved(text: Str) -> Sheet? {
+  var saved = try json.try_decode<Sheet>(text)
+  if json.try_decode<Marks>(text) is none { examples.mark_if_example(edit saved) }
+  saved
+}
 
 // The example would otherwise pass for her own sheet. The warning stays until it's dismissed.
 task warn_if_unreadable {

@@ -115,7 +115,18 @@ fn saved_sheet(tab: BrowserTab) -> Sheet {
   json.decode<Sheet>(tab.stored(:local, "sheet") else panic("nothing was saved"))
 }
 
-type Control = reading | paste | switch | pin | name | add | remove | threshold | undo | redo
+type Control =
+  | reading
+  | paste
+  | switch
+  | pin
+  | name
+  | add
+  | remove
+  | remove_examples
+  | threshold
+  | undo
+  | redo
 
 test "whichever control is used, what another tab has just saved is kept" {
   (control, is_heard) = (each(Control.all), each(true, false))
@@ -146,6 +157,7 @@ test "whichever control is used, what another tab has just saved is kept" {
     }
     :add => tab.click("Add a gauge")
     :remove => tab.click("Remove Mandi")
+    :remove_examples => tab.click("Remove the example's readings")
     :threshold => {
       tab.type("Excess threshold", "30")
       tab.click("Save")
@@ -167,6 +179,7 @@ test "a saved sheet that breaks the rules isn't used" {
     (`"x":640`, `"x":1`),
     (`"id":2,`, `"id":1,`),
     (`"Barrage"`, `"mandi"`),
+    (`"entry":"41.0"`, `"entry":""`),
   )
   tab = open_tab("/")
   tab.type("Rain at Ghat Top", "40")

@@ -40,7 +40,9 @@ spec fn is_roll_call(rows: [List<Text>], gauges: [Gauge]) -> Bool {
     }
 }
 
-spec fn is_filled(now: Gauge, was: Gauge, text: Str) -> Bool { now == Gauge { ..was, entry: text } }
+spec fn is_filled(now: Gauge, was: Gauge, text: Str) -> Bool {
+  now == Gauge { ..was, entry: text, is_example: false }
+}
 
 // Pastes into the field of the gauge with this id, and returns the gauges that were filled in.
 pub fn paste(edit sheet: Sheet, id: Int, rows: [List<Text>]) -> List<Gauge> {

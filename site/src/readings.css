@@ -8,7 +8,10 @@
   max-width: 6.4rem;
   white-space: normal;
   overflow-wrap: break-word;
+  line-height: 1.1rem;
 }
+/* The name and its mark are no taller than the field, so the rows stay put when a mark goes. */
+.example-mark { display: block; color: var(--silent); font-size: 0.75rem; line-height: 0.8rem }
 
 .entry {
   width: 4.4rem;

@@ -11,7 +11,16 @@ import ./sheet
 import ./undo_keys
 
 // A silent gauge has no `share`.
-data Row { id: Int, name: Text, entry: Text, is_on: Bool, is_mistake: Bool, share: Percent? }
+data Row {
+  id: Int,
+  name: Text,
+  entry: Text,
+  is_on: Bool,
+  is_example: Bool,
+  is_mistake: Bool,
+  share: Percent?,
+}
+
 Row is fields.Fields
 
 // The rows can't be sorted, since they would jump about while a reading is typed.
@@ -32,6 +41,7 @@ fn row_at(index: Size) -> Row {
     name: gauge.name,
     entry: gauge.entry,
     is_on: gauge.is_on,
+    is_example: gauge.is_example,
     is_mistake: gauge.has_bad_entry(),
     share: if gauge.rain() is none { none } else { desk.day.map(day => day.shares[index]) },
   }
@@ -84,10 +94,17 @@ fn add_gauge() {
 
 view Cell(row: Row, field: Text) {
   match field {
-    "name" => <span class="name" class.selected={desk.selected == row.id}>{row.name}</span>
+    "name" => <Name row={row}/>
     "entry" => <Entry row={row}/>
     "share" => <Share row={row}/>
     else => <Switch row={row}/>
+  }
+}
+
+view Name(row: Row) {
+  <span class="name" class.selected={desk.selected == row.id}>{row.name}</span>
+  if row.is_example {
+    <small id="mark-{row.id}" class="example-mark">"example"</small>
   }
 }
 
@@ -97,6 +114,7 @@ view Entry(row: Row) {
     class="entry"
     class.off={not row.is_on}
     aria-label="Rain at {row.name}"
+    aria-describedby={if row.is_example { some("mark-{row.id}") } else { none }}
     aria-invalid={row.is_mistake}
     inputmode="decimal"
     enterkeyhint="next"

@@ -14,8 +14,16 @@ const min_gap = district.plots_per_km
 pub type Name = Text where 1 <= it.char_count() <= 20
 
 // `entry` is kept as it was typed, so that a mistake stays in sight until it's mended. A gauge that
-// is switched off keeps its entry, but is silent.
-pub data Gauge { key id: Int, name: Name, spot: Spot, entry: Text = "", is_on: Bool = true }
+// is switched off keeps its entry, but is silent. `is_example` marks an entry that an example put
+// there, and a blank is never marked.
+pub data Gauge {
+  key id: Int,
+  name: Name,
+  spot: Spot,
+  entry: Text = "",
+  is_on: Bool = true,
+  is_example: Bool = false,
+} where not (is_example and entry.is_blank())
 
 pub fn Gauge.rain(self) -> Rain? {
   claim if @entry.trim().is_empty() or not @is_on { result is none }
@@ -25,6 +33,8 @@ pub fn Gauge.rain(self) -> Rain? {
 }
 
 pub fn Gauge.has_bad_entry(self) -> Bool { not @entry.is_blank() and rain.read(@entry) is none }
+
+pub fn Gauge.has_own_entry(self) -> Bool { not @entry.is_blank() and not @is_example }
 
 pub type Sheet { pub readonly gauges: List<Gauge>, pub scale: Scale }
   where 1 <= gauges.size <= max_gauges
@@ -40,6 +50,14 @@ pub type Sheet { pub readonly gauges: List<Gauge>, pub scale: Scale }
   claim every method except [switch] {
     every was in old @gauges {
       every now in @gauges { now.id != was.id or now.is_on == was.is_on }
+    }
+  }
+  // An entry is only hers if she entered it.
+  claim every method except [enter] {
+    every now in @gauges {
+      not now.has_own_entry() or any was in old @gauges {
+        was.id == now.id and was.entry == now.entry and was.has_own_entry()
+      }
     }
   }
 
@@ -109,14 +127,45 @@ pub fn Sheet.index_of(self, id: Int) -> Size? {
 
 spec fn Sheet.has(self, id: Int) -> Bool { @gauges.any(gauge => gauge.id == id) }
 
+// What she types or pastes is hers, even if it's the figure that was there.
 pub fn Sheet.enter(edit self, id: Int, entry: Str) {
   claim @scale == old @scale and @gauges.size == old @gauges.size
   claim every i, was in old @gauges {
-    @gauges[i] == if was.id == id { Gauge { ..was, entry } } else { was }
+    @gauges[i] == if was.id == id { Gauge { ..was, entry, is_example: false } } else { was }
   }
 
   index = @index_of(id) else return
-  @gauges[index].entry = entry
+  @gauges[index] = Gauge { ..@gauges[index], entry, is_example: false }
+}
+
+pub fn Sheet.enter_example(edit self, id: Int, entry: Str) {
+  claim @scale == old @scale and @gauges.size == old @gauges.size
+  claim every i, was in old @gauges {
+    @gauges[i]
+      == if was.id == id { Gauge { ..was, entry, is_example: not entry.is_blank() } } else { was }
+  }
+
+  index = @index_of(id) else return
+  @gauges[index] = Gauge { ..@gauges[index], entry, is_example: not entry.is_blank() }
+}
+
+pub fn Sheet.has_own_readings(self) -> Bool { @gauges.any(gauge => gauge.has_own_entry()) }
+
+// How many of the readings that count are an example's.
+pub fn Sheet.invented_count(self) -> Int {
+  @gauges.count(gauge => gauge.is_example and gauge.rain() is not none)
+}
+
+// This goes for gauges that are switched off too.
+pub fn Sheet.remove_examples(edit self) {
+  claim @scale == old @scale and @gauges.size == old @gauges.size
+  claim every i, was in old @gauges {
+    @gauges[i] == if was.is_example { Gauge { ..was, entry: "", is_example: false } } else { was }
+  }
+
+  for edit gauge in @gauges {
+    if gauge.is_example { gauge = Gauge { ..gauge, entry: "", is_example: false } }
+  }
 }
 
 pub fn Sheet.switch(edit self, id: Int, is_on: Bool) {
@@ -133,9 +182,9 @@ pub fn Sheet.switch(edit self, id: Int, is_on: Bool) {
 pub fn Sheet.clear_readings(edit self) {
   claim every gauge in @gauges { gauge.entry.is_empty() }
   claim @scale == old @scale and @gauges.size == old @gauges.size
-  claim every i, was in old @gauges { @gauges[i] == Gauge { ..was, entry: "" } }
+  claim every i, was in old @gauges { @gauges[i] == Gauge { ..was, entry: "", is_example: false } }
 
-  for edit gauge in @gauges { gauge.entry = "" }
+  for edit gauge in @gauges { gauge = Gauge { ..gauge, entry: "", is_example: false } }
 }
 
 // Returns the new gauge's id. It's silent until it has an entry.

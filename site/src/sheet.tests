@@ -59,7 +59,7 @@ test "there are from 1 to 24 gauges" {
   expect sheet.remove(24) fails Refusal.last_gauge
 }
 
-test "a sheet that the first version saved is read, and is saved in the same form" {
+test "a sheet that the first version saved is read, and is saved with only the marks added" {
   saved = [
     `{"gauges":[{"id":1,"name":"Mandi","spot":{"x":704,"y":654},"entry":"4,1","is_on":true},`,
     `{"id":7,"name":"Old Fort","spot":{"x":580,"y":660},"entry":"48.5","is_on":false}],`,
@@ -69,5 +69,5 @@ test "a sheet that the first version saved is read, and is saved in the same for
   sheet = json.decode<Sheet>(saved)
   expect sheet.gauges[1]
     == Gauge { id: 7, name: "Old Fort", spot: Spot { x: 580, y: 660 }, entry: "48.5", is_on: false }
-  expect json.encode(sheet) == saved
+  expect json.encode(sheet).replace(`,"is_example":false`, "") == saved
 }

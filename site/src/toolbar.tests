@@ -22,7 +22,6 @@ test "an example keeps her own gauges and normal, and starting over asks before 
   tab.type("Normal for the day", "9")
   tab.click("Save")
   choose(tab, "A close call")
-  tab.click("Replace them")
   choose(tab, "Start over…")
   tab.click("Cancel")
   expect tab.is_visible("13 of 13 reporting") and tab.is_visible("against a normal of 9.0 mm")
@@ -48,6 +47,7 @@ test "the bulletin has the day's figures, and names the silent gauge" {
   tab = open_tab("/")
   tab.click("Copy bulletin")
   expect tab.copied() == """
+    EXAMPLE: 11 readings here are invented.
     Meghavali district: Normal
     Weighted by area: 18.5 mm, +2.6% from a normal of 18.0 mm
     Simple average: 29.8 mm

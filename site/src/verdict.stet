@@ -32,6 +32,7 @@ view Figures(day: Survey, scale: Scale) {
     <span class="category" role="status">{category.label}</span>
     <span class="against">"against a normal of {scale.normal} mm"</span>
   </p>
+  <Invented count={desk.sheet.invented_count()}/>
   <dl>
     <div class="weighted">
       <Figure title="Weighted by area" average={day.weighted} scale={scale}/>
@@ -43,6 +44,17 @@ view Figures(day: Survey, scale: Scale) {
   </dl>
   if words.close_call(scale, day.weighted) is some(warning) { <p class="close-call">{warning}</p> }
   <Ruler day={day} scale={scale}/>
+}
+
+view Invented(count: Int) {
+  if count == 0 { return }
+
+  <div class="invented">
+    <p role="status">
+      "{count.with_noun("example reading counts", "example readings count")} in this result."
+    </p>
+    <button class="small" on.click={desk.remove_examples()}>"Remove the example's readings"</button>
+  </div>
 }
 
 view Figure(title: Str, average: Average, scale: Scale) {
