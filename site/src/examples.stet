@@ -68,7 +68,6 @@ pub fn mark_if_example(edit older: Sheet) {
 
   if not Day.all.any(day => older.gauges.all(gauge => day.could_have_left(gauge))) { return }
   for at, gauge in copy older.gauges {
-    invariant older.scale == old older.scale and older.gauges.size == old older.gauges.size
     invariant every i, was in old older.gauges {
       older.gauges[i]
         == if i < at { Gauge { ..was, is_example: not was.entry.is_blank() } } else { was }
