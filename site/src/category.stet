@@ -25,6 +25,35 @@ pub data Scale {
   large_excess: Surplus,
 } where deficient < large_deficient and excess < large_excess
 
+// The part of a scale that all days share.
+pub data Thresholds {
+  large_deficient: Shortfall,
+  deficient: Shortfall,
+  excess: Surplus,
+  large_excess: Surplus,
+} where deficient < large_deficient and excess < large_excess
+
+pub fn Scale.thresholds(self) -> Thresholds {
+  Thresholds {
+    large_deficient: @large_deficient,
+    deficient: @deficient,
+    excess: @excess,
+    large_excess: @large_excess,
+  }
+}
+
+pub fn Thresholds.around(self, normal: Normal) -> Scale {
+  claim result.normal == normal and result.thresholds() == self
+
+  Scale {
+    normal,
+    large_deficient: @large_deficient,
+    deficient: @deficient,
+    excess: @excess,
+    large_excess: @large_excess,
+  }
+}
+
 // These thresholds follow the India Meteorological Department's.
 pub fn usual_scale(normal: Normal) -> Scale {
   Scale { normal, large_deficient: 60, deficient: 20, excess: 20, large_excess: 60 }

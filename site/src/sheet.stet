@@ -77,11 +77,30 @@ pub Sheet is StandIn {
 fn checked(gauges: [Gauge], scale: Scale) -> Sheet? {
   claim if result is some(sheet) { sheet.gauges == gauges and sheet.scale == scale }
 
-  if not (1 <= gauges.size <= max_gauges) { return none }
-  for i, gauge in gauges {
-    if not district.contains(gauge.spot) { return none }
-    if gauges[..i].any(other => clash(other, gauge)) { return none }
+  if passes(gauges) { Sheet.of(gauges, scale) } else { none }
+}
+
+// These are a Sheet's rules, for gauges that are kept without a scale.
+pub spec fn are_sound(gauges: [Gauge]) -> Bool {
+  1 <= gauges.size <= max_gauges and every i, a in gauges {
+    district.contains(a.spot) and every j, b in gauges { i == j or not clash(a, b) }
   }
+}
+
+pub fn passes(gauges: [Gauge]) -> Bool {
+  claim result == are_sound(gauges)
+
+  if not (1 <= gauges.size <= max_gauges) { return false }
+  for i, gauge in gauges {
+    if not district.contains(gauge.spot) { return false }
+    if gauges[..i].any(other => clash(other, gauge)) { return false }
+  }
+
+  true
+}
+
+pub fn Sheet.of(gauges: [Gauge], scale: Scale) -> Sheet {
+  proved require are_sound(gauges)
 
   Sheet { gauges, scale }
 }

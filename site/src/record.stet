@@ -1,0 +1,130 @@
+// Every day that the monitor has kept, and the settings that the days share.
+import json { Json }
+import ./calendar { Date }
+import ./category { Normal, Thresholds }
+import ./sheet as sheets { Gauge, Sheet }
+
+pub data Day { date: Date, normal: Normal, gauges: List<Gauge> }
+
+// The days are Frozen, so that the steps that can be undone share them.
+pub type Record { pub readonly days: List<Frozen<Day>>, pub readonly thresholds: Thresholds }
+  where days.size >= 1
+  claim every later in 0..@days.size {
+    every earlier in 0..later { @days[earlier].date < @days[later].date }
+  }
+  claim every day in @days { sheets.are_sound(day.gauges) }
+
+// A record as it's saved, which may have been edited by hand.
+pub data Unchecked { thresholds: Thresholds, days: List<Frozen<Day>> }
+
+pub Unchecked is Json
+pub Record is Json
+
+pub Record is StandIn {
+  is_lossless = true
+
+  fn stand_in(self) -> Unchecked { Unchecked { thresholds: @thresholds, days: @days } }
+  fn from_stand_in(take saved: Unchecked) -> Record? { checked(saved) }
+}
+
+fn checked(saved: Unchecked) -> Record? {
+  claim if result is some(record) { record.stand_in() == saved }
+
+  days = saved.days
+  if days.is_empty() { return none }
+  for i, day in days {
+    if i > 0 and day.date <= days[i - 1].date { return none }
+    if not sheets.passes(day.gauges) { return none }
+  }
+
+  Record { days, thresholds: saved.thresholds }
+}
+
+// A record whose only day is this sheet.
+pub fn Record.new(date: Date, sheet: Sheet) -> Record {
+  claim result.days.size == 1 and result.days[0].date == date and result.sheet_on(date) == sheet
+
+  Record { days: [day_of(date, sheet)], thresholds: sheet.scale.thresholds() }
+}
+
+fn day_of(date: Date, sheet: Sheet) -> Frozen<Day> {
+  Frozen.of(Day { date, normal: sheet.scale.normal, gauges: sheet.gauges })
+}
+
+// How many kept days come before this date.
+fn Record.place_of(self, date: Date) -> Size {
+  claim result <= @days.size and every i, day in @days { (i < result) == (day.date < date) }
+
+  @days.partition_point(day => day.date < date)
+}
+
+pub fn Record.kept(self, date: Date) -> Frozen<Day>? {
+  claim every day in @days { (result == day) == (day.date == date) }
+  claim if result is some(day) { @days.has(day) }
+
+  day = try @days.get(@place_of(date))
+  if day.date == date { day } else { none }
+}
+
+// The day that one which isn't kept takes after: the nearest earlier one, or else the earliest.
+spec fn Record.is_pattern(self, pattern: Day, date: Date) -> Bool {
+  if pattern.date < date {
+    every day in @days { not (pattern.date < day.date <= date) }
+  } else {
+    every day in @days { date < pattern.date <= day.date }
+  }
+}
+
+pub fn Record.sheet_on(self, date: Date) -> Sheet {
+  claim result.scale.thresholds() == @thresholds
+  claim if @kept(date) is some(day) {
+    result.gauges == day.gauges and result.scale.normal == day.normal
+  }
+
+  // No reading is ever carried over to another day.
+  claim if @kept(date) is none { result.gauges.all(gauge => gauge.entry.is_empty()) }
+  claim every day in @days {
+    if @is_pattern(day.value, date) {
+      result.scale.normal == day.normal
+        and result.gauges.size == day.gauges.size
+        and every i, gauge in day.gauges {
+          result.gauges[i] == Gauge { ..gauge, entry: "", is_example: false }
+        }
+    }
+  }
+
+  if @kept(date) is some(day) { return @sheet_of(day.value) }
+  var blank = @sheet_of(@days[max(@place_of(date) - 1, 0)].value)
+  blank.clear_readings()
+  blank
+}
+
+fn Record.sheet_of(self, day: Day) -> Sheet {
+  proved require sheets.are_sound(day.gauges)
+
+  Sheet.of(day.gauges, @thresholds.around(day.normal))
+}
+
+// The sheet's thresholds become every day's. They aren't this day's own, so changing only those
+// doesn't keep it.
+pub fn Record.put(edit self, date: Date, sheet: Sheet) {
+  spec was = old @sheet_on(date)
+  claim @sheet_on(date) == sheet
+  claim (@kept(date) is none)
+    == (old @kept(date) is none
+      and sheet.gauges == was.gauges
+      and sheet.scale.normal == was.scale.normal)
+
+  // No other day is changed, kept or lost.
+  claim every other: Date { other == date or @kept(other) == (old self).kept(other) }
+
+  before = @sheet_on(date)
+  @thresholds = sheet.scale.thresholds()
+  if sheet.gauges == before.gauges and sheet.scale.normal == before.scale.normal { return }
+  place = @place_of(date)
+  if @kept(date) is none {
+    @days.insert(place, day_of(date, sheet))
+  } else {
+    @days[place] = day_of(date, sheet)
+  }
+}
