@@ -4,6 +4,7 @@ import widgets/dialog
 import widgets/toasts
 import widgets/tooltips
 import ./comparison { Comparison }
+import ./day_bar { DayBar }
 import ./desk
 import ./district
 import ./inspector { Inspector }
@@ -32,6 +33,7 @@ view Page() {
       </hgroup>
       <Toolbar/>
     </header>
+    <DayBar/>
     <main>
       <Readings/>
       <div class="ground"><DistrictMap/><Inspector/></div>

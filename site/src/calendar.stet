@@ -6,6 +6,11 @@ pub type Date = time.Date where 2000 <= it.year <= 2099
 pub const first = Date(time.Date { year: 2000, month: 1, day: 1 })
 pub const last = Date(time.Date { year: 2099, month: 12, day: 31 })
 
+// A device's clock may be set to any year.
+pub fn nearest(date: time.Date) -> Date {
+  Date.of(date) else if date.year < 2000 { first } else { last }
+}
+
 pub fn step(date: Date, days: Int) -> Date? { Date.of(try date.plus_days(days)) }
 
 // As in "4 June 2026".

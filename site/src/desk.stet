@@ -5,6 +5,7 @@ import ./district { Spot }
 import ./examples
 import ./logbook
 import ./pasting
+import ./record { Record }
 import ./report
 import ./sheet as sheets { Sheet }
 import ./siting
@@ -64,7 +65,16 @@ pub fn has_own_readings() -> Bool {
 
 pub fn show_example(day: examples.Day) { logbook.change(it => examples.enter_day(edit it, day)) }
 
-pub fn start_over() { logbook.change(it => it = examples.first_sheet()) }
+pub fn kept_count() -> Size {
+  logbook.catch_up()
+  logbook.record.days.size
+}
+
+pub fn start_over() {
+  today = logbook.today()
+  logbook.change_record(it => it = Record(today, examples.first_sheet()))
+  logbook.show(today)
+}
 
 // One gauge is dragged at a time. If it comes too near another, it waits at the last spot that was
 // allowed.
@@ -90,6 +100,13 @@ fn let_go(id: Int) -> Spot? {
 // Undo or another tab may remove the gauge, whose pin then never hears the pointer lift.
 task forget_drag {
   run while @held is some((id, _)) and logbook.sheet.index_of(id) is none
+
+  @held = none
+}
+
+// Undo may show another day, whose gauge she hasn't taken hold of.
+task leave_drag_behind {
+  restart on logbook.date
 
   @held = none
 }

@@ -1,4 +1,4 @@
-import test_tabs { BrowserTab, css, open_blank_tab, open_tab }
+import test_tabs { BrowserTab, css, open_blank_tab, open_tab, wait }
 import ./helpers { bulletin, choose, marked, notice, weighted }
 
 with test_tabs
@@ -68,20 +68,20 @@ test "changing a gauge doesn't make its reading hers, but pasting the same figur
 }
 
 // The text that the page saved before it marked anything.
-fn old_save(gauges: [Gauge]) -> Text {
+fn old_save(gauges: [Gauge], normal: Str) -> Text {
   rows = gauges.map(
     gauge => [
       `{"id":`, "{gauge.id}", `,"name":"`, gauge.name, `","spot":{"x":`, "{gauge.spot.x}", `,"y":`,
       "{gauge.spot.y}", `},"entry":"`, gauge.entry, `","is_on":`, "{gauge.is_on}", `}`,
     ].join("")
   )
-  scale = `{"normal":9.0,"large_deficient":70.0,"deficient":25.0,"excess":35.0,"large_excess":80.0}`
-  [`{"gauges":[`, rows.join(","), `],"scale":`, scale, `}`].join("")
+  thresholds = `,"large_deficient":70.0,"deficient":25.0,"excess":35.0,"large_excess":80.0}`
+  [`{"gauges":[`, rows.join(","), `],"scale":{"normal":`, normal, thresholds, `}`].join("")
 }
 
-fn open_old(gauges: [Gauge]) -> BrowserTab {
+fn open_old(gauges: [Gauge], normal: Str = "9.0") -> BrowserTab {
   tab = open_blank_tab()
-  tab.store(:local, "sheet", old_save(gauges))
+  tab.store(:local, "sheet", old_save(gauges, normal))
   tab.visit("/")
   tab
 }
@@ -165,4 +165,40 @@ test "Ctrl+Z brings the example's readings back, though their button has gone" {
   expect tab.is_visible("0 of 12 reporting")
   tab.press("ctrl+z")
   expect marked(tab).size == 11
+}
+
+test "an older sheet becomes the day on which it's first opened, and she's told once" {
+  var gauges = wet_hills()
+  for i in 0..12 {
+    gauges[i].entry = if i < 8 { "20" } else { "" }
+  }
+
+  tab = open_old(gauges, normal: "18.0")
+  expect helpers.category(tab) == "Normal" and weighted(tab)[0] == "20.0 mm"
+  wait(1m)
+  expect tab.value("Date") == "2027-03-01" and tab.has_text(css("body"), "kept as today, 1 March")
+
+  wait(22h)
+  tab.reload()
+  expect tab.value("Date") == "2027-03-02" and tab.is_visible("0 of 12 reporting")
+  expect not tab.has_text(css("body"), "kept as today")
+  tab.click("Previous day")
+  expect weighted(tab)[0] == "20.0 mm" and marked(tab) == []
+}
+
+test "an older sheet that can't be read is left as it was, and she's told" {
+  tab = open_blank_tab()
+  tab.store(:local, "sheet", `{"gauges":[{"id":1,"name":"Man`)
+  tab.visit("/")
+  tab.type("Rain at Mandi", "12")
+  expect tab.has_text(css("body"), "couldn't be read")
+  expect tab.stored(:local, "sheet") == `{"gauges":[{"id":1,"name":"Man`
+}
+
+test "an older sheet never takes the place of a record, even one that can't be read" {
+  tab = open_old(wet_hills())
+  tab.store(:local, "record", `{"thresholds":`)
+  tab.reload()
+  expect tab.stored(:local, "record") == `{"thresholds":`
+  expect tab.has_text(css("body"), "couldn't be read")
 }

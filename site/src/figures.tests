@@ -1,5 +1,4 @@
 // Reads the page's figures back for whole sheets, and holds them against plot_by_plot.tests.
-import json
 import random
 import test_tabs { BrowserTab, css, open_tab }
 import ./category { Category, Scale }
@@ -16,7 +15,7 @@ type Run = (Category, Rain, Rain)
 
 fn open_sheet(sheet: Sheet) -> BrowserTab {
   tab = open_tab("/")
-  tab.store(:local, "sheet", json.encode(sheet))
+  helpers.store_sheet(tab, sheet)
   tab
 }
 

@@ -1,4 +1,9 @@
-import test_tabs { BrowserTab, css }
+import json
+import test_tabs { BrowserTab, css, open_tab }
+import time
+import ./calendar { Date }
+import ./record { Record }
+import ./sheet as sheets { Sheet }
 
 // The areas, averages and tipping points that page tests expect come from plot_by_plot.tests.
 
@@ -57,3 +62,41 @@ pub fn choose(tab: BrowserTab, item: Str) {
 pub fn marked(tab: BrowserTab) -> List<Text> { tab.texts(css("tr:has(.example-mark) .name")) }
 
 pub fn notice(tab: BrowserTab) -> Text { tab.texts(css(".verdict .invented p")).join("") }
+
+// A test's clock starts on this day.
+pub const today = Date(time.Date { year: 2027, month: 3, day: 1 })
+
+pub fn saved_record(tab: BrowserTab) -> Record {
+  json.decode<Record>(tab.stored(:local, "record") else panic("nothing was saved"))
+}
+
+// Saves a record that has only today, as another tab might.
+pub fn store_sheet(tab: BrowserTab, sheet: Sheet, is_heard: Bool = true) {
+  tab.store(:local, "record", json.encode(Record(today, sheet)), is_heard: is_heard)
+}
+
+pub fn go_to_june(tab: BrowserTab, day: Int) { tab.type("Date", "2026-06-{day.zero_pad(2)}") }
+
+// Fills the readings from the top.
+pub fn fill(tab: BrowserTab, entries: [Text]) { tab.paste(css("#reading-1"), entries.join("\n")) }
+
+pub fn set_figure(tab: BrowserTab, field: Str, figure: Str) {
+  tab.click("Normal & thresholds")
+  tab.type(field, figure)
+  tab.click("Save")
+}
+
+// 1 June 2026 has 11.9 mm and 2 June has 20.0 mm. 3 June isn't kept. 4 June, which is left showing,
+// is dry and has a normal of 10 mm.
+pub fn open_june() -> BrowserTab {
+  tab = open_tab("/")
+  go_to_june(tab, 1)
+  fill(tab, List<Text>.filled(8, "30") + List<Text>.filled(4, "trace"))
+  tab.click("Next day")
+  fill(tab, List<Text>.filled(8, "20"))
+  tab.click("Next day")
+  tab.click("Next day")
+  set_figure(tab, "Normal for the day", "10")
+  fill(tab, List<Text>.filled(12, "0"))
+  tab
+}

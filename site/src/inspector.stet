@@ -2,13 +2,14 @@
 import icons { Icon }
 import ./desk
 import ./district
+import ./logbook
 import ./sheet { Gauge }
 
 pub view Inspector() {
   <div class="inspector" tabindex="-1">
     if desk.selected is some(id) and desk.sheet.index_of(id) is some(index) {
       <Details
-        key={id}
+        key={(logbook.date, id)}
         gauge={desk.gauges[index]}
         plots={desk.day?.patches.areas.get(index) else 0}
       />

@@ -1,28 +1,49 @@
-// Keeps the sheet in the browser, along with the steps that can be undone.
+// Keeps the record in the browser, along with the day that's shown and the steps that can be
+// undone.
 import json { Json }
+import locale
 import storage
 import extra/undo { History }
 import widgets/toasts
+import ./calendar { Date }
 import ./examples
+import ./record as records { Record }
 import ./sheet as sheets { Sheet }
 
 // A run of small changes that's undone as one step.
 pub type Burst = typing(id: Int) | nudging(id: Int)
 
-var history = History<Sheet>.new()
+var history = History<Record>.new()
 var burst: Burst? = none
+var opened_on = today()
+
+// The day that's shown.
+pub var date = @opened_on
 
 // Undoing past another tab's change would erase it, so the steps are forgotten then.
 live store = storage.slot(
-  "sheet",
-  examples.first_sheet(),
-  from_text: read_saved,
+  "record",
+  Record(@opened_on, examples.first_sheet()),
   on.outside_change: forget_steps(),
 )
 
-pub live sheet = @store.value
+// The one sheet that the page kept before it had dates. It's only read. The record has another key,
+// so that a tab which still runs that page can't save over it.
+live undated = storage.slot("sheet", examples.first_sheet(), from_text: read_saved)
+
+pub live record = @store.value
+pub live sheet = @record.sheet_on(@date)
 pub live can_undo = @history.can_undo()
 pub live can_redo = @history.can_redo()
+
+pub fn today() -> Date {
+  calendar.nearest(locale.local_date(Clock.now()) else panic("the device has no time zone"))
+}
+
+pub fn show(date: Date) {
+  @date = date
+  end_burst()
+}
 
 // Each saved gauge says whether its entry is an example's, unless an older page saved it.
 data Mark is Json { is_example: Bool }
@@ -34,19 +55,30 @@ fn read_saved(text: Str) -> Sheet? {
   saved
 }
 
-// The example would otherwise pass for her own sheet. The warning stays until it's dismissed.
+// It's saved at once, or it would become tomorrow's readings if she changed nothing today.
+task date_older_sheet {
+  if @store.found is not none or @store.is_unreadable { return }
+  older = @undated.found else return
+  @store.set(Record(@opened_on, older))
+  toasts.show(
+    "The page now keeps every day. Your saved sheet had no date, so it's kept as today, {calendar.in_words(@opened_on)}.",
+    duration: 0s,
+  )
+}
+
+// The example would otherwise pass for her own record. The warning stays until it's dismissed.
 task warn_if_unreadable {
-  run while @store.is_unreadable and @store.found is none
+  run while (@store.is_unreadable or @undated.is_unreadable) and @store.found is none
 
   toasts.show(
-    "Your saved sheet couldn't be read. These gauges, readings and thresholds are only an example.",
+    "What you saved here couldn't be read. These gauges, readings and thresholds are only an example.",
     kind: :error,
     duration: 0s,
   )
 }
 
 // A tab that the browser has put to sleep doesn't hear of other tabs' saves. So this comes before
-// anything that writes to the sheet, or decides what to write.
+// anything that writes to the record, or decides what to write.
 pub fn catch_up() { @store.read_again() }
 
 task catch_up_on_waking {
@@ -56,14 +88,28 @@ task catch_up_on_waking {
   }
 }
 
+// Changes the sheet of the day that's shown.
 pub fn change<R: Owned, E>(
   make_change: pure fn(edit Sheet) -> R fails E,
   part_of: Burst? = none,
 ) -> R fails E {
+  shown = @date
+  change_record(it => {
+    var changed = it.sheet_on(shown)
+    outcome = make_change(edit changed)
+    it.put(shown, changed)
+    outcome
+  }, part_of: part_of)
+}
+
+pub fn change_record<R: Owned, E>(
+  make_change: pure fn(edit Record) -> R fails E,
+  part_of: Burst? = none,
+) -> R fails E {
   catch_up()
-  before = copy @sheet
+  before = copy @record
   outcome = @store.change(make_change)
-  if @sheet == before { return outcome }
+  if @record == before { return outcome }
   if part_of is none or part_of != @burst { @history.record(before) }
   @burst = part_of
   outcome
@@ -73,16 +119,21 @@ pub fn end_burst() { @burst = none }
 
 pub fn undo() {
   catch_up()
-  var earlier = copy @sheet
-  if @history.undo(edit earlier) { @store.set(earlier) }
+  var earlier = copy @record
+  if @history.undo(edit earlier) { restore(earlier) }
   end_burst()
 }
 
 pub fn redo() {
   catch_up()
-  var later = copy @sheet
-  if @history.redo(edit later) { @store.set(later) }
+  var later = copy @record
+  if @history.redo(edit later) { restore(later) }
   end_burst()
+}
+
+fn restore(version: Record) {
+  show(@record.day_to_show(version, @date))
+  @store.set(version)
 }
 
 fn forget_steps() {

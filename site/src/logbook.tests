@@ -1,4 +1,3 @@
-import json
 import test_tabs { BrowserTab, css, open_blank_tab, open_tab, wait }
 import ./district { Spot }
 import ./helpers { category, weighted }
@@ -48,7 +47,7 @@ test "wherever the focus is, the keys undo and redo a whole step, or leave the r
   match step {
     "type" => tab.type("Rain at Mandi", "123")
     "paste" => tab.paste("Rain at Mandi", "1\n2")
-    else => tab.click("Clear for a new day")
+    else => tab.click("Clear this day")
   }
 
   after = tab.texts(css(".pin b"))
@@ -69,10 +68,10 @@ test "going back to a field is a new step" {
   expect tab.value("Rain at Mandi") == "12"
 }
 
-test "a new day starts silent and not dry, and can be undone" {
+test "a day that's cleared is silent and not dry, and can be undone" {
   tab = open_tab("/")
   tab.click("Mandi is on")
-  tab.click("Clear for a new day")
+  tab.click("Clear this day")
   expect not tab.is_checked("Mandi is on")
   expect category(tab) == "" and tab.is_visible("0 of 12 reporting")
   expect tab.is_focused("Rain at Collectorate")
@@ -94,8 +93,8 @@ test "two tabs share the sheet, and neither can undo the other's work" {
 test "Undo in a tab that slept through another's work doesn't erase it" {
   tab = open_tab("/")
   tab.type("Rain at Mandi", "12")
-  saved = tab.stored(:local, "sheet") else panic("nothing was saved")
-  tab.store(:local, "sheet", saved.replace("33.4", "99.9"), is_heard: false)
+  saved = tab.stored(:local, "record") else panic("nothing was saved")
+  tab.store(:local, "record", saved.replace("33.4", "99.9"), is_heard: false)
   tab.click("Undo")
   expect tab.value("Rain at Barrage") == "99.9" and tab.is_disabled("Undo")
 }
@@ -103,17 +102,15 @@ test "Undo in a tab that slept through another's work doesn't erase it" {
 test "a tab that slept through another's work shows it on waking" {
   tab = open_tab("/")
   tab.type("Rain at Mandi", "12")
-  saved = tab.stored(:local, "sheet") else panic("nothing was saved")
+  saved = tab.stored(:local, "record") else panic("nothing was saved")
   tab.hide()
-  tab.store(:local, "sheet", saved.replace("33.4", "99.9"), is_heard: false)
+  tab.store(:local, "record", saved.replace("33.4", "99.9"), is_heard: false)
   tab.show()
   tab.click("Copy bulletin")
   expect (tab.copied() else "").contains("Barrage: 99.9 mm")
 }
 
-fn saved_sheet(tab: BrowserTab) -> Sheet {
-  json.decode<Sheet>(tab.stored(:local, "sheet") else panic("nothing was saved"))
-}
+fn saved_sheet(tab: BrowserTab) -> Sheet { helpers.saved_record(tab).sheet_on(helpers.today) }
 
 type Control =
   | reading
@@ -144,7 +141,7 @@ test "whichever control is used, what another tab has just saved is kept" {
   theirs.move(1, Spot { x: 650, y: 770 })
   theirs.scale.normal = 9
   theirs.scale.deficient = 25
-  tab.store(:local, "sheet", json.encode(theirs), is_heard: is_heard)
+  helpers.store_sheet(tab, theirs, is_heard: is_heard)
 
   match control {
     :reading => tab.type("Rain at Mandi", "3")
@@ -183,28 +180,28 @@ test "a saved sheet that breaks the rules isn't used" {
   )
   tab = open_tab("/")
   tab.type("Rain at Ghat Top", "40")
-  saved = tab.stored(:local, "sheet") else panic("nothing was saved")
-  tab.store(:local, "sheet", saved.replace(good, bad))
+  saved = tab.stored(:local, "record") else panic("nothing was saved")
+  tab.store(:local, "record", saved.replace(good, bad))
   tab.reload()
   expect weighted(tab)[0] == "18.5 mm" and tab.has_text(css("body"), warning)
 }
 
 test "she's told when the example is shown in place of her sheet" {
   tab = open_blank_tab()
-  tab.store(:local, "sheet", `{"gauges":[{"id":1,"name":"Man`)
+  tab.store(:local, "record", `{"days":[{"gauges":[{"id":1,"name":"Man`)
   tab.visit("/")
   tab.type("Rain at Mandi", "12")
   wait(1m)
   expect tab.has_text(css("body"), warning)
-  expect tab.stored(:local, "sheet.unread") == `{"gauges":[{"id":1,"name":"Man`
+  expect tab.stored(:local, "record.unread") == `{"days":[{"gauges":[{"id":1,"name":"Man`
 }
 
 test "however much of a save is left, the page shows her sheet or says that it doesn't" {
   (quarters, is_reloaded) = (each(0..=4), each(true, false))
   tab = open_tab("/")
   tab.type("Rain at Ghat Top", "40")
-  saved = tab.stored(:local, "sheet") else panic("nothing was saved")
-  tab.store(:local, "sheet", saved.first_bytes(saved.size * quarters / 4))
+  saved = tab.stored(:local, "record") else panic("nothing was saved")
+  tab.store(:local, "record", saved.first_bytes(saved.size * quarters / 4))
   if is_reloaded { tab.reload() }
   expect (tab.value("Rain at Ghat Top") == "40") != tab.has_text(css("body"), warning)
 }

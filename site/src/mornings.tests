@@ -93,7 +93,7 @@ fn perform(tab: BrowserTab, step: Step, has_own: Bool) {
     :paste_named(place, typed) => tab.paste("Rain at Mandi", "{names[place]}\t{typed.text}")
     :switch(place) => tab.click("{names[place]} is on")
     :nudge(place) => tab.press_in("{names[place]} on the map", "shift+up")
-    :clear => if tab.is_enabled("Clear for a new day") { tab.click("Clear for a new day") }
+    :clear => if tab.is_enabled("Clear this day") { tab.click("Clear this day") }
     :example(day) => {
       choose(tab, day.label)
       expect tab.is_visible("Replace them") == has_own

@@ -3,6 +3,7 @@
 // A press or a move selects it. The focus doesn't, since Tab passes the other pins on its way to
 // the selected gauge's name.
 import page
+import ./calendar { Date }
 import ./desk
 import ./district { Spot }
 import ./logbook
@@ -15,8 +16,8 @@ const slack = 4.0
 // An arrow key moves a gauge by half a kilometer, or with Shift by one plot.
 const stride = district.plots_per_km / 2
 
-// Where the gauge and the pointer were when the press began.
-data Grip { pointer: Int, spot: Spot, x: F64, y: F64, has_moved: Bool = false }
+// Where the gauge and the pointer were when the press began, and on which day.
+data Grip { pointer: Int, date: Date, spot: Spot, x: F64, y: F64, has_moved: Bool = false }
 
 pub view Pin(gauge: Gauge, is_zoomed: Bool) {
   var grip: Grip? = none
@@ -28,12 +29,18 @@ pub view Pin(gauge: Gauge, is_zoomed: Bool) {
 
     // Taking the focus saves a name that's being typed, before this gauge is selected.
     Window.focus("pin-{gauge.id}")
-    @grip = Grip { pointer: event.id, spot: gauge.spot, x: event.client_x, y: event.client_y }
+    @grip = Grip {
+      pointer: event.id,
+      date: logbook.date,
+      spot: gauge.spot,
+      x: event.client_x,
+      y: event.client_y,
+    }
   }
 
   fn follow(event: PointerEvent) {
     start = @grip else return
-    if event.id != start.pointer { return }
+    if event.id != start.pointer or start.date != logbook.date { return }
     (dx, dy) = (event.client_x - start.x, event.client_y - start.y)
     if not start.has_moved and dx.hypot(dy) < slack { return }
     @grip = Grip { ..start, has_moved: true }

@@ -89,7 +89,7 @@ test "a touch that the browser takes away leaves the gauge where it was" {
 test "with Shift, an arrow moves a gauge by one plot" {
   tab = open_tab("/")
   tab.press_in(dry_tank, "shift+down")
-  expect (tab.stored(:local, "sheet") else "").contains(`"x":750,"y":385`)
+  expect (tab.stored(:local, "record") else "").contains(`"x":750,"y":385`)
   expect tab.value("Gauge's name") == "Dry Tank"
 }
 
@@ -123,14 +123,14 @@ test "whatever interrupts a drag, its move is kept if its gauge is, and what sho
   (interruption, added) = (each(Interruption.all), "Gauge 13 on the map")
   tab = open_tab("/")
   tab.type("Rain at Ghat Top", "40")
-  without = tab.stored(:local, "sheet")
+  without = tab.stored(:local, "record")
   tab.click("Add a gauge")
   ((x, y), other) = (middle(tab, added), middle(tab, "Salt Road on the map"))
   tab.finger_down(css("body"), x, y)
   tab.finger_move(css("body"), x + 40.0, y)
   match interruption {
     :undo => tab.press("ctrl+z")
-    :removal_elsewhere => tab.store(:local, "sheet", without)
+    :removal_elsewhere => tab.store(:local, "record", without)
     else => tab.finger_down(css("body"), other.0, other.1, finger: 2)
   }
 
@@ -163,4 +163,18 @@ test "a name that's being typed is kept when a finger drags another gauge" {
   tab.finger_move(css("body"), x - 50.0, y + 50.0)
   tab.finger_up()
   expect tab.value("Rain at Bazaar") == "41.0" and tab.value("Gauge's name") == "Dry Tank"
+}
+
+test "a drag doesn't follow Undo to another day" {
+  tab = open_tab("/")
+  tab.click("Previous day")
+  tab.type("Rain at Mandi", "12")
+  tab.click("Today")
+  (x, y) = middle(tab, dry_tank)
+  pull(tab, dry_tank, -60.0, 40.0)
+  tab.press("ctrl+z")
+  tab.point_at(css("body"), x - 70.0, y + 40.0)
+  tab.pointer_up()
+  expect tab.value("Date") == "2027-02-28" and is_near(middle(tab, dry_tank), (x, y))
+  expect tab.is_disabled("Undo")
 }

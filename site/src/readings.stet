@@ -4,6 +4,7 @@ import fields
 import icons { Icon }
 import extra/data_table
 import extra/data_table/clipboard_text
+import ./calendar
 import ./desk
 import ./logbook
 import ./rain { Percent }
@@ -53,7 +54,7 @@ pub view Readings() {
 
   <section class="panel readings" aria-labelledby="readings-title">
     <header>
-      <h2 id="readings-title">"The day's readings"</h2>
+      <h2 id="readings-title">"Readings for {calendar.in_words(logbook.date)}"</h2>
       <p>
         "Type them, or paste a column. Blank is silent, 0 is dry, and “trace” or T counts as 0 mm."
       </p>
@@ -72,9 +73,9 @@ pub view Readings() {
       <button
         class="small"
         disabled={@rows.all(row => row.entry.is_empty())}
-        on.click={start_new_day()}
+        on.click={clear_day()}
       >
-        <Icon name={icons.eraser}/>"Clear for a new day"
+        <Icon name={icons.eraser}/>"Clear this day"
       </button>
       <button class="small" disabled={@rows.size == sheet.max_gauges} on.click={add_gauge()}>
         <Icon name={icons.plus}/>"Add a gauge"
@@ -83,7 +84,7 @@ pub view Readings() {
   </section>
 }
 
-fn start_new_day() {
+fn clear_day() {
   desk.clear_readings()
   Window.focus("reading-{desk.gauges[0].id}")
 }

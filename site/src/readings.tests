@@ -6,7 +6,7 @@ with test_tabs
 test "a faulty gauge stays off through a new day's list, and keeps its entry" {
   tab = open_tab("/")
   tab.click("Teak Depot is on")
-  tab.click("Clear for a new day")
+  tab.click("Clear this day")
   tab.paste("Rain at Collectorate", "16\n".repeat(9) + "0\n16\n16\n")
   expect category(tab) == "Normal" and weighted(tab)[0] == "16.0 mm"
   expect tab.is_visible("11 of 12 reporting")
@@ -19,7 +19,7 @@ test "a faulty gauge stays off through a new day's list, and keeps its entry" {
 
 test "a gauge with a trace keeps its land, and doesn't take the town's rain" {
   tab = open_tab("/")
-  tab.click("Clear for a new day")
+  tab.click("Clear this day")
   entries = List.filled(8, "30") + ["trace", "TR", " t ", "Trace"]
   if each(false, true) {
     tab.paste("Rain at Collectorate", entries.join("\n"))
@@ -39,7 +39,7 @@ test "a gauge with a trace keeps its land, and doesn't take the town's rain" {
 
 test "a day with only a trace is No rain, and another word is still flagged" {
   tab = open_tab("/")
-  tab.click("Clear for a new day")
+  tab.click("Clear this day")
   tab.type("Rain at Mandi", "TR")
   tab.type("Rain at Salt Road", "nil")
   expect category(tab) == "No rain" and weighted(tab)[0] == "0.0 mm"

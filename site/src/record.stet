@@ -128,3 +128,15 @@ pub fn Record.put(edit self, date: Date, sheet: Sheet) {
     @days[place] = day_of(date, sheet)
   }
 }
+
+// The day to show when `other` takes this record's place. It's one that changes, if any does: the
+// day that's shown already, or else the latest.
+pub fn Record.day_to_show(self, other: Record, shown: Date) -> Date {
+  claim if @kept(result) == other.kept(result) {
+    result == shown and every date: Date { @kept(date) == other.kept(date) }
+  }
+
+  if @kept(shown) != other.kept(shown) { return shown }
+  dates = @days.map(day => day.date) + other.days.map(day => day.date)
+  dates.filter(date => @kept(date) != other.kept(date)).max() else shown
+}

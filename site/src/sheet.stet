@@ -197,7 +197,7 @@ pub fn Sheet.switch(edit self, id: Int, is_on: Bool) {
   @gauges[index].is_on = is_on
 }
 
-// Starts a new day, on which nothing has been heard from any gauge.
+// Afterward, nothing has been heard from any gauge.
 pub fn Sheet.clear_readings(edit self) {
   claim every gauge in @gauges { gauge.entry.is_empty() }
   claim @scale == old @scale and @gauges.size == old @gauges.size

@@ -1,4 +1,4 @@
-// The buttons that act on the whole sheet.
+// The buttons that act on a whole day, or on the record.
 import icons { Icon }
 import widgets/dialog
 import widgets/menus
@@ -60,8 +60,8 @@ action show_example(day: examples.Day) {
 action start_over() {
   skip if running
 
-  detail =
-    "Your gauges, readings, normal and thresholds will all be replaced by the first example's."
+  days = desk.kept_count().with_noun("kept day", "kept days")
+  detail = "This erases your {days} and resets the thresholds. Today will have the first example."
   if await dialog.confirm(
     "Start over?",
     detail: detail,

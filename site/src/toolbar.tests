@@ -105,7 +105,7 @@ test "the bulletin says all that the page does of silent gauges and close calls"
 
 test "a bulletin with no readings claims no rain figure" {
   tab = open_tab("/")
-  tab.click("Clear for a new day")
+  tab.click("Clear this day")
   tab.click("Copy bulletin")
   expect tab.copied() == "Meghavali district: no gauge has reported."
 }

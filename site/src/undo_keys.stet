@@ -23,8 +23,8 @@ pub fn press(event: KeyEvent) {
 // A reading doesn't, since what's typed there is already on the sheet.
 pub fn press_in_reading(event: KeyEvent) { press(KeyEvent { ..event, in_text_field: false }) }
 
-// The browser keeps one history for all fields, and knows nothing of a paste or a new day. From its
-// menu or from another field, it would take a digit off whichever reading was typed last.
+// The browser keeps one history for all fields, and knows nothing of a paste or another day. From
+// its menu or from another field, it would take a digit off whichever reading was typed last.
 pub fn refuse_browser_undo(event: TextEvent) {
   if event.input_type is "historyUndo" | "historyRedo" { event.prevent_default() }
 }

@@ -1,0 +1,67 @@
+// The line of controls that chooses which day is shown.
+import icons { Icon }
+import locale
+import time
+import widgets/toasts
+import ./calendar { Date }
+import ./logbook
+
+pub view DayBar() {
+  <div class="day-bar">
+    <nav id="day" aria-label="Day" tabindex="-1">
+      <Step label="Previous day" days={-1}><Icon name={icons.chevron_left}/></Step>
+      <DateField/>
+      <Step label="Next day" days={1}><Icon name={icons.chevron_right}/></Step>
+      <button class="small" on.click={logbook.show(logbook.today())}>"Today"</button>
+      <span class="muted wide-only">{locale.date(logbook.date, style: :weekday)}</span>
+    </nav>
+  </div>
+}
+
+view Step(label: Str, days: Int, children: view()) {
+  live target = calendar.step(logbook.date, days)
+
+  <button
+    class="small icon"
+    aria-label={label}
+    data-tip={label}
+    disabled={@target is none}
+    on.click={if @target is some(date) { logbook.show(date) }}
+  >
+    children()
+  </button>
+}
+
+// The page follows the field as it's typed. On the way to a date that's refused, that passes
+// through others, so she's then taken back to where she began.
+view DateField() {
+  var typed: time.Date? = logbook.date
+  var began_on = logbook.date
+
+  live chosen = if @typed is some(date) { Date.of(date) } else { none }
+
+  task follow {
+    restart on logbook.date
+
+    if @chosen != logbook.date { @began_on = logbook.date }
+    @typed = logbook.date
+  }
+
+  fn leave() {
+    if @chosen is not none { return }
+    toasts.show("Choose a date from 2000 to 2099.", kind: :warning)
+    logbook.show(@began_on)
+    @typed = @began_on
+  }
+
+  <input
+    type="date"
+    aria-label="Date"
+    min="{calendar.first}"
+    max="{calendar.last}"
+    value={edit @typed}
+    on.focus={@began_on = logbook.date}
+    on.input={if @chosen is some(date) { logbook.show(date) }}
+    on.blur={leave()}
+  />
+}
