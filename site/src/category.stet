@@ -1,4 +1,5 @@
-// Names a day's rain by how far its average is from normal.
+// Names a day's rain, or several days', by how far it is from normal.
+import ./calendar
 import ./rain { Average, Mm, Percent }
 
 // These are in order, from the driest to the wettest.
@@ -12,18 +13,24 @@ pub table Category | label: Str {
 }
 
 pub type Normal = Mm where 0 < it <= rain.most
+
+// One day's normal, or the sum of several days'.
+pub type Expected = Mm where 0 < it <= calendar.most_days * rain.most
+
 pub type Shortfall = Percent where 0 < it < 100
 pub type Surplus = Percent where 0 < it <= 1000
 
 // The monitor's own normal, and how far from it each category begins. A day that's exactly on a
 // threshold is in the category that begins there, which is the one further from normal.
 pub data Scale {
-  normal: Normal,
+  normal: Expected,
   large_deficient: Shortfall,
   deficient: Shortfall,
   excess: Surplus,
   large_excess: Surplus,
 } where deficient < large_deficient and excess < large_excess
+
+pub type DayScale = Scale where it.normal <= rain.most
 
 // The part of a scale that all days share.
 pub data Thresholds {
@@ -42,7 +49,7 @@ pub fn Scale.thresholds(self) -> Thresholds {
   }
 }
 
-pub fn Thresholds.around(self, normal: Normal) -> Scale {
+pub fn Thresholds.around(self, normal: Expected) -> Scale {
   claim result.normal == normal and result.thresholds() == self
 
   Scale {
@@ -55,7 +62,7 @@ pub fn Thresholds.around(self, normal: Normal) -> Scale {
 }
 
 // These thresholds follow the India Meteorological Department's.
-pub fn usual_scale(normal: Normal) -> Scale {
+pub fn usual_scale(normal: Normal) -> DayScale {
   Scale { normal, large_deficient: 60, deficient: 20, excess: 20, large_excess: 60 }
 }
 

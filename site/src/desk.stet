@@ -1,6 +1,6 @@
 // What the page knows. Other files read it here, and change it only through these functions.
 import widgets/toasts
-import ./category { Scale }
+import ./category { DayScale }
 import ./district { Spot }
 import ./examples
 import ./logbook
@@ -52,7 +52,7 @@ pub fn switch(id: Int, is_on: Bool) {
   @selected = id
 }
 
-pub fn set_scale(scale: Scale) { logbook.change(it => it.scale = scale) }
+pub fn set_scale(scale: DayScale) { logbook.change(it => it.scale = scale) }
 
 pub fn clear_readings() { logbook.change(it => it.clear_readings()) }
 

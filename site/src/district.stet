@@ -46,6 +46,8 @@ pub const land: List<Span> = List.filled_by(height, y => Span {
   to: Column(border_at(east_corners, y)),
 })
 
+pub const land_plots = land.sum(span => span.size())
+
 pub fn contains(spot: Spot) -> Bool { land.get(spot.y) is some(span) and span.has(spot.x) }
 
 // Brings a point that has strayed over the border back to it, along its own row.

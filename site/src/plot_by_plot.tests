@@ -115,6 +115,25 @@ pub fn figures(stations: [Station], scale: Scale) -> Figures {
   }
 }
 
+// What these days add up to, and the sum of their normals, and how many of them count. It's none if
+// none does.
+pub fn total(days: [Sheet]) -> (Shown, Mm, Int)? {
+  var sum = Mean { tenths: 0, count: 1 }, normals: Mm = 0, counted = 0
+  for sheet in days {
+    stations = reports(sheet)
+    heard = List.filled_by(stations.size, i => i).filter(i => stations[i].rain is not none)
+    if heard.is_empty() or heard.any(i => sheet.gauges[i].is_example) { continue }
+    day = mean(stations, areas(stations))
+    if counted > 0 and day.count != sum.count { panic("the district has changed its size") }
+    sum = Mean { tenths: sum.tenths + day.tenths, count: day.count }
+    normals += sheet.scale.normal
+    counted += 1
+  }
+
+  if counted == 0 { return none }
+  (shown(sum, Scale { ..days[0].scale, normal: normals }), normals, counted)
+}
+
 // Each run of readings at one gauge that give the same category, as (category, first, last).
 pub fn runs(stations: [Station], index: Size, scale: Scale) -> List<(Category, Rain, Rain)> {
   var supposed: List<Station> = stations

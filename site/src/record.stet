@@ -1,21 +1,24 @@
 // Every day that the monitor has kept, and the settings that the days share.
 import json { Json }
-import ./calendar { Date }
+import ./calendar { Date, SeasonStart }
 import ./category { Normal, Thresholds }
 import ./sheet as sheets { Gauge, Sheet }
 
 pub data Day { date: Date, normal: Normal, gauges: List<Gauge> }
 
 // The days are Frozen, so that the steps that can be undone share them.
-pub type Record { pub readonly days: List<Frozen<Day>>, pub readonly thresholds: Thresholds }
-  where days.size >= 1
+pub type Record {
+  pub readonly days: List<Frozen<Day>>,
+  pub readonly thresholds: Thresholds,
+  pub season_start: SeasonStart,
+} where days.size >= 1
   claim every later in 0..@days.size {
     every earlier in 0..later { @days[earlier].date < @days[later].date }
   }
   claim every day in @days { sheets.are_sound(day.gauges) }
 
 // A record as it's saved, which may have been edited by hand.
-pub data Unchecked { thresholds: Thresholds, days: List<Frozen<Day>> }
+pub data Unchecked { thresholds: Thresholds, season_start: SeasonStart, days: List<Frozen<Day>> }
 
 pub Unchecked is Json
 pub Record is Json
@@ -23,7 +26,10 @@ pub Record is Json
 pub Record is StandIn {
   is_lossless = true
 
-  fn stand_in(self) -> Unchecked { Unchecked { thresholds: @thresholds, days: @days } }
+  fn stand_in(self) -> Unchecked {
+    Unchecked { thresholds: @thresholds, season_start: @season_start, days: @days }
+  }
+
   fn from_stand_in(take saved: Unchecked) -> Record? { checked(saved) }
 }
 
@@ -37,14 +43,18 @@ fn checked(saved: Unchecked) -> Record? {
     if not sheets.passes(day.gauges) { return none }
   }
 
-  Record { days, thresholds: saved.thresholds }
+  Record { days, thresholds: saved.thresholds, season_start: saved.season_start }
 }
 
 // A record whose only day is this sheet.
 pub fn Record.new(date: Date, sheet: Sheet) -> Record {
   claim result.days.size == 1 and result.days[0].date == date and result.sheet_on(date) == sheet
 
-  Record { days: [day_of(date, sheet)], thresholds: sheet.scale.thresholds() }
+  Record {
+    days: [day_of(date, sheet)],
+    thresholds: sheet.scale.thresholds(),
+    season_start: calendar.usual_start,
+  }
 }
 
 fn day_of(date: Date, sheet: Sheet) -> Frozen<Day> {
@@ -109,7 +119,7 @@ fn Record.sheet_of(self, day: Day) -> Sheet {
 // doesn't keep it.
 pub fn Record.put(edit self, date: Date, sheet: Sheet) {
   spec was = old @sheet_on(date)
-  claim @sheet_on(date) == sheet
+  claim @sheet_on(date) == sheet and @season_start == old @season_start
   claim (@kept(date) is none)
     == (old @kept(date) is none
       and sheet.gauges == was.gauges

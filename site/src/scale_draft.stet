@@ -1,5 +1,5 @@
 // The normal and the thresholds while they're being typed, before they make a Scale.
-import ./category { Normal, Scale, Shortfall, Surplus }
+import ./category { DayScale, Normal, Scale, Shortfall, Surplus }
 import ./rain { Percent }
 
 pub data Draft {
@@ -49,7 +49,7 @@ spec fn are_in_order(nearer: Str, further: Str, most: Percent) -> Bool {
     and 0.1 <= near < far <= most
 }
 
-pub fn Draft.to_scale(self) -> Scale {
+pub fn Draft.to_scale(self) -> DayScale {
   // Each figure is the one that she typed in its own field.
   claim if succeeds {
     rain.read(@normal) == result.normal
@@ -79,7 +79,7 @@ fn plain(percent: Percent) -> Text { "{percent}".replace(".0", "") }
 fn shortfall(text: Str) -> Shortfall? { Shortfall.of(try Percent.read(text.trim())) }
 fn surplus(text: Str) -> Surplus? { Surplus.of(try Percent.read(text.trim())) }
 
-test "a draft that isn't touched gives its scale back" (scale: Scale) {
+test "a draft that isn't touched gives its scale back" (scale: DayScale) {
   expect Draft.of(scale).to_scale() == scale
 }
 

@@ -1,7 +1,7 @@
 // The monitor's sheet for one day: her gauges, what she has entered for each, and her scale.
 import json { Json }
 import unicode
-import ./category { Scale }
+import ./category { DayScale }
 import ./district { Spot }
 import ./rain { Rain }
 import ./survey { Station }
@@ -36,7 +36,7 @@ pub fn Gauge.has_bad_entry(self) -> Bool { not @entry.is_blank() and rain.read(@
 
 pub fn Gauge.has_own_entry(self) -> Bool { not @entry.is_blank() and not @is_example }
 
-pub type Sheet { pub readonly gauges: List<Gauge>, pub scale: Scale }
+pub type Sheet { pub readonly gauges: List<Gauge>, pub scale: DayScale }
   where 1 <= gauges.size <= max_gauges
   claim every gauge in @gauges { district.contains(gauge.spot) }
   claim every i, a in @gauges {
@@ -62,7 +62,7 @@ pub type Sheet { pub readonly gauges: List<Gauge>, pub scale: Scale }
   }
 
 // A sheet as it's saved, which may have been edited by hand.
-pub data Unchecked { gauges: List<Gauge>, scale: Scale }
+pub data Unchecked { gauges: List<Gauge>, scale: DayScale }
 
 pub Unchecked is Json
 pub Sheet is Json
@@ -74,7 +74,7 @@ pub Sheet is StandIn {
   fn from_stand_in(take saved: Unchecked) -> Sheet? { checked(saved.gauges, saved.scale) }
 }
 
-fn checked(gauges: [Gauge], scale: Scale) -> Sheet? {
+fn checked(gauges: [Gauge], scale: DayScale) -> Sheet? {
   claim if result is some(sheet) { sheet.gauges == gauges and sheet.scale == scale }
 
   if passes(gauges) { Sheet.of(gauges, scale) } else { none }
@@ -99,7 +99,7 @@ pub fn passes(gauges: [Gauge]) -> Bool {
   true
 }
 
-pub fn Sheet.of(gauges: [Gauge], scale: Scale) -> Sheet {
+pub fn Sheet.of(gauges: [Gauge], scale: DayScale) -> Sheet {
   proved require are_sound(gauges)
 
   Sheet { gauges, scale }
@@ -123,18 +123,20 @@ pub table Refusal | message: Str {
   name_taken      | "Another gauge has that name."
 }
 
-pub fn Sheet.new(name: Name, spot: Spot, scale: Scale) -> Sheet {
+pub fn Sheet.new(name: Name, spot: Spot, scale: DayScale) -> Sheet {
   if not district.contains(spot) { fail Refusal.outside }
   Sheet { gauges: [Gauge { id: 1, name, spot }], scale }
 }
 
-pub fn Sheet.stations(self) -> List<Station> {
-  claim result.size == @gauges.size
-  claim every i, gauge in @gauges {
+pub fn Sheet.stations(self) -> List<Station> { stations_of(@gauges) }
+
+pub fn stations_of(gauges: [Gauge]) -> List<Station> {
+  claim result.size == gauges.size
+  claim every i, gauge in gauges {
     result[i] == Station { spot: gauge.spot, rain: gauge.rain() }
   }
 
-  @gauges.map(gauge => Station { spot: gauge.spot, rain: gauge.rain() })
+  gauges.map(gauge => Station { spot: gauge.spot, rain: gauge.rain() })
 }
 
 pub fn Sheet.index_of(self, id: Int) -> Size? {

@@ -71,3 +71,9 @@ test "a sheet that the first version saved is read, and is saved with only the m
     == Gauge { id: 7, name: "Old Fort", spot: Spot { x: 580, y: 660 }, entry: "48.5", is_on: false }
   expect json.encode(sheet).replace(`,"is_example":false`, "") == saved
 }
+
+test "a saved sheet's normal is one day's, though a total's may be larger" {
+  saved = json.encode(first_sheet())
+  expect json.try_decode<Sheet>(saved.replace(`"normal":18.0`, `"normal":2000.0`)) is not none
+  expect json.try_decode<Sheet>(saved.replace(`"normal":18.0`, `"normal":2000.1`)) is none
+}

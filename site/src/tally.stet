@@ -1,0 +1,37 @@
+// What one kept day adds to a total.
+import ./category { Normal }
+import ./district
+import ./rain { Average }
+import ./record { Day }
+import ./sheet as sheets
+import ./survey
+
+// Every day's average is over the same land, so their fractions add up exactly.
+pub data Count { weighted: Average, normal: Normal, reporting: Int, gauges: Int }
+  where weighted.weight == district.land_plots and weighted.is_possible()
+
+// A day is left out if no gauge reports, or if an example's reading counts in it.
+pub type Tally = counted(Count) | unreported | invented
+
+pub fn of_day(day: Day) -> Tally {
+  spec reporting = day.gauges.filter(gauge => gauge.rain() is not none)
+  require day.gauges.size <= sheets.max_gauges
+  claim (result is :unreported) == reporting.is_empty()
+  claim (result is :invented) == reporting.any(gauge => gauge.is_example)
+  claim if result is :counted(count) {
+    survey.survey(sheets.stations_of(day.gauges))?.weighted == count.weighted
+      and count.normal == day.normal
+      and count.reporting == reporting.size
+      and count.gauges == day.gauges.size
+  }
+
+  if day.gauges.any(gauge => gauge.is_example and gauge.rain() is not none) { return :invented }
+  stations = sheets.stations_of(day.gauges)
+  surveyed = survey.survey(stations) else return :unreported
+  :counted(Count {
+    weighted: surveyed.weighted,
+    normal: day.normal,
+    reporting: stations.count(station => station.rain is not none),
+    gauges: stations.size,
+  })
+}

@@ -1,0 +1,87 @@
+// Adds up the last seven days and the season.
+import time
+import ./calendar { Date, Period }
+import ./category { Scale, Thresholds }
+import ./district
+import ./rain { Average, Mm }
+import ./record as records { Record }
+import ./tally as tallies { Count, Tally }
+
+pub data Entry { date: time.Date, tally: Tally }
+
+// `fallen` is the sum of the counted days' averages, and the scale's normal is the sum of theirs.
+pub data Sum { fallen: Average, scale: Scale }
+  where fallen.total <= calendar.most_days * rain.most * 10 * fallen.weight
+
+// `entries` has each of the period's days, in order. There's no `sum` if none of them counts.
+pub data Total { period: Period, entries: List<Entry>, counted: Int, sum: Sum? }
+
+pub data Totals { week: Total, season: Total }
+
+pub fn ending_on(record: Record, date: Date) -> Totals {
+  claim is_total(result.week, record, calendar.week_to(date))
+  claim is_total(result.season, record, calendar.season_to(date, record.season_start))
+
+  Totals {
+    week: total(record, calendar.week_to(date)),
+    season: total(record, calendar.season_to(date, record.season_start)),
+  }
+}
+
+// The entries are just the period's days, each as it's kept. One that isn't kept has no report.
+spec fn are_entries(entries: [Entry], record: Record, period: Period) -> Bool {
+  entries.size == time.days_between(period.from, period.to) + 1 and every i, entry in entries {
+    time.days_between(period.from, entry.date) == i
+      and (every day in record.days {
+        if day.date == entry.date { entry.tally == tallies.of_day(day.value) }
+      })
+      and (entry.tally is :unreported or any day in record.days { day.date == entry.date })
+  }
+}
+
+spec fn is_total(total: Total, record: Record, period: Period) -> Bool {
+  total.period == period
+    and are_entries(total.entries, record, period)
+    and total.counted == total.entries.count(entry => entry.tally is :counted(_))
+    and (total.sum is none) == (total.counted == 0)
+    and if total.sum is some(sum) {
+      sum.fallen.weight == district.land_plots
+        and sum.fallen.total == total.entries.sum(entry => rain_in(entry.tally))
+        and sum.scale.normal.units == total.entries.sum(entry => normal_in(entry.tally))
+        and sum.scale.thresholds() == record.thresholds
+    }
+}
+
+spec fn rain_in(tally: Tally) -> Int {
+  if tally is :counted(count) { count.weighted.total } else { 0 }
+}
+
+spec fn normal_in(tally: Tally) -> Int {
+  if tally is :counted(count) { count.normal.units } else { 0 }
+}
+
+fn total(record: Record, period: Period) -> Total {
+  claim is_total(result, record, period)
+
+  entries = period.dates().map(date => Entry { date, tally: tally_on(record, date) })
+  var counted = 0, fallen = 0, normal = 0
+  for entry in entries {
+    :counted(count) = entry.tally else continue
+    counted += 1
+    fallen += count.weighted.total
+    normal += count.normal.units
+  }
+
+  if counted == 0 { return Total { period, entries, counted, sum: none } }
+  sum = Sum {
+    fallen: Average { total: fallen, weight: district.land_plots },
+    scale: record.thresholds.around(Mm.units(normal)),
+  }
+
+  Total { period, entries, counted, sum }
+}
+
+fn tally_on(record: Record, date: time.Date) -> Tally {
+  day = record.kept(Date.of(date) else return :unreported) else return :unreported
+  tallies.of_day(day.value)
+}
