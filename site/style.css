@@ -49,7 +49,7 @@
 
 main {
   display: grid;
-  grid-template: "verdict" "ground" "readings" "silent" "comparison" / minmax(0, 1fr);
+  grid-template: "verdict" "ground" "readings" "silent" "standing" "comparison" / minmax(0, 1fr);
   align-items: start;
   gap: 1rem;
   max-width: 94.5rem;
@@ -60,6 +60,7 @@ main {
 .readings { grid-area: readings }
 .verdict { grid-area: verdict }
 .silent-gauges { grid-area: silent }
+.standing { grid-area: standing }
 .comparison { grid-area: comparison }
 
 @media (width >= 47rem) {
@@ -68,6 +69,7 @@ main {
       "verdict ground" auto
       "readings ground" auto
       "readings silent" 1fr
+      "standing standing" auto
       "comparison comparison" / 23rem minmax(0, 1fr);
   }
 }
@@ -77,6 +79,7 @@ main {
     grid-template:
       "readings ground verdict" auto
       "readings ground silent" 1fr
+      "standing standing standing" auto
       "comparison comparison comparison" / 23rem minmax(0, 1fr) 22.5rem;
   }
   .ground { position: sticky; top: 0.5rem }
@@ -106,6 +109,11 @@ main {
 .panel p { margin: 0 }
 .panel > header p { color: var(--muted-foreground); font-size: 0.8rem }
 .problem { color: var(--destructive); font-size: 0.8rem }
+.invented, .close-call {
+  padding-inline-start: 0.6rem;
+  border-inline-start: 3px solid var(--silent);
+  font-size: 0.8rem;
+}
 .panel > footer { display: flex; flex-wrap: wrap; gap: 0.5rem }
 
 .toolbar { display: flex; flex-wrap: wrap; gap: 0.35rem }

@@ -11,6 +11,7 @@ import ./inspector { Inspector }
 import ./map { DistrictMap }
 import ./readings { Readings }
 import ./silent { SilentGauges }
+import ./standing { Standing }
 import ./toolbar { Toolbar }
 import ./undo_keys
 import ./verdict { Verdict }
@@ -39,6 +40,7 @@ view Page() {
       <div class="ground"><DistrictMap/><Inspector/></div>
       <Verdict/>
       <SilentGauges/>
+      <Standing/>
       <Comparison/>
     </main>
     <footer class="method">

@@ -1,11 +1,13 @@
-// The day's results as plain text, to send to someone.
+// The day's results and the totals, as plain text, to send to someone.
+import ./calendar { Date }
 import ./district
 import ./report { Silence }
 import ./sheet as sheets { Sheet }
 import ./survey { Survey }
+import ./totals as summing { Sum, Total, Totals }
 import ./words
 
-pub fn write(sheet: Sheet) -> Text {
+pub fn write(sheet: Sheet, date: Date, totals: Totals) -> Text {
   claim never panics
   claim terminates
 
@@ -13,27 +15,44 @@ pub fn write(sheet: Sheet) -> Text {
   spec invented = sheet.gauges.count(gauge => gauge.is_example and gauge.rain() is not none)
   claim if invented > 0 { result.starts_with("EXAMPLE: {invented} reading") }
 
+  body = results(sheet, date, totals)
   match sheet.invented_count() {
-    0 => results(sheet)
-    1 => "EXAMPLE: 1 reading here is invented.\n{results(sheet)}"
-    count => "EXAMPLE: {count} readings here are invented.\n{results(sheet)}"
+    0 => body
+    1 => "EXAMPLE: 1 reading here is invented.\n{body}"
+    count => "EXAMPLE: {count} readings here are invented.\n{body}"
   }
 }
 
-fn results(sheet: Sheet) -> Text {
+fn results(sheet: Sheet, date: Date, totals: Totals) -> Text {
+  heading = "{district.name} district, {calendar.in_words(date)}"
+  standing = total_lines(words.week_title, totals.week)
+    + total_lines(words.season_title(totals.season), totals.season)
   worked_out = report.of_sheet(sheet)
-  day = worked_out.day else return "{district.name} district: no gauge has reported."
-  (summary(sheet, day) + [""] + gauge_lines(sheet, day, worked_out.silences)).join("\n")
+  day = worked_out.day else return "{heading}: no gauge has reported.\n{standing.join("\n")}"
+  (
+    summary(heading, sheet, day) + standing + [""] + gauge_lines(sheet, day, worked_out.silences)
+  ).join("\n")
 }
 
-fn summary(sheet: Sheet, day: Survey) -> List<Text> {
+fn summary(heading: Str, sheet: Sheet, day: Survey) -> List<Text> {
   scale = sheet.scale
   var lines: List<Text> = [
-    "{district.name} district: {scale.judge(day.weighted).label}",
-    "Weighted by area: {day.weighted.rounded()} mm, {words.signed(scale.departure(day.weighted))} from a normal of {scale.normal} mm",
+    "{heading}: {scale.judge(day.weighted).label}",
+    "Weighted by area: {day.weighted.rounded()} mm, {words.against(scale, day.weighted)}",
     "Simple average: {day.simple.rounded()} mm",
   ]
   if words.close_call(scale, day.weighted) is some(warning) { lines.push(warning) }
+  reporting = sheet.gauges.count(gauge => gauge.rain() is not none)
+  lines.push("Reporting: {reporting} of {sheet.gauges.size.with_noun("gauge", "gauges")}")
+  lines
+}
+
+fn total_lines(title: Str, total: Total) -> List<Text> {
+  Sum { fallen, scale } = total.sum else return ["{title}: no day counts"]
+  var lines: List<Text> = [
+    "{title}: {scale.judge(fallen).label}, {fallen.rounded()} mm, {words.against(scale, fallen)}, over {words.days_counted(total)}",
+  ]
+  if words.close_call(scale, fallen, noun: "total") is some(warning) { lines.push(warning) }
   lines
 }
 

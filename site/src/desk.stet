@@ -9,6 +9,7 @@ import ./record { Record }
 import ./report
 import ./sheet as sheets { Sheet }
 import ./siting
+import ./totals as summing
 
 // The id of the gauge that the monitor is looking at.
 pub var selected: Int? = none
@@ -22,6 +23,7 @@ live worked_out = report.of_sheet(@sheet)
 pub live day = @worked_out.day
 pub live now = @worked_out.category
 pub live silences = @worked_out.silences
+pub live totals = summing.ending_on(logbook.record, logbook.date)
 
 // The silent gauge that's shown in full, which is the first unless another is selected.
 pub live featured = @silences.first_where(it => it.gauge.id == @selected) else @silences.first()

@@ -29,7 +29,7 @@ test "the example's readings that she skipped are pointed out, and can be remove
   tab.click(remove)
   expect helpers.category(tab) == "Normal" and weighted(tab)[0] == "20.0 mm"
   expect tab.is_visible("8 of 12 reporting") and notice(tab) == "" and marked(tab) == []
-  expect bulletin(tab)[0] == "Meghavali district: Normal"
+  expect bulletin(tab)[0] == "Meghavali district, 1 March 2027: Normal"
 
   tab.click("Undo")
   expect marked(tab) == ["Teak Depot", "Dry Tank", "Salt Road"] and weighted(tab)[0] == "11.6 mm"
@@ -182,6 +182,7 @@ test "an older sheet becomes the day on which it's first opened, and she's told 
   tab.reload()
   expect tab.value("Date") == "2027-03-02" and tab.is_visible("0 of 12 reporting")
   expect not tab.has_text(css("body"), "kept as today")
+  expect helpers.week(tab) == "20.0 mm Normal | +11.1% from a normal of 18.0 mm, over 1 of 7 days"
   tab.click("Previous day")
   expect weighted(tab)[0] == "20.0 mm" and marked(tab) == []
 }

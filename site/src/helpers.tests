@@ -100,3 +100,9 @@ pub fn open_june() -> BrowserTab {
   fill(tab, List<Text>.filled(12, "0"))
   tab
 }
+
+pub fn week(tab: BrowserTab) -> Text { tab.texts(css("#week p")).join(" | ") }
+pub fn season(tab: BrowserTab) -> Text { tab.texts(css("#season p")).join(" | ") }
+
+// The season on 4 June, in the record that `open_june` makes.
+pub const june_season = "31.9 mm Deficient | −30.7% from a normal of 46.0 mm, over 3 of 4 days"

@@ -120,7 +120,7 @@ fn expect_shown(tab: BrowserTab, lines: [Line]) {
 
   invented = lines.count(line => line.is_invented() and line.counts())
   if invented == 0 {
-    expect notice(tab) == "" and bulletin(tab)[0].starts_with("Meghavali district: ")
+    expect notice(tab) == "" and bulletin(tab)[0].starts_with("Meghavali district, 1 March 2027: ")
   } else {
     expect notice(tab).starts_with("{invented} example reading")
     expect bulletin(tab)[0].starts_with("EXAMPLE: {invented} reading")

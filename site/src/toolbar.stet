@@ -75,7 +75,7 @@ action start_over() {
 action copy_bulletin() {
   skip if running
 
-  if await Clipboard.write(bulletin.write(desk.sheet)) {
+  if await Clipboard.write(bulletin.write(desk.sheet, logbook.date, desk.totals)) {
     toasts.show("The bulletin is copied, ready to paste into a message.", kind: :success)
   } else {
     toasts.show("This browser wouldn't copy the bulletin.", kind: :error)

@@ -48,9 +48,12 @@ test "the bulletin has the day's figures, and names the silent gauge" {
   tab.click("Copy bulletin")
   expect tab.copied() == """
     EXAMPLE: 11 readings here are invented.
-    Meghavali district: Normal
+    Meghavali district, 1 March 2027: Normal
     Weighted by area: 18.5 mm, +2.6% from a normal of 18.0 mm
     Simple average: 29.8 mm
+    Reporting: 11 of 12 gauges
+    Last 7 days: no day counts
+    Season from 1 June 2026: no day counts
 
     Collectorate: 64.2 mm, on 2.1% of the land
     Old Fort: 48.5 mm, on 7.4% of the land
@@ -107,5 +110,9 @@ test "a bulletin with no readings claims no rain figure" {
   tab = open_tab("/")
   tab.click("Clear this day")
   tab.click("Copy bulletin")
-  expect tab.copied() == "Meghavali district: no gauge has reported."
+  expect tab.copied() == """
+    Meghavali district, 1 March 2027: no gauge has reported.
+    Last 7 days: no day counts
+    Season from 1 June 2026: no day counts
+    """
 }

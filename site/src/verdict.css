@@ -65,8 +65,3 @@ dt::before { margin-inline-end: 0.35rem }
 }
 
 .invented { display: grid; justify-items: start; gap: 0.3rem; font-weight: 600 }
-.invented, .close-call {
-  padding-inline-start: 0.6rem;
-  border-inline-start: 3px solid var(--silent);
-  font-size: 0.8rem;
-}

@@ -1,8 +1,10 @@
 // Puts the results into words.
+import ./calendar
 import ./category { Category, Scale }
 import ./outlook { Band }
 import ./rain { Average, Percent, Rain }
 import ./tipping as tippings { Tipping, Turn }
+import ./totals { Total }
 
 pub fn signed(percent: Percent) -> Text {
   if percent > 0 { "+{percent}%" } else if percent < 0 { "−{-percent}%" } else { "0.0%" }
@@ -36,12 +38,12 @@ fn depth_at(scale: Scale, departure: Percent) -> Text {
 }
 
 // Explains a category that the rounded figures seem to contradict.
-pub fn close_call(scale: Scale, average: Average) -> Text? {
+pub fn close_call(scale: Scale, average: Average, noun: Str = "average") -> Text? {
   claim (result is none) == (scale.lookalike(average) is none)
 
   other = try scale.lookalike(average)
   actual = scale.judge(average)
-  "A close call. The rounded figures suggest {other.label}, but the unrounded average is {actual.label}."
+  "A close call. The rounded figures suggest {other.label}, but the unrounded {noun} is {actual.label}."
 }
 
 // For a category that's shown beside rounded figures, where there's no room to explain a close
@@ -49,6 +51,19 @@ pub fn close_call(scale: Scale, average: Average) -> Text? {
 pub fn verdict(scale: Scale, average: Average) -> Text {
   label = scale.judge(average).label
   if scale.lookalike(average) is none { label } else { "{label} before rounding" }
+}
+
+// As in "−30.7% from a normal of 46.0 mm".
+pub fn against(scale: Scale, average: Average) -> Text {
+  "{signed(scale.departure(average))} from a normal of {scale.normal} mm"
+}
+
+pub const week_title = "Last 7 days"
+
+pub fn season_title(season: Total) -> Text { "Season from {calendar.in_words(season.period.from)}" }
+
+pub fn days_counted(total: Total) -> Text {
+  "{total.counted} of {total.entries.size.with_noun("day", "days")}"
 }
 
 pub fn tipping(points: Tipping) -> Text {

@@ -1,0 +1,21 @@
+.totals {
+  display: grid;
+  grid-template-columns: repeat(auto-fit, minmax(min(19rem, 100%), 1fr));
+  gap: 0.8rem 2.5rem;
+  font-size: 0.85rem;
+}
+.totals > div { display: grid; align-content: start; gap: 0.15rem }
+h3 { margin: 0; font-family: var(--font-sans); font-size: 0.85rem; font-weight: 600 }
+
+.sum { display: flex; align-items: center; gap: 0.7rem; font-family: var(--font-heading) }
+.sum b { font-size: 2.1rem; line-height: 1.1 }
+.sum small { font-size: 1rem; font-weight: 400 }
+.sum span {
+  padding: 0.1rem 0.6rem;
+  border-radius: 0.4rem;
+  background: var(--tone);
+  color: var(--on-tone);
+  font-size: 1.1rem;
+  font-weight: 700;
+  white-space: nowrap;
+}

@@ -1,0 +1,42 @@
+// How the last seven days and the season stand.
+import ./calendar
+import ./desk
+import ./logbook
+import ./totals { Sum, Total }
+import ./words
+
+pub view Standing() {
+  <section class="panel standing" aria-labelledby="standing-title">
+    <header>
+      <h2 id="standing-title">"The week and the season"</h2>
+      <p>
+        "Up to {calendar.in_words(logbook.date)}. A day with no report, or with an example's readings, is left out with its normal."
+      </p>
+    </header>
+    <div class="totals">
+      <div id="week"><Figures title={words.week_title} total={desk.totals.week}/></div>
+      <div id="season">
+        <Figures title={words.season_title(desk.totals.season)} total={desk.totals.season}/>
+      </div>
+    </div>
+  </section>
+}
+
+view Figures(title: Str, total: Total) {
+  <h3>{title}</h3>
+  if total.sum is some(Sum { fallen, scale }) {
+    category = scale.judge(fallen)
+
+    <p class="sum">
+      <b>"{fallen.rounded()}" <small>" mm"</small></b>
+      " "
+      <span data-category={category}>{category.label}</span>
+    </p>
+    <p>"{words.against(scale, fallen)}, over {words.days_counted(total)}"</p>
+    if words.close_call(scale, fallen, noun: "total") is some(warning) {
+      <p class="close-call">{warning}</p>
+    }
+  } else {
+    <p class="muted">"No day counts, so there's no total: {words.days_counted(total)}."</p>
+  }
+}
