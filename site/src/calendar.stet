@@ -19,6 +19,14 @@ pub data SeasonStart { day: time.Day, month: time.Month }
 
 pub const usual_start = SeasonStart { day: 1, month: 6 }
 
+pub fn SeasonStart.of(day: Int, month: Int) -> SeasonStart? {
+  claim if result is some(start) { start.day == day and start.month == month }
+  claim (result is none) == (time.Date.of(2028, month, day) is none or (day, month) == (29, 2))
+
+  date = try time.Date.of(2001, month, day)
+  SeasonStart { day: date.day, month: date.month }
+}
+
 pub const most_days = 366
 
 // The days from `from` to `to`, both included. `from` may be in 1999.

@@ -1,5 +1,6 @@
 // What the page knows. Other files read it here, and change it only through these functions.
 import widgets/toasts
+import ./calendar { SeasonStart }
 import ./category { DayScale }
 import ./district { Spot }
 import ./examples
@@ -55,6 +56,8 @@ pub fn switch(id: Int, is_on: Bool) {
 }
 
 pub fn set_scale(scale: DayScale) { logbook.change(it => it.scale = scale) }
+
+pub fn set_season_start(start: SeasonStart) { logbook.change_record(it => it.season_start = start) }
 
 pub fn clear_readings() { logbook.change(it => it.clear_readings()) }
 

@@ -106,3 +106,10 @@ pub fn season(tab: BrowserTab) -> Text { tab.texts(css("#season p")).join(" | ")
 
 // The season on 4 June, in the record that `open_june` makes.
 pub const june_season = "31.9 mm Deficient | −30.7% from a normal of 46.0 mm, over 3 of 4 days"
+
+pub fn start_season(tab: BrowserTab, day: Int, month: Str) {
+  tab.click("Season's start")
+  tab.type("Day of the month", "{day}")
+  tab.type("Month", month)
+  tab.click("Save")
+}

@@ -1,3 +1,6 @@
+header { display: flex; flex-wrap: wrap; align-items: center; gap: 0.2rem 1rem }
+header p { flex-basis: 100% }
+
 .totals {
   display: grid;
   grid-template-columns: repeat(auto-fit, minmax(min(19rem, 100%), 1fr));

@@ -2,13 +2,17 @@
 import ./calendar
 import ./desk
 import ./logbook
+import ./season_start { SeasonStartDialog }
 import ./totals { Sum, Total }
 import ./words
 
 pub view Standing() {
+  var is_choosing = false
+
   <section class="panel standing" aria-labelledby="standing-title">
     <header>
       <h2 id="standing-title">"The week and the season"</h2>
+      <button class="small" on.click={@is_choosing = true}>"Season's start"</button>
       <p>
         "Up to {calendar.in_words(logbook.date)}. A day with no report, or with an example's readings, is left out with its normal."
       </p>
@@ -19,6 +23,7 @@ pub view Standing() {
         <Figures title={words.season_title(desk.totals.season)} total={desk.totals.season}/>
       </div>
     </div>
+    if @is_choosing { <SeasonStartDialog on.close={@is_choosing = false}/> }
   </section>
 }
 

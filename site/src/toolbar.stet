@@ -61,7 +61,7 @@ action start_over() {
   skip if running
 
   days = desk.kept_count().with_noun("kept day", "kept days")
-  detail = "This erases your {days} and resets the thresholds. Today will have the first example."
+  detail = "This erases your {days} and resets the thresholds and the season's start. Today will have the first example."
   if await dialog.confirm(
     "Start over?",
     detail: detail,
