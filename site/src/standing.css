@@ -22,3 +22,5 @@ h3 { margin: 0; font-family: var(--font-sans); font-size: 0.85rem; font-weight: 
   font-weight: 700;
   white-space: nowrap;
 }
+
+.days { display: grid; grid-template-columns: minmax(0, 1fr); gap: 1rem 2.5rem; align-items: start }

@@ -2,6 +2,7 @@
 import ./calendar
 import ./desk
 import ./logbook
+import ./season_charts { SeasonCharts }
 import ./season_start { SeasonStartDialog }
 import ./totals { Sum, Total }
 import ./words
@@ -22,6 +23,9 @@ pub view Standing() {
       <div id="season">
         <Figures title={words.season_title(desk.totals.season)} total={desk.totals.season}/>
       </div>
+    </div>
+    <div class="days">
+      <SeasonCharts season={desk.totals.season}/>
     </div>
     if @is_choosing { <SeasonStartDialog on.close={@is_choosing = false}/> }
   </section>
