@@ -49,7 +49,8 @@
 
 main {
   display: grid;
-  grid-template: "verdict" "ground" "readings" "silent" "standing" "comparison" / minmax(0, 1fr);
+  grid-template:
+    "verdict" "ground" "readings" "silent" "standing" "season" "comparison" / minmax(0, 1fr);
   align-items: start;
   gap: 1rem;
   max-width: 94.5rem;
@@ -61,6 +62,7 @@ main {
 .verdict { grid-area: verdict }
 .silent-gauges { grid-area: silent }
 .standing { grid-area: standing }
+.season-days { grid-area: season }
 .comparison { grid-area: comparison }
 
 @media (width >= 47rem) {
@@ -68,8 +70,9 @@ main {
     grid-template:
       "verdict ground" auto
       "readings ground" auto
-      "readings silent" 1fr
-      "standing standing" auto
+      "readings silent" auto
+      "readings standing" 1fr
+      "season season" auto
       "comparison comparison" / 23rem minmax(0, 1fr);
   }
 }
@@ -78,8 +81,9 @@ main {
   main {
     grid-template:
       "readings ground verdict" auto
-      "readings ground silent" 1fr
-      "standing standing standing" auto
+      "readings ground silent" auto
+      "readings ground standing" 1fr
+      "season season season" auto
       "comparison comparison comparison" / 23rem minmax(0, 1fr) 22.5rem;
   }
   .ground { position: sticky; top: 0.5rem }

@@ -11,7 +11,7 @@ import ./inspector { Inspector }
 import ./map { DistrictMap }
 import ./readings { Readings }
 import ./silent { SilentGauges }
-import ./standing { Standing }
+import ./standing { SeasonDays, Standing }
 import ./toolbar { Toolbar }
 import ./undo_keys
 import ./verdict { Verdict }
@@ -41,6 +41,7 @@ view Page() {
       <Verdict/>
       <SilentGauges/>
       <Standing/>
+      <SeasonDays/>
       <Comparison/>
     </main>
     <footer class="method">

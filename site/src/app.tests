@@ -105,3 +105,12 @@ test "a run of random steps doesn't break the page" {
   set_time_limit(120s)
   open_tab("/").run_random_steps(100)
 }
+
+test "on a laptop, the readings are at most one line lower than before there were dates" {
+  (width, top_before) = each((1024, 561.0), (1280, 206.0), (1440, 206.0))
+  tab = open_tab("/")
+  tab.resize(width, 800)
+  tab.type("Date", "2027-09-30")
+  helpers.choose(tab, "A storm over the town")
+  expect tab.bounding_box("Rain at Collectorate").y <= top_before + 40.0
+}

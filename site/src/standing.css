@@ -1,14 +1,16 @@
-header { display: flex; flex-wrap: wrap; align-items: center; gap: 0.2rem 1rem }
+header { display: flex; flex-wrap: wrap; align-items: center; justify-content: space-between; gap: 0.2rem 1rem }
 header p { flex-basis: 100% }
 
-.totals {
+.totals, .days {
   display: grid;
   grid-template-columns: repeat(auto-fit, minmax(min(19rem, 100%), 1fr));
+  align-items: start;
   gap: 0.8rem 2.5rem;
   font-size: 0.85rem;
 }
-.totals > div { display: grid; align-content: start; gap: 0.15rem }
+.totals > div { display: grid; gap: 0.15rem }
 h3 { margin: 0; font-family: var(--font-sans); font-size: 0.85rem; font-weight: 600 }
+.over { white-space: nowrap }
 
 .sum { display: flex; align-items: center; gap: 0.7rem; font-family: var(--font-heading) }
 .sum b { font-size: 2.1rem; line-height: 1.1 }
@@ -23,4 +25,5 @@ h3 { margin: 0; font-family: var(--font-sans); font-size: 0.85rem; font-weight: 
   white-space: nowrap;
 }
 
-.days { display: grid; grid-template-columns: minmax(0, 1fr); gap: 1rem 2.5rem; align-items: start }
+.charts { display: grid; gap: 1rem }
+.charts:empty { display: none }

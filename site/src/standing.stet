@@ -3,6 +3,7 @@ import ./calendar
 import ./desk
 import ./logbook
 import ./season_charts { SeasonCharts }
+import ./season_list { SeasonList }
 import ./season_start { SeasonStartDialog }
 import ./totals { Sum, Total }
 import ./words
@@ -12,7 +13,7 @@ pub view Standing() {
 
   <section class="panel standing" aria-labelledby="standing-title">
     <header>
-      <h2 id="standing-title">"The week and the season"</h2>
+      <h2 id="standing-title">"Week and season"</h2>
       <button class="small" on.click={@is_choosing = true}>"Season's start"</button>
       <p>
         "Up to {calendar.in_words(logbook.date)}. A day with no report, or with an example's readings, is left out with its normal."
@@ -24,10 +25,20 @@ pub view Standing() {
         <Figures title={words.season_title(desk.totals.season)} total={desk.totals.season}/>
       </div>
     </div>
-    <div class="days">
-      <SeasonCharts season={desk.totals.season}/>
-    </div>
     if @is_choosing { <SeasonStartDialog on.close={@is_choosing = false}/> }
+  </section>
+}
+
+pub view SeasonDays() {
+  <section class="panel season-days" aria-labelledby="season-days-title">
+    <header>
+      <h2 id="season-days-title">"The season, day by day"</h2>
+      <p>"Press a day in the list to show it."</p>
+    </header>
+    <div class="days">
+      <div class="charts"><SeasonCharts season={desk.totals.season}/></div>
+      <SeasonList key={logbook.date}/>
+    </div>
   </section>
 }
 
@@ -41,7 +52,10 @@ view Figures(title: Str, total: Total) {
       " "
       <span data-category={category}>{category.label}</span>
     </p>
-    <p>"{words.against(scale, fallen)}, over {words.days_counted(total)}"</p>
+    <p>
+      "{words.against(scale, fallen)}, "
+      <span class="over">"over {words.days_counted(total)}"</span>
+    </p>
     if words.close_call(scale, fallen, noun: "total") is some(warning) {
       <p class="close-call">{warning}</p>
     }
