@@ -23,6 +23,9 @@ claim before desk.show_example(_) {
 
 claim before desk.start_over() { dialog.confirm returned true }
 
+// Nor does a file.
+claim before desk.replace_record(_) { dialog.confirm returned true }
+
 view Page() {
   <div class="page" on.keydown={undo_keys.press(event)}>
     <header class="masthead">
@@ -46,7 +49,7 @@ view Page() {
     </main>
     <footer class="method">
       "This is Thiessen's method. The district is cut into plots 50 m square, and each goes to the nearest gauge that reported. "
-      "Shares are rounded so that they total 100%, but the average uses the areas themselves. Your entries stay in this browser."
+      "Shares are rounded so that they total 100%, but the average uses the areas themselves. Your entries stay in this browser, and in the files that you save."
     </footer>
     <dialog.ConfirmDialog/>
     <toasts.ToastList/>

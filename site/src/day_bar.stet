@@ -1,9 +1,10 @@
-// The line of controls that chooses which day is shown.
+// The line of controls that chooses which day is shown, and saves and opens the record.
 import icons { Icon }
 import locale
 import time
 import widgets/toasts
 import ./calendar { Date }
+import ./filing { Filing }
 import ./logbook
 
 pub view DayBar() {
@@ -15,6 +16,7 @@ pub view DayBar() {
       <button class="small" on.click={logbook.show(logbook.today())}>"Today"</button>
       <span class="muted wide-only">{locale.date(logbook.date, style: :weekday)}</span>
     </nav>
+    <Filing/>
   </div>
 }
 

@@ -75,6 +75,8 @@ pub fn kept_count() -> Size {
   logbook.record.days.size
 }
 
+pub fn replace_record(opened: Record) { logbook.change_record(it => it = copy opened) }
+
 pub fn start_over() {
   today = logbook.today()
   logbook.change_record(it => it = Record(today, examples.first_sheet()))

@@ -33,6 +33,7 @@ live undated = storage.slot("sheet", examples.first_sheet(), from_text: read_sav
 
 pub live record = @store.value
 pub live sheet = @record.sheet_on(@date)
+pub live is_unsaved = @store.has_failed
 pub live can_undo = @history.can_undo()
 pub live can_redo = @history.can_redo()
 

@@ -33,7 +33,7 @@ pub Record is StandIn {
   fn from_stand_in(take saved: Unchecked) -> Record? { checked(saved) }
 }
 
-fn checked(saved: Unchecked) -> Record? {
+pub fn checked(saved: Unchecked) -> Record? {
   claim if result is some(record) { record.stand_in() == saved }
 
   days = saved.days
