@@ -10,6 +10,7 @@ import ./record { Record }
 import ./report
 import ./sheet as sheets { Sheet }
 import ./siting
+import ./tally { Memo }
 import ./totals as summing
 
 // The id of the gauge that the monitor is looking at.
@@ -18,16 +19,24 @@ pub var selected: Int? = none
 // A gauge that's being dragged, and where it is now. It's only saved there once it's dropped.
 var held: (Int, Spot)? = none
 
+var memo = Memo()
+
 pub live sheet = with_move(logbook.sheet, @held) else logbook.sheet
 pub live gauges = @sheet.gauges
 live worked_out = report.of_sheet(@sheet)
 pub live day = @worked_out.day
 pub live now = @worked_out.category
 pub live silences = @worked_out.silences
-pub live totals = summing.ending_on(logbook.record, logbook.date)
+pub live totals = summing.ending_on(logbook.record, logbook.date, @memo)
 
 // The silent gauge that's shown in full, which is the first unless another is selected.
 pub live featured = @silences.first_where(it => it.gauge.id == @selected) else @silences.first()
+
+task remember_tallies {
+  restart on logbook.record, logbook.date
+
+  summing.prepare(edit @memo, logbook.record, logbook.date)
+}
 
 fn with_move(take changed: Sheet, move: (Int, Spot)?) -> Sheet? {
   (id, spot) = try move

@@ -1,4 +1,5 @@
 // What one kept day adds to a total.
+import ./calendar { Date }
 import ./category { Normal }
 import ./district
 import ./rain { Average }
@@ -34,4 +35,32 @@ pub fn of_day(day: Day) -> Tally {
     reporting: stations.count(station => station.rain is not none),
     gauges: stations.size,
   })
+}
+
+// Dividing the land takes a millisecond or so, which is too long to do for a whole season at each
+// key. So tallies are remembered, each with the day as it then was.
+pub type Memo { known: Map<Date, (Frozen<Day>, Tally)> }
+  claim every _, (day, tally) in @known {
+    day.gauges.size <= sheets.max_gauges and tally == of_day(day.value)
+  }
+
+pub fn Memo.new() -> Memo { Memo { known: Map() } }
+
+// What's remembered only changes how long this takes.
+pub fn Memo.tally(self, day: Frozen<Day>) -> Tally {
+  require day.gauges.size <= sheets.max_gauges
+  claim result == of_day(day.value)
+
+  @recall(day) else of_day(day.value)
+}
+
+pub fn Memo.learn(edit self, day: Frozen<Day>) {
+  require day.gauges.size <= sheets.max_gauges
+
+  if @recall(day) is none { @known[day.date] = (day, of_day(day.value)) }
+}
+
+fn Memo.recall(self, day: Frozen<Day>) -> Tally? {
+  (was, tally) = try @known.get(day.date)
+  if was == day { tally } else { none }
 }

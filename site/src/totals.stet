@@ -5,7 +5,7 @@ import ./category { Scale, Thresholds }
 import ./district
 import ./rain { Average, Mm }
 import ./record as records { Record }
-import ./tally as tallies { Count, Tally }
+import ./tally as tallies { Memo, Tally }
 
 pub data Entry { date: time.Date, tally: Tally }
 
@@ -18,13 +18,21 @@ pub data Total { period: Period, entries: List<Entry>, counted: Int, sum: Sum? }
 
 pub data Totals { week: Total, season: Total }
 
-pub fn ending_on(record: Record, date: Date) -> Totals {
+pub fn ending_on(record: Record, date: Date, memo: Memo) -> Totals {
   claim is_total(result.week, record, calendar.week_to(date))
   claim is_total(result.season, record, calendar.season_to(date, record.season_start))
 
   Totals {
-    week: total(record, calendar.week_to(date)),
-    season: total(record, calendar.season_to(date, record.season_start)),
+    week: total(record, calendar.week_to(date), memo),
+    season: total(record, calendar.season_to(date, record.season_start), memo),
+  }
+}
+
+// Has the memo learn the days that the totals ending on this date will ask for.
+pub fn prepare(edit memo: Memo, record: Record, date: Date) {
+  from = min(calendar.week_to(date).from, calendar.season_to(date, record.season_start).from)
+  for day in record.days {
+    if from <= day.date <= date { memo.learn(day) }
   }
 }
 
@@ -60,10 +68,10 @@ spec fn normal_in(tally: Tally) -> Int {
   if tally is :counted(count) { count.normal.units } else { 0 }
 }
 
-fn total(record: Record, period: Period) -> Total {
+fn total(record: Record, period: Period, memo: Memo) -> Total {
   claim is_total(result, record, period)
 
-  entries = period.dates().map(date => Entry { date, tally: tally_on(record, date) })
+  entries = period.dates().map(date => Entry { date, tally: tally_on(record, date, memo) })
   var counted = 0, fallen = 0, normal = 0
   for entry in entries {
     :counted(count) = entry.tally else continue
@@ -81,7 +89,7 @@ fn total(record: Record, period: Period) -> Total {
   Total { period, entries, counted, sum }
 }
 
-fn tally_on(record: Record, date: time.Date) -> Tally {
+fn tally_on(record: Record, date: time.Date, memo: Memo) -> Tally {
   day = record.kept(Date.of(date) else return :unreported) else return :unreported
-  tallies.of_day(day.value)
+  memo.tally(day)
 }

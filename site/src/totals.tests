@@ -35,7 +35,7 @@ test "a total adds the unrounded days, and only their normals" {
   record.put(june(4), sheet_of(["0"], normal: 10))
   record.put(june(5), examples.first_sheet())
   record.put(june(7), sheet_of(["900"]))
-  season = ending_on(record, june(6)).season
+  season = ending_on(record, june(6), Memo()).season
   expect shown(season) == (Shown { depth: 60.7, departure: 32.0, category: :excess }, 46.0, 3)
   expect season.entries.map(entry => entry.tally)[4..] == [:invented, :unreported]
 }
@@ -43,9 +43,9 @@ test "a total adds the unrounded days, and only their normals" {
 test "an example's reading at a gauge that's off doesn't leave the day out" {
   var mixed = sheet_of(["7"])
   mixed.enter_example(2, "90")
-  expect ending_on(Record(june(1), mixed), june(1)).week.sum is none
+  expect ending_on(Record(june(1), mixed), june(1), Memo()).week.sum is none
   mixed.switch(2, false)
-  expect shown(ending_on(Record(june(1), mixed), june(1)).week)?.0.depth == 7.0
+  expect shown(ending_on(Record(june(1), mixed), june(1), Memo()).week)?.0.depth == 7.0
 }
 
 test "a leap year of the wettest days still adds up, against the largest normal or the smallest" {
@@ -54,7 +54,8 @@ test "a leap year of the wettest days still adds up, against the largest normal 
   wettest = sheet_of(["2000"], normal: normal)
   var record = Record(june(366), wettest)
   for day in 367..=731 { record.put(june(day), wettest) }
-  (figures, _, counted) = shown(ending_on(record, june(731)).season) else panic("no day counts")
+  (figures, _, counted) =
+    shown(ending_on(record, june(731), Memo()).season) else panic("no day counts")
   expect counted == 366 and figures.depth == 732_000.0
   expect figures.departure == departure and figures.category.label == label
 }
@@ -75,14 +76,18 @@ test "both totals are those that are worked out plot by plot" {
   var rng = random.new(each(0..20))
   days = List.filled_by(12, _ => (1 + rng.below(16), drawn_sheet(edit rng)))
   var record = Record(june(days[0].0), days[0].1), latest = Map<Int, Sheet>()
+
+  // It's left knowing some days as they were before they changed.
+  var memo = Memo()
   for (day, drawn) in days {
+    prepare(edit memo, record, june(16))
     record.put(june(day), drawn)
     latest[day] = drawn
   }
 
   (start, end) = (1 + rng.below(8), 8 + rng.below(8))
   record.season_start = SeasonStart { day: start, month: 6 }
-  totals = ending_on(record, june(end))
+  totals = ending_on(record, june(end), memo)
   for (found, from) in [(totals.week, end - 6), (totals.season, start)] {
     within = latest.keys().filter(day => from <= day <= end).map(day => latest[day])
     expect shown(found) == plot_by_plot.total(within) and found.entries.size == end - from + 1
