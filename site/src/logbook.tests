@@ -170,13 +170,13 @@ test "whichever control is used, what another tab has just saved is kept" {
 
 const warning = "couldn't be read"
 
-test "a saved sheet that breaks the rules isn't used" {
+test "a saved record that breaks the rules isn't used" {
   (good, bad) = each(
     (`"normal":18.0`, `"normal":0`),
-    (`"x":640`, `"x":1`),
-    (`"id":2,`, `"id":1,`),
+    (",640,", ",1,"),
+    ("[2,", "[1,"),
     (`"Barrage"`, `"mandi"`),
-    (`"entry":"41.0"`, `"entry":""`),
+    (`"41.0"`, `""`),
   )
   tab = open_tab("/")
   tab.type("Rain at Ghat Top", "40")

@@ -1,4 +1,5 @@
 import test_tabs { BrowserTab, css, open_blank_tab, open_tab }
+import ./district { Spot }
 import ./helpers { drawn_area, shares, weighted }
 
 with test_tabs
@@ -89,7 +90,7 @@ test "a touch that the browser takes away leaves the gauge where it was" {
 test "with Shift, an arrow moves a gauge by one plot" {
   tab = open_tab("/")
   tab.press_in(dry_tank, "shift+down")
-  expect (tab.stored(:local, "record") else "").contains(`"x":750,"y":385`)
+  expect helpers.saved_record(tab).days[0].gauges[10].spot == Spot { x: 750, y: 385 }
   expect tab.value("Gauge's name") == "Dry Tank"
 }
 

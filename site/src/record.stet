@@ -2,6 +2,7 @@
 import json { Json }
 import ./calendar { Date, SeasonStart }
 import ./category { Normal, Thresholds }
+import ./packing { Packed }
 import ./sheet as sheets { Gauge, Sheet }
 
 pub data Day { date: Date, normal: Normal, gauges: List<Gauge> }
@@ -17,33 +18,26 @@ pub type Record {
   }
   claim every day in @days { sheets.are_sound(day.gauges) }
 
-// A record as it's saved, which may have been edited by hand.
-pub data Unchecked { thresholds: Thresholds, season_start: SeasonStart, days: List<Frozen<Day>> }
-
-pub Unchecked is Json
 pub Record is Json
 
 pub Record is StandIn {
-  is_lossless = true
-
-  fn stand_in(self) -> Unchecked {
-    Unchecked { thresholds: @thresholds, season_start: @season_start, days: @days }
-  }
-
-  fn from_stand_in(take saved: Unchecked) -> Record? { checked(saved) }
+  fn stand_in(self) -> Packed { packing.pack(self) }
+  fn from_stand_in(take saved: Packed) -> Record? { packing.unpack(saved) }
 }
 
-pub fn checked(saved: Unchecked) -> Record? {
-  claim if result is some(record) { record.stand_in() == saved }
+// For a record that's read back, which may have been edited by hand.
+pub fn checked(days: [Frozen<Day>], thresholds: Thresholds, season_start: SeasonStart) -> Record? {
+  claim if result is some(record) {
+    record.days == days and record.thresholds == thresholds and record.season_start == season_start
+  }
 
-  days = saved.days
   if days.is_empty() { return none }
   for i, day in days {
     if i > 0 and day.date <= days[i - 1].date { return none }
     if not sheets.passes(day.gauges) { return none }
   }
 
-  Record { days, thresholds: saved.thresholds, season_start: saved.season_start }
+  Record { days, thresholds, season_start }
 }
 
 // A record whose only day is this sheet.

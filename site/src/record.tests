@@ -63,8 +63,10 @@ test "a saved record reads back, unless it breaks a rule" {
     ("2026-06-10", "1999-12-31"),
     (`"normal":9.0`, `"normal":2000.1`),
     (`"deficient":20.0`, `"deficient":70.0`),
-    (`"x":640`, `"x":1`),
+    (",640,", ",1,"),
     (`"Barrage"`, `"mandi"`),
+    (`"64.2",`, ""),
+    (`"sites"`, `"sights"`),
   )
   expect json.try_decode<Record>(saved.replace(good, bad)) is none
 }

@@ -3,7 +3,7 @@ import json { Json }
 import ./calendar { Date, SeasonStart }
 import ./category { Normal, Thresholds }
 import ./district { Spot }
-import ./record as records { Day, Record, Unchecked }
+import ./record as records { Day, Record }
 import ./sheet { Gauge, Name }
 
 // A Gauge's fields have defaults, and these have none. Otherwise a file that had lost an entry or a
@@ -25,11 +25,7 @@ pub fn write(record: Record) -> Text {
 pub fn read(text: Str) -> Record? {
   filed = json.decode_strict<Filed>(text) catch _ { return none }
   days = filed.days.map(day => Frozen.of(unfile_day(day)))
-  records.checked(Unchecked {
-    thresholds: filed.thresholds,
-    season_start: filed.season_start,
-    days,
-  })
+  records.checked(days, filed.thresholds, filed.season_start)
 }
 
 pub proof fn comes_back_whole(record: Record) { claim read(write(record)) == record }
