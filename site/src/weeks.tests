@@ -1,0 +1,151 @@
+// Takes steps on a few days in any order, and holds the page against a plain diary. The diary
+// follows the owner's words, and shares no rule with the program.
+import json
+import random
+import test_tabs { BrowserTab, css, open_blank_tab, open_tab }
+import ./examples
+import ./helpers { choose, fill, go_to_june, season, week }
+import ./record { Record }
+import ./district
+import ./calendar
+import ./record_file
+
+with test_tabs
+
+// A step writes the same entry at every gauge, so a day's average is that figure whatever its
+// patches are.
+type Written = blank | flagged | rain(Int) | example
+
+data Page { written: Written = :blank, normal: Int = 18, is_mandi_on: Bool = true }
+
+// The pages are by the day of June 2026.
+data Diary { pages: Map<Int, Page> }
+
+// Today's example is kept too, long after June.
+const today = 274
+
+fn Diary.page(self, day: Int) -> Page {
+  if @pages.get(day) is some(page) { return page }
+  days = @pages.keys()
+  like = days.filter(other => other < day).max() else days.min() else never
+  Page { ..@pages[like], written: :blank }
+}
+
+fn Diary.total(self, from: Int, to: Int) -> (Int, Int, Int) {
+  var fallen = 0, normal = 0, counted = 0
+  for day, page in @pages {
+    if from <= day <= to and page.written is :rain(depth) {
+      fallen += depth
+      normal += page.normal
+      counted += 1
+    }
+  }
+
+  (fallen, normal, counted)
+}
+
+// Takes a step on the day that's shown, and returns what that day's page should then be.
+fn take_step(tab: BrowserTab, take page: Page, edit rng: random.Rng) -> Page {
+  match rng.below(7) {
+    0 => {
+      if tab.is_enabled("Clear this day") { tab.click("Clear this day") }
+      page.written = :blank
+    }
+    1 => {
+      fill(tab, List<Text>.filled(12, "nil"))
+      page.written = :flagged
+    }
+    2 => {
+      choose(tab, "A close call")
+      if page.written is :flagged | :rain(_) { tab.click("Replace them") }
+      page.written = :example
+    }
+    3 => {
+      page.normal = 9 * (1 + rng.below(3))
+      helpers.set_figure(tab, "Normal for the day", "{page.normal}")
+    }
+    4 => {
+      tab.click("Mandi is on")
+      page.is_mandi_on = not page.is_mandi_on
+    }
+    else => {
+      depth = 15 * rng.below(3)
+      fill(tab, List<Text>.filled(12, "{depth}"))
+      page.written = :rain(depth)
+    }
+  }
+
+  page
+}
+
+fn expect_shown(tab: BrowserTab, diary: Diary, day: Int) {
+  page = diary.page(day)
+  expect tab.value("Date") == "2026-06-{day.zero_pad(2)}"
+  expect tab.is_checked("Mandi is on") == page.is_mandi_on
+  expect tab.value("Rain at Salt Road") == match page.written {
+    :blank => ""
+    :flagged => "nil"
+    :rain(depth) => "{depth}"
+    :example => "9.2"
+  }
+
+  for (shown, from) in [(week(tab), day - 6), (season(tab), 1)] {
+    (fallen, normal, counted) = diary.total(from, day)
+    expect shown.contains("{counted} of {day - from + 1} day")
+    expect shown.starts_with(if counted == 0 { "No day counts" } else { "{fallen}.0 mm" })
+    expect counted == 0 or shown.contains("a normal of {normal}.0 mm")
+  }
+}
+
+test "after any steps, each day is as she left it, and the totals are those of the diary" {
+  set_time_limit(120s)
+  tab = open_tab("/")
+  var rng = random.new(each(0..5)), diary = Diary { pages: Map() }
+  diary.pages[today] = Page { written: :example }
+  for _ in 0..20 {
+    (day, elsewhere) = ([1, 2, 3, 7, 8, 9][rng.below(6)], 1 + rng.below(10))
+    before = copy diary
+    go_to_june(tab, day)
+    page = take_step(tab, before.page(day), edit rng)
+    if page != before.page(day) { diary.pages[day] = page }
+    expect_shown(tab, diary, day)
+
+    if rng.below(8) == 0 {
+      tab.reload()
+    } else if diary != before and rng.below(3) == 0 {
+      go_to_june(tab, elsewhere)
+      tab.click("Undo")
+      expect_shown(tab, before, day)
+      if rng.below(2) == 0 { tab.click("Redo") } else { diary = before }
+    }
+
+    go_to_june(tab, elsewhere)
+    expect_shown(tab, diary, elsewhere)
+  }
+
+  expect helpers.saved_record(tab).days.size == diary.pages.size
+}
+
+test "a whole leap year of 24 gauges opens, takes a reading and goes through a file" {
+  set_time_limit(120s)
+  var sheet = examples.first_sheet()
+  for n in 0..12 {
+    _ = sheet.add("New {n}", district.Spot { x: 200 + 30 * n, y: 520 })
+  }
+
+  var year = Record(helpers.today, examples.first_sheet())
+  for offset in 0..366 {
+    for id in 1..=24 { sheet.enter(id, "{offset % 3 * 18}") }
+    year.put(calendar.step(helpers.today, offset) else never, sheet)
+  }
+
+  year.season_start = calendar.SeasonStart { day: 1, month: 3 }
+  tab = open_blank_tab()
+  tab.store(:local, "record", json.encode(year))
+  tab.visit("/")
+  fill(tab, List<Text>.filled(24, "12"))
+  tab.type("Date", "2028-02-29")
+  expect season(tab) == "6600.0 mm Normal | +0.2% from a normal of 6588.0 mm, over 366 of 366 days"
+  tab.click("Save to a file")
+  expect record_file.read(tab.downloads()[0].text()) == helpers.saved_record(tab)
+}
