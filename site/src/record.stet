@@ -31,6 +31,11 @@ pub fn checked(days: [Frozen<Day>], thresholds: Thresholds, season_start: Season
     record.days == days and record.thresholds == thresholds and record.season_start == season_start
   }
 
+  // No record that the page has saved is ever turned away.
+  claim every record: Record {
+    if record.days == days { result is not none }
+  }
+
   if days.is_empty() { return none }
   for i, day in days {
     if i > 0 and day.date <= days[i - 1].date { return none }
@@ -80,6 +85,7 @@ spec fn Record.is_pattern(self, pattern: Day, date: Date) -> Bool {
 }
 
 pub fn Record.sheet_on(self, date: Date) -> Sheet {
+  claim never panics
   claim result.scale.thresholds() == @thresholds
   claim if @kept(date) is some(day) {
     result.gauges == day.gauges and result.scale.normal == day.normal

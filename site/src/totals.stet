@@ -19,6 +19,8 @@ pub data Total { period: Period, entries: List<Entry>, counted: Int, sum: Sum? }
 pub data Totals { week: Total, season: Total }
 
 pub fn ending_on(record: Record, date: Date, memo: Memo) -> Totals {
+  claim never panics
+  claim terminates
   claim is_total(result.week, record, calendar.week_to(date))
   claim is_total(result.season, record, calendar.season_to(date, record.season_start))
 
@@ -66,6 +68,27 @@ spec fn rain_in(tally: Tally) -> Int {
 
 spec fn normal_in(tally: Tally) -> Int {
   if tally is :counted(count) { count.normal.units } else { 0 }
+}
+
+// A day is never counted without a reading, nor on the strength of an example's.
+pub proof fn counts_only_her_readings(found: Total, record: Record, entry: Entry) {
+  require is_total(found, record, found.period)
+  require found.entries.has(entry) and entry.tally is :counted(_)
+  claim any day in record.days {
+    day.date == entry.date
+      and day.gauges.any(gauge => gauge.rain() is not none)
+      and day.gauges.all(gauge => gauge.rain() is none or not gauge.is_example)
+  }
+}
+
+// However many days are left out, they can't make a shortfall of days that each had their normal.
+pub proof fn gaps_are_no_drought(found: Total, record: Record, sum: Sum) {
+  require is_total(found, record, found.period) and found.sum == sum
+  require every entry in found.entries {
+    rain_in(entry.tally) >= normal_in(entry.tally) * district.land_plots
+  }
+
+  claim sum.scale.judge(sum.fallen) is :normal | :excess | :large_excess
 }
 
 fn total(record: Record, period: Period, memo: Memo) -> Total {
