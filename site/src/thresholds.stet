@@ -56,6 +56,7 @@ pub view Thresholds(on.close) {
       <Threshold category={:deficient} scale={@scale} percent={edit @draft.deficient}/>
       <Threshold category={:large_deficient} scale={@scale} percent={edit @draft.large_deficient}/>
       <p class="muted">
+        "The normal is this day's, and the thresholds are every day's. "
         "Between Deficient and Excess, the day is Normal. An average of exactly zero is No rain."
       </p>
       if @problem is some(message) { <p class="problem" role="alert">{message}</p> }
