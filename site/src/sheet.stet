@@ -128,7 +128,14 @@ pub fn Sheet.new(name: Name, spot: Spot, scale: DayScale) -> Sheet {
   Sheet { gauges: [Gauge { id: 1, name, spot }], scale }
 }
 
-pub fn Sheet.stations(self) -> List<Station> { stations_of(@gauges) }
+pub fn Sheet.stations(self) -> List<Station> {
+  claim result.size == @gauges.size
+  claim every i, gauge in @gauges {
+    result[i] == Station { spot: gauge.spot, rain: gauge.rain() }
+  }
+
+  stations_of(@gauges)
+}
 
 pub fn stations_of(gauges: [Gauge]) -> List<Station> {
   claim result.size == gauges.size
