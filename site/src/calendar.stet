@@ -86,3 +86,8 @@ test "a season begins on the latest such day, which may be the day itself" {
   season = season_to(Date(time.Date.parse(to) else never), SeasonStart { day, month })
   expect "{season.from}" == from and season.dates().size == size
 }
+
+test "a clock that's far out gives the nearest date that can be shown" {
+  expect nearest(time.Date { year: 1970, month: 6, day: 1 }) == first
+  expect nearest(time.Date { year: 2100, month: 6, day: 1 }) == last
+}

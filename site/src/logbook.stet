@@ -1,8 +1,8 @@
 // Keeps the record in the browser, along with the day that's shown and the steps that can be
 // undone.
 import json { Json }
-import locale
 import storage
+import time
 import extra/undo { History }
 import widgets/toasts
 import ./calendar { Date }
@@ -37,9 +37,8 @@ pub live is_unsaved = @store.has_failed
 pub live can_undo = @history.can_undo()
 pub live can_redo = @history.can_redo()
 
-pub fn today() -> Date {
-  calendar.nearest(locale.local_date(Clock.now()) else panic("the device has no time zone"))
-}
+// A browser always knows its offset from UTC, even if it can't name its time zone.
+pub fn today() -> Date { calendar.nearest(time.date(Clock.now() + 1m * Window.utc_offset_minutes())) }
 
 pub fn show(date: Date) {
   @date = date
