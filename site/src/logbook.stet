@@ -38,7 +38,9 @@ pub live can_undo = @history.can_undo()
 pub live can_redo = @history.can_redo()
 
 // A browser always knows its offset from UTC, even if it can't name its time zone.
-pub fn today() -> Date { calendar.nearest(time.date(Clock.now() + 1m * Window.utc_offset_minutes())) }
+pub fn today() -> Date {
+  calendar.nearest(time.date(Clock.now() + 1m * Window.utc_offset_minutes()))
+}
 
 pub fn show(date: Date) {
   @date = date
