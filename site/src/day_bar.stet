@@ -35,24 +35,26 @@ view Step(label: Str, days: Int, children: view()) {
 }
 
 // The page follows the field as it's typed. On the way to a date that's refused, that passes
-// through others, so she's then taken back to where she began.
+// through others, so she's then taken back to where she began. That can't wait until she leaves the
+// field, or the page would shift under her click.
 view DateField() {
   var typed: time.Date? = logbook.date
   var began_on = logbook.date
 
   live chosen = if @typed is some(date) { Date.of(date) } else { none }
+  live wanted = @chosen else @began_on
 
   task follow {
     restart on logbook.date
 
-    if @chosen != logbook.date { @began_on = logbook.date }
+    if logbook.date == @wanted { return }
+    @began_on = logbook.date
     @typed = logbook.date
   }
 
   fn leave() {
     if @chosen is not none { return }
     toasts.show("Choose a date from 2000 to 2099.", kind: :warning)
-    logbook.show(@began_on)
     @typed = @began_on
   }
 
@@ -63,7 +65,7 @@ view DateField() {
     max="{calendar.last}"
     value={edit @typed}
     on.focus={@began_on = logbook.date}
-    on.input={if @chosen is some(date) { logbook.show(date) }}
+    on.input={logbook.show(@wanted)}
     on.blur={leave()}
   />
 }

@@ -29,6 +29,16 @@ test "the dates run from 2000 to 2099" {
   expect tab.value("Date") == end and tab.has_text(css(".toasts"), "from 2000 to 2099")
 }
 
+test "a click that follows a refused date lands, on the day where she began" {
+  tab = open_tab("/")
+  tab.resize(1280, 1000)  // At 800, the warning would appear over the button.
+  top = tab.bounding_box("Season's start").y
+  tab.type("Date", "1999-12-31")
+  expect tab.value("Date") == "1999-12-31" and tab.bounding_box("Season's start").y == top
+  tab.click("Season's start")
+  expect tab.is_visible("Day of the month") and tab.is_visible("Readings for 1 March 2027")
+}
+
 test "each day keeps its own readings and normal, and looking at one doesn't keep it" {
   tab = open_june()
   tab.reload()
