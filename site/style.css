@@ -70,8 +70,8 @@ main {
     grid-template:
       "verdict ground" auto
       "readings ground" auto
-      "readings silent" auto
-      "readings standing" 1fr
+      "readings standing" auto
+      "readings silent" 1fr
       "season season" auto
       "comparison comparison" / 23rem minmax(0, 1fr);
   }
@@ -81,8 +81,8 @@ main {
   main {
     grid-template:
       "readings ground verdict" auto
-      "readings ground silent" auto
-      "readings ground standing" 1fr
+      "readings ground standing" auto
+      "readings ground silent" 1fr
       "season season season" auto
       "comparison comparison comparison" / 23rem minmax(0, 1fr) 22.5rem;
   }

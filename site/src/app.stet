@@ -42,8 +42,8 @@ view Page() {
       <Readings/>
       <div class="ground"><DistrictMap/><Inspector/></div>
       <Verdict/>
-      <SilentGauges/>
       <Standing/>
+      <SilentGauges/>
       <SeasonDays/>
       <Comparison/>
     </main>

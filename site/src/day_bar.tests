@@ -31,7 +31,6 @@ test "the dates run from 2000 to 2099" {
 
 test "a click that follows a refused date lands, on the day where she began" {
   tab = open_tab("/")
-  tab.resize(1280, 1000)  // At 800, the warning would appear over the button.
   top = tab.bounding_box("Season's start").y
   tab.type("Date", "1999-12-31")
   expect tab.value("Date") == "1999-12-31" and tab.bounding_box("Season's start").y == top

@@ -9,7 +9,9 @@ pub view SilentGauges() {
   <section class="panel silent-gauges" aria-labelledby="silent-title">
     <header>
       <h2 id="silent-title">"Could a silent gauge change it?"</h2>
-      if desk.silences.is_empty() {
+      if desk.day is none {
+        <p>"No gauge has reported. Any one reading would set the category."</p>
+      } else if desk.silences.is_empty() {
         <p>
           "Every gauge has reported. Switch one off, and its neighbors will share out its land."
         </p>
@@ -17,7 +19,9 @@ pub view SilentGauges() {
         <p>{proviso}</p>
       }
     </header>
-    for silence in desk.silences key silence.gauge.id { <SilentGauge silence={silence}/> }
+    if desk.day is not none {
+      for silence in desk.silences key silence.gauge.id { <SilentGauge silence={silence}/> }
+    }
   </section>
 }
 

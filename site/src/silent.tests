@@ -5,6 +5,10 @@ with test_tabs
 
 fn tippings(tab: BrowserTab) -> List<Text> { tab.texts(css(".tipping")) }
 
+fn panel(tab: BrowserTab) -> List<Text> { tab.texts(css(".silent-gauges :is(p, button, li)")) }
+
+const none_reported = "No gauge has reported. Any one reading would set the category."
+
 test "a silent gauge's tipping points are listed, and the land it would take is hatched" {
   tab = open_tab("/")
   expect tippings(tab) == ["At 28.3 mm, the district rises to Excess."]
@@ -63,7 +67,36 @@ test "it says when no reading matters, and when one would decide alone" {
   tab.type("Rain at Salt Road", "300")
   expect tippings(tab) == ["No reading up to 2000 mm would change the category."]
   enter_everywhere(tab, "")
-  expect tippings(tab) == List.filled(12, "Its reading alone would set the category.")
+  expect panel(tab) == [none_reported]
+}
+
+test "a blank morning has one short message, and both totals in sight" {
+  tab = open_tab("/")
+  tab.resize(1280, 800)
+  tab.click("Next day")
+  expect panel(tab) == [none_reported]
+  for total in ["#week", "#season"] {
+    box = tab.bounding_box(css(total))
+    expect 0.0 <= box.y and box.y + box.height <= 800.0
+  }
+
+  tab.type("Rain at Collectorate", "20")
+  expect panel(tab)[0] == "Each answer supposes that the others stay silent."
+  expect tippings(tab).size == 11 and tippings(tab).all(it => it.contains("the district rises to"))
+  expect tab.is_visible("Try a reading at Old Fort")
+}
+
+test "on a laptop, both totals are above the silent gauges, however many there are" {
+  tab = open_tab("/")
+  tab.click("Next day")
+  for reporting in [0, 1, 12] {
+    for id in 1..=reporting { tab.type(css("#reading-{id}"), "20") }
+    for width in [1024, 1280, 1440] {
+      tab.resize(width, 800)
+      totals = tab.bounding_box(css(".standing"))
+      expect totals.y + totals.height <= tab.bounding_box(css(".silent-gauges")).y
+    }
+  }
 }
 
 test "the slider's colors change where the category does" {
