@@ -134,6 +134,41 @@ pub fn total(days: [Sheet]) -> (Shown, Mm, Int)? {
   (shown(sum, Scale { ..days[0].scale, normal: normals }), normals, counted)
 }
 
+// One gauge's own readings on these days, against the normals of just the days that have one, and
+// how many those are. The names have to be in ASCII.
+pub fn gauge_total(days: [Sheet], name: Str) -> (Shown, Mm, Int)? {
+  var sum = Mean { tenths: 0, count: 1 }, normals: Mm = 0, counted = 0
+  for sheet in days {
+    for i, gauge in sheet.gauges {
+      if gauge.name.upper_ascii() != name.upper_ascii() or gauge.is_example { continue }
+      depth = reports(sheet)[i].rain else continue
+      sum.tenths += depth.units
+      normals += sheet.scale.normal
+      counted += 1
+    }
+  }
+
+  if counted == 0 { return none }
+  (shown(sum, Scale { ..days[0].scale, normal: normals }), normals, counted)
+}
+
+// The last day's gauges, found by picking out the first of the driest again and again.
+pub fn driest_first(days: [Sheet], last: Sheet) -> List<Text> {
+  var left = last.gauges.map(gauge => Text(gauge.name)), order = List<Text>()
+  while left.min_by(name => part_of_normal(days, name)) is some(driest) {
+    order.push(driest)
+    left.retain(name => name != order[order.size - 1])
+  }
+
+  order
+}
+
+// In trillionths, which tell apart any two fractions of a few weeks' normals.
+fn part_of_normal(days: [Sheet], name: Str) -> Int {
+  (figures, normal, _) = gauge_total(days, name) else return Int.max_value()
+  figures.depth.units * 1_000_000_000_000 / normal.units
+}
+
 // Each run of readings at one gauge that give the same category, as (category, first, last).
 pub fn runs(stations: [Station], index: Size, scale: Scale) -> List<(Category, Rain, Rain)> {
   var supposed: List<Station> = stations

@@ -3,6 +3,7 @@ import time
 import ./calendar { Date, Period }
 import ./category { Scale, Thresholds }
 import ./district
+import ./gauge_totals { GaugeTotal }
 import ./rain { Average, Mm }
 import ./record as records { Record }
 import ./tally as tallies { Memo, Tally }
@@ -16,7 +17,8 @@ pub data Sum { fallen: Average, scale: Scale }
 // `entries` has each of the period's days, in order. There's no `sum` if none of them counts.
 pub data Total { period: Period, entries: List<Entry>, counted: Int, sum: Sum? }
 
-pub data Totals { week: Total, season: Total }
+// `gauges` has each gauge's own season, driest first. It's empty if the season has no total.
+pub data Totals { week: Total, season: Total, gauges: List<GaugeTotal> }
 
 pub fn ending_on(record: Record, date: Date, memo: Memo) -> Totals {
   claim never panics
@@ -24,10 +26,14 @@ pub fn ending_on(record: Record, date: Date, memo: Memo) -> Totals {
   claim is_total(result.week, record, calendar.week_to(date))
   claim is_total(result.season, record, calendar.season_to(date, record.season_start))
 
-  Totals {
-    week: total(record, calendar.week_to(date), memo),
-    season: total(record, calendar.season_to(date, record.season_start), memo),
+  season = total(record, calendar.season_to(date, record.season_start), memo)
+  gauges: List<GaugeTotal> = if season.sum is none {
+    []
+  } else {
+    gauge_totals.ranked(record, season.period)
   }
+
+  Totals { week: total(record, calendar.week_to(date), memo), season, gauges }
 }
 
 // Has the memo learn the days that the totals ending on this date will ask for.

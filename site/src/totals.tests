@@ -16,15 +16,17 @@ fn sheet_of(entries: [Text], normal: category.Normal = 18) -> Sheet {
   filled
 }
 
-fn shown(total: Total) -> (Shown, Mm, Int)? {
-  Sum { fallen, scale } = try total.sum
+fn shown(total: Total) -> (Shown, Mm, Int)? { shown_sum(total.sum, total.counted) }
+
+fn shown_sum(sum: Sum?, counted: Int) -> (Shown, Mm, Int)? {
+  Sum { fallen, scale } = try sum
   figures = Shown {
     depth: fallen.rounded(),
     departure: scale.departure(fallen),
     category: scale.judge(fallen),
   }
 
-  (figures, scale.normal, total.counted)
+  (figures, scale.normal, counted)
 }
 
 test "a total adds the unrounded days, and only their normals" {
@@ -54,10 +56,11 @@ test "a leap year of the wettest days still adds up, against the largest normal 
   wettest = sheet_of(["2000"], normal: normal)
   var record = Record(june(366), wettest)
   for day in 367..=731 { record.put(june(day), wettest) }
-  (figures, _, counted) =
-    shown(ending_on(record, june(731), Memo()).season) else panic("no day counts")
+  totals = ending_on(record, june(731), Memo())
+  (figures, _, counted) = shown(totals.season) else panic("no day counts")
   expect counted == 366 and figures.depth == 732_000.0
   expect figures.departure == departure and figures.category.label == label
+  expect shown_sum(totals.gauges[0].sum, totals.gauges[0].counted) == shown(totals.season)
 }
 
 // Any day may be blank, flagged, partly an example's, or have its gauges moved or switched off.
@@ -92,4 +95,85 @@ test "both totals are those that are worked out plot by plot" {
     within = latest.keys().filter(day => from <= day <= end).map(day => latest[day])
     expect shown(found) == plot_by_plot.total(within) and found.entries.size == end - from + 1
   }
+}
+
+// Each gauge's name, rain, normal and number of days, driest first.
+fn rows(record: Record, day: Int) -> List<Text> {
+  ending_on(record, june(day), Memo()).gauges.map(row => match row.sum {
+    some(sum) => "{row.name} {sum.fallen.rounded()} of {sum.scale.normal} in {row.counted}"
+    none => "{row.name}"
+  })
+}
+
+test "a day that a gauge missed isn't a dry one for it, and nor is a whole season" {
+  // Mandi has the fewest millimeters, but it had all its normal on the one day that it was heard.
+  var record = Record(june(1), sheet_of(["", "9", "18"]))
+  var second = sheet_of(["", "20", each("", "nil", "0")], normal: 30)
+  if second.gauges[2].entry == "0" {
+    if each(true, false) { second.switch(3, false) } else { second.enter_example(3, "0") }
+  }
+
+  record.put(june(2), second)
+  expect rows(record, 2)[..4]
+    == ["Old Fort 29.0 of 48.0 in 2", "Mandi 18.0 of 18.0 in 1", "Collectorate", "Rail Yard"]
+}
+
+test "gauges are ranked before rounding, and those that tie keep their order" {
+  var record = Record(june(1), sheet_of(["1000.1", "1000", "", "1000"], normal: 2000))
+  record.put(june(2), sheet_of(["", "", "9"]))
+  expect rows(record, 2)[..4] == [
+    "Old Fort 1000.0 of 2000.0 in 1",
+    "Mandi 9.0 of 18.0 in 1",
+    "Rail Yard 1000.0 of 2000.0 in 1",
+    "Collectorate 1000.1 of 2000.0 in 1",
+  ]
+}
+
+test "a gauge is known by its name, whatever its place on the sheet or the map" {
+  var record = Record(june(1), sheet_of(["1", "2", "4"]))
+  var second = sheet_of(["10", "20", "40"])
+  second.remove(1)
+  second.rename(2, "COLLECTORATE")
+  second.rename(3, "New Mandi")
+  record.put(june(2), second)
+  expect rows(record, 2)[..2] == ["COLLECTORATE 21.0 of 36.0 in 2", "New Mandi 40.0 of 18.0 in 1"]
+  expect rows(record, 2).size == 11 and rows(record, 1)[0] == "Collectorate 1.0 of 18.0 in 1"
+}
+
+test "an example at another gauge doesn't touch a row, but there are no rows without a total" {
+  var mixed = examples.first_sheet()
+  mixed.enter(1, "7")
+  var record = Record(june(2), mixed)
+  expect rows(record, 2) == []
+  record.put(june(1), sheet_of(["3"]))
+  expect rows(record, 2)[..2] == ["Collectorate 10.0 of 36.0 in 2", "Old Fort"]
+}
+
+test "the gauges' totals and their order are those that are worked out one by one" {
+  set_time_limit(120s)
+  var rng = random.new(each(0..30))
+  var record = Record(june(40), sheet_of([])), latest = Map<Int, Sheet>(), memo = Memo()
+  for _ in 0..12 {
+    var drawn = drawn_sheet(edit rng)
+    name = ["mandi", "Old Fort", "Quarry", "QUARRY"][rng.below(4)]
+    drawn.rename(1 + rng.below(4), name) catch :name_taken {}
+    if rng.below(3) == 0 { drawn.remove(1 + rng.below(4)) }
+    day = 1 + rng.below(12)
+    prepare(edit memo, record, june(12))
+    record.put(june(day), drawn)
+    latest[day] = drawn
+  }
+
+  (start, end) = (1 + rng.below(4), 6 + rng.below(6))
+  record.season_start = SeasonStart { day: start, month: 6 }
+  within = latest.keys().filter(day => start <= day <= end).map(day => latest[day])
+  totals = ending_on(record, june(end), memo)
+  names: List<Text> = if totals.season.sum is none {
+    []
+  } else {
+    plot_by_plot.driest_first(within, record.sheet_on(june(end)))
+  }
+
+  expect totals.gauges.map(row => (Text(row.name), shown_sum(row.sum, row.counted)))
+    == names.map(name => (name, plot_by_plot.gauge_total(within, name)))
 }
