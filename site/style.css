@@ -62,7 +62,9 @@ main {
 .verdict { grid-area: verdict }
 .silent-gauges { grid-area: silent }
 .standing { grid-area: standing }
-.season-days { grid-area: season }
+.season { grid-area: season; display: flex; flex-wrap: wrap; align-items: start; gap: 1rem }
+.season-gauges { flex: 1 1 26rem }
+.season-days { flex: 100 1 24rem }
 .comparison { grid-area: comparison }
 
 @media (width >= 47rem) {
@@ -118,6 +120,9 @@ main {
   border-inline-start: 3px solid var(--silent);
   font-size: 0.8rem;
 }
+.row-verdict { display: block; white-space: normal; line-height: 1.2 }
+.row-verdict[data-category] { padding-inline-start: 0.4rem; border-inline-start: 0.5rem solid var(--tone) }
+.row-verdict:not([data-category]) { color: var(--muted-foreground); font-style: italic }
 .panel > footer { display: flex; flex-wrap: wrap; gap: 0.5rem }
 
 .toolbar { display: flex; flex-wrap: wrap; gap: 0.35rem }

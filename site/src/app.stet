@@ -10,6 +10,7 @@ import ./district
 import ./inspector { Inspector }
 import ./map { DistrictMap }
 import ./readings { Readings }
+import ./season_gauges { SeasonGauges }
 import ./silent { SilentGauges }
 import ./standing { SeasonDays, Standing }
 import ./toolbar { Toolbar }
@@ -44,7 +45,7 @@ view Page() {
       <Verdict/>
       <Standing/>
       <SilentGauges/>
-      <SeasonDays/>
+      <div class="season"><SeasonGauges/><SeasonDays/></div>
       <Comparison/>
     </main>
     <footer class="method">

@@ -113,3 +113,20 @@ pub fn start_season(tab: BrowserTab, day: Int, month: Str) {
   tab.type("Month", month)
   tab.click("Save")
 }
+
+// 1 to 3 June 2026, with every gauge reporting. 3 June is left showing.
+pub fn open_three_days() -> BrowserTab {
+  tab = open_tab("/")
+  days: List<(Text, List<Text>)> = [
+    ("30", ["12", "4", "0", "18"]),
+    ("20", ["60", "10.4", "trace", "18"]),
+    ("0", ["1.6", "4", "trace", "0.8"]),
+  ]
+  for i, (town, others) in days {
+    go_to_june(tab, i + 1)
+    fill(tab, List<Text>.filled(8, town) + others)
+  }
+
+  set_figure(tab, "Normal for the day", "10")
+  tab
+}

@@ -77,7 +77,7 @@ view Cell(row: Row, field: Text) {
       "{row.date.day} {time.month_names[row.date.month - 1][..3]}"
     </button>
     "depth" => "{row.depth}"
-    "verdict" => <span class="day-verdict" data-category={row.category}>{row.verdict}</span>
+    "verdict" => <span class="row-verdict" data-category={row.category}>{row.verdict}</span>
     else => "{row.reporting}"
   }
 }

@@ -1,6 +1,7 @@
 // Puts the results into words.
 import ./calendar
 import ./category { Category, Scale }
+import ./gauge_totals { GaugeTotal }
 import ./outlook { Band }
 import ./rain { Average, Percent, Rain }
 import ./tipping as tippings { Tipping, Turn }
@@ -62,8 +63,12 @@ pub const week_title = "Last 7 days"
 
 pub fn season_title(season: Total) -> Text { "Season from {calendar.in_words(season.period.from)}" }
 
-pub fn days_counted(total: Total) -> Text {
-  "{total.counted} of {total.entries.size.with_noun("day", "days")}"
+pub fn days_counted(total: Total) -> Text { days_of(total.counted, total) }
+
+pub fn days_heard(gauge: GaugeTotal, season: Total) -> Text { days_of(gauge.counted, season) }
+
+fn days_of(counted: Int, total: Total) -> Text {
+  "{counted} of {total.entries.size.with_noun("day", "days")}"
 }
 
 pub fn tipping(points: Tipping) -> Text {
