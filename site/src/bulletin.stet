@@ -27,6 +27,7 @@ fn results(sheet: Sheet, date: Date, totals: Totals) -> Text {
   heading = "{district.name} district, {calendar.in_words(date)}"
   standing = total_lines(words.week_title, totals.week)
     + total_lines(words.season_title(totals.season), totals.season)
+    + driest_lines(totals)
   worked_out = report.of_sheet(sheet)
   day = worked_out.day else return "{heading}: no gauge has reported.\n{standing.join("\n")}"
   (
@@ -54,6 +55,15 @@ fn total_lines(title: Str, total: Total) -> List<Text> {
   ]
   if words.close_call(scale, fallen, noun: "total") is some(warning) { lines.push(warning) }
   lines
+}
+
+// This is the first row of the page's table, unless even that has no reading.
+fn driest_lines(totals: Totals) -> List<Text> {
+  gauge = totals.gauges.first() else return []
+  Sum { fallen, scale } = gauge.sum else return []
+  [
+    "Driest this season: {gauge.name}, {words.verdict(scale, fallen)}, {fallen.rounded()} mm, {words.against(scale, fallen)}, over {words.days_heard(gauge, totals.season)}",
+  ]
 }
 
 fn gauge_lines(sheet: Sheet, day: Survey, silences: [Silence]) -> List<Text> {

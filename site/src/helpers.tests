@@ -130,3 +130,10 @@ pub fn open_three_days() -> BrowserTab {
   set_figure(tab, "Normal for the day", "10")
   tab
 }
+
+pub fn gauge_rows(tab: BrowserTab) -> List<Text> { tab.texts(css(".season-gauges tbody tr")) }
+
+// The bulletin's line on the driest gauge.
+pub fn driest(tab: BrowserTab) -> Text? {
+  bulletin(tab).first_where(line => line.starts_with("Driest"))
+}

@@ -8,13 +8,14 @@ test "the bulletin has the date, the number reporting and both totals" {
   tab = open_june()
   tab.reload()
   go_to_june(tab, 4)
-  expect bulletin(tab)[..7] == [
+  expect bulletin(tab)[..8] == [
     "Meghavali district, 4 June 2026: No rain",
     "Weighted by area: 0.0 mm, −100.0% from a normal of 10.0 mm",
     "Simple average: 0.0 mm",
     "Reporting: 12 of 12 gauges",
     "Last 7 days: Deficient, 31.9 mm, −30.7% from a normal of 46.0 mm, over 3 of 7 days",
     "Season from 1 June 2026: Deficient, 31.9 mm, −30.7% from a normal of 46.0 mm, over 3 of 4 days",
+    "Driest this season: Ghat Top, No rain, 0.0 mm, −100.0% from a normal of 28.0 mm, over 2 of 4 days",
     "",
   ]
   expect season(tab) == june_season and week(tab) == june_season.replace("4 days", "7 days")
@@ -25,6 +26,7 @@ test "the bulletin has the date, the number reporting and both totals" {
     "Meghavali district, 3 June 2026: no gauge has reported.",
     "Last 7 days: Normal, 31.9 mm, −11.5% from a normal of 36.0 mm, over 2 of 7 days",
     "Season from 1 June 2026: Normal, 31.9 mm, −11.5% from a normal of 36.0 mm, over 2 of 3 days",
+    "Driest this season: Ghat Top, No rain, 0.0 mm, −100.0% from a normal of 18.0 mm, over 1 of 3 days",
   ]
 }
 
@@ -95,6 +97,7 @@ test "totals that are a close call say so, and ones that are exactly on a thresh
   close = "43.2 mm Normal | +20.0% from a normal of 36.0 mm, over 2 of 2 days | {warning}"
   expect season(tab) == close and week(tab) == close.replace("2 days", "7 days")
   expect bulletin(tab)[6] == warning and bulletin(tab)[8] == warning
+  expect bulletin(tab)[9].starts_with("Driest this season: Dry Tank")
 
   fill(tab, List<Text>.filled(12, "18.8"))
   go_to_june(tab, 1)

@@ -4,7 +4,7 @@ import json
 import random
 import test_tabs { BrowserTab, css, open_blank_tab, open_tab }
 import ./examples
-import ./helpers { choose, fill, go_to_june, season, week }
+import ./helpers { choose, driest, fill, gauge_rows, go_to_june, season, week }
 import ./record { Record }
 import ./district
 import ./calendar
@@ -97,6 +97,34 @@ fn expect_shown(tab: BrowserTab, diary: Diary, day: Int) {
   }
 }
 
+// Only Mandi misses days that the others have, so it's the one gauge that can stand apart.
+fn expect_gauges(tab: BrowserTab, diary: Diary, day: Int) {
+  rows = gauge_rows(tab)
+  others = diary.total(1, day)
+  if others.2 == 0 {
+    expect rows == [] and driest(tab) is none
+    return
+  }
+
+  var while_on = copy diary
+  while_on.pages.retain((_, page) => page.is_mandi_on)
+  mandi = while_on.total(1, day)
+  lead = mandi.0 * others.1 - others.0 * mandi.1
+  place = if mandi.2 == 0 or lead > 0 { 11 } else if lead < 0 { 0 } else { 2 }
+  expect rows.size == 12 and rows[place].starts_with("Mandi ")
+  for i, row in rows {
+    (fallen, normal, counted) = if i == place { mandi } else { others }
+    figures = if counted == 0 { "No reading" } else { "{fallen}.0 {normal}.0" }
+    expect row.contains(" {counted} of {day.with_noun("day", "days")} {figures}")
+  }
+
+  [name, depth, normal, departure, verdict] =
+    tab.texts(css(".season-gauges tbody tr:first-child td")) else panic("a row has five cells")
+  (gauge, some(days)) = name.cut(' ') else panic("a row gives its days")
+  expect driest(tab)
+    == "Driest this season: {gauge}, {verdict}, {depth} mm, {departure} from a normal of {normal} mm, over {days}"
+}
+
 test "after any steps, each day is as she left it, and the totals are those of the diary" {
   set_time_limit(120s)
   tab = open_tab("/")
@@ -121,6 +149,7 @@ test "after any steps, each day is as she left it, and the totals are those of t
 
     go_to_june(tab, elsewhere)
     expect_shown(tab, diary, elsewhere)
+    expect_gauges(tab, diary, elsewhere)
   }
 
   expect helpers.saved_record(tab).days.size == diary.pages.size
@@ -146,6 +175,8 @@ test "a whole leap year of 24 gauges opens, takes a reading and goes through a f
   fill(tab, List<Text>.filled(24, "12"))
   tab.type("Date", "2028-02-29")
   expect season(tab) == "6600.0 mm Normal | +0.2% from a normal of 6588.0 mm, over 366 of 366 days"
+  expect gauge_rows(tab).size == 24
+  expect gauge_rows(tab)[23] == "New 11 366 of 366 days 6600.0 6588.0 +0.2% Normal"
   tab.click("Save to a file")
   expect record_file.read(tab.downloads()[0].text()) == helpers.saved_record(tab)
 }
