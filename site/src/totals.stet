@@ -25,6 +25,11 @@ pub fn ending_on(record: Record, date: Date, memo: Memo) -> Totals {
   claim terminates
   claim is_total(result.week, record, calendar.week_to(date))
   claim is_total(result.season, record, calendar.season_to(date, record.season_start))
+  claim if result.season.sum is none {
+    result.gauges.is_empty()
+  } else {
+    gauge_totals.is_ranking(result.gauges, record, result.season.period)
+  }
 
   season = total(record, calendar.season_to(date, record.season_start), memo)
   gauges: List<GaugeTotal> = if season.sum is none {
