@@ -119,7 +119,6 @@ proof fn smaller_part_is_no_wetter(a: Sum, b: Sum) {
 
   (x, m) = (a.fallen.total, a.scale.normal.units)
   (y, n) = (b.fallen.total, b.scale.normal.units)
-  keeps_side(x, m, y, n, 0)
   keeps_side(x, m, y, n, 1000 - a.scale.large_deficient.units)
   keeps_side(x, m, y, n, 1000 - a.scale.deficient.units)
   keeps_side(x, m, y, n, 1000 + a.scale.excess.units)
