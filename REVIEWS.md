@@ -1,0 +1,71 @@
+# Reviews
+
+## 9 January 2027, at 8c37eea
+
+One bug, which loses data but needs a failed save and two tabs. No wrong figure was found. "The three
+days" are those of the ticket on dry gauges, 1 to 3 June 2026.
+
+### What was tried
+
+The built page, in Chromium, with the mouse, the keys and an emulated touch screen. No real phone or
+other browser was used.
+
+- **The figures,** against a separate plot-by-plot calculation in exact arithmetic, on 172 days of 60
+  records. The day, both totals, every gauge's row, the driest gauge and 63 tipping points agreed, and
+  the shares came to 100.0%. The records had 1 to 24 gauges, gaps, traces, examples, ties, odd
+  thresholds, leap days, both ends of the calendar, and a leap year of 2000 mm a day.
+- **Input:** dates typed a key at a time, odd pastes, names and thresholds, a rename that's
+  interrupted, Ctrl+Z in dialogs, and the slider.
+- **Saved work:** files that are cut short, doubled or reformatted, a damaged save, full and blocked
+  storage, two tabs, and undoing Start over and an opened file.
+- **Size:** ten years of 24 gauges, and windows from 320 to 1536 pixels wide.
+
+### Bug
+
+**1. After a failed save, Undo erases what another tab has saved since, with no warning.**
+
+- **Input.** Enter the three days, and open the page in two tabs, A and B. Fill the site's local
+  storage, which the review did with other keys. In A, paste 1, 2 and 3 on 4 June. It says "This
+  browser can't save". Free the space. In B, paste twelve readings of 25 on 5 June, which are saved.
+  Press Undo in A.
+- **The right answer.** 5 June keeps its readings. README.md says that changes can be undone only
+  until "another tab changes the record", and without the failed save, A's Undo is indeed disabled.
+- **What the page did.** A's Undo was still enabled, and pressing it erased 5 June from the saved
+  record. A's warning went away, and neither tab said anything. After a reload, 5 June was blank in
+  B, and the storage held no copy of it.
+- It also happens while the storage is still full. If B corrects Dry Tank from 0 to 7 on 1 June, A's
+  Undo puts the 0 back, and B's Undo is disabled.
+
+### For the owner to decide
+
+Each of these was seen. Most follow a rule or a limit in README.md, but could still hurt her.
+
+1. **The first visit's example overrides the gauges that she has set up.** On a first visit, go to
+   yesterday. Rename Dry Tank, switch Mandi off, set the normal to 4, and enter readings, with 0 at
+   the renamed gauge. Press Today, remove the example's readings, and enter 9 everywhere. Mandi is on
+   again, the old name is back, and the normal is 18, so the day is Deficient where her normal gives
+   Large excess. The bulletin calls Mandi the driest. A kept day has its own gauges, but she never
+   chose to keep this one.
+2. **One reading can make a gauge the season's driest.** In the three days, give Dry Tank 0.1 on
+   1 June. On 3 June, add a gauge and enter 0. The bulletin says "Driest this season: Gauge 13, No
+   rain", and only "over 1 of 3 days" hints that it missed the wet days.
+3. **Renaming a gauge drops its season, without a word.** On 4 June, rename Dry Tank. It goes last,
+   with "No reading", and the bulletin names Teak Depot. A second space inside the name is enough,
+   and then the table's name looks unchanged. Mending a spelling means mending it on every kept day.
+4. **A gauge that's switched off as faulty can still be named the driest.** Switch Dry Tank off on
+   3 June. The bulletin names it for its earlier zeros, and further down says "switched off".
+5. **A page that's left open overnight stays on yesterday.** The morning's paste then replaces
+   yesterday's readings without asking. Only the date shows it.
+6. **A paste can go astray with no flag.** Two lone ditto marks are read as one quoted cell, so the
+   column `12`, `"`, `"`, `8`, `9` puts 8 and 9 one gauge too high. And if a column's blank last cell
+   has no line break after it, that gauge keeps its old reading. Only the count in the message shows
+   either.
+7. **Undo reaches back 1000 steps,** which README.md doesn't say. That's about 83 days of twelve typed
+   readings in one sitting. A day that was cleared before them couldn't be brought back, and nor can
+   it after a reload.
+8. **Smaller things.**
+   - 31 June is refused with "Choose a date from 2000 to 2099", which isn't what's wrong with it.
+   - At 320 pixels, a long season's table cuts off its Category column, and scrolls sideways. It
+     fits at 360.
+   - With long Hindi names, ten years of 24 gauges took 7 seconds to open, against 1 with English
+     ones.
