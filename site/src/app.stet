@@ -8,7 +8,9 @@ import ./day_bar { DayBar }
 import ./desk
 import ./district
 import ./inspector { Inspector }
+import ./logbook
 import ./map { DistrictMap }
+import ./midnight { WhichDay }
 import ./readings { Readings }
 import ./season_gauges { SeasonGauges }
 import ./silent { SilentGauges }
@@ -26,6 +28,10 @@ claim before desk.start_over() { dialog.confirm returned true }
 
 // Nor does a file.
 claim before desk.replace_record(_) { dialog.confirm returned true }
+
+// Every change checks first that the date hasn't changed without her answer.
+claim before logbook.save(_) { logbook.may_change() returned true }
+claim never uses Storage.set except [logbook.save, logbook.date_older_sheet]
 
 view Page() {
   <div class="page" on.keydown={undo_keys.press(event)}>
@@ -53,6 +59,7 @@ view Page() {
       "Shares are rounded so that they total 100%, but the average uses the areas themselves. Your entries stay in this browser, and in the files that you save."
     </footer>
     <dialog.ConfirmDialog/>
+    <WhichDay/>
     <toasts.ToastList/>
     <tooltips.Tooltips/>
   </div>

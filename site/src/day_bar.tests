@@ -11,6 +11,7 @@ test "the page opens on today by the device's calendar, and Today follows it ove
   tab.visit("/")
   expect tab.value("Date") == "2027-02-28" and tab.is_visible("Readings for 28 February 2027")
   wait(2h)
+  tab.click("Stay on 28 February 2027")
   tab.click("Today")
   expect tab.value("Date") == "2027-03-01" and tab.is_visible("0 of 12 reporting")
 }

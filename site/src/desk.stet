@@ -56,7 +56,7 @@ pub fn paste(id: Int, rows: List<List<Text>>) {
     return
   }
 
-  toasts.show(pasting.message(filled))
+  toasts.show(pasting.message(filled else return))
 }
 
 pub fn switch(id: Int, is_on: Bool) {
@@ -64,9 +64,10 @@ pub fn switch(id: Int, is_on: Bool) {
   @selected = id
 }
 
-pub fn set_scale(scale: DayScale) { logbook.change(it => it.scale = scale) }
+// Where one of these gives a Bool, it's whether the change was made.
+pub fn set_scale(scale: DayScale) -> Bool { logbook.change(it => it.scale = scale) is not none }
 
-pub fn set_season_start(start: SeasonStart) { logbook.change_record(it => it.season_start = start) }
+pub fn set_season_start(start: SeasonStart) -> Bool { logbook.change_record(it => it.season_start = start) is not none }
 
 pub fn clear_readings() { logbook.change(it => it.clear_readings()) }
 
@@ -84,12 +85,11 @@ pub fn kept_count() -> Size {
   logbook.record.days.size
 }
 
-pub fn replace_record(opened: Record) { logbook.change_record(it => it = copy opened) }
+pub fn replace_record(opened: Record) -> Bool { logbook.change_record(it => it = copy opened) is not none }
 
 pub fn start_over() {
   today = logbook.today()
-  logbook.change_record(it => it = Record(today, examples.first_sheet()))
-  logbook.show(today)
+  if replace_record(Record(today, examples.first_sheet())) { logbook.show(today) }
 }
 
 // One gauge is dragged at a time. If it comes too near another, it waits at the last spot that was
@@ -133,14 +133,10 @@ pub fn nudge(id: Int, spot: Spot) {
 
 // Returns the new gauge's id.
 pub fn add_gauge() -> Int? {
-  logbook.change(it => {
-    _ = it.add(siting.unused_name(it.gauges), siting.widest_gap(it.gauges))
-  }) catch refusal {
+  logbook.change(it => it.add(siting.unused_name(it.gauges), siting.widest_gap(it.gauges))) catch refusal {
     explain(refusal)
-    return none
+    none
   }
-
-  logbook.sheet.gauges.last()?.id
 }
 
 pub fn rename(id: Int, name: Str) {

@@ -56,7 +56,6 @@ action open(file: File) {
     accept: "Replace it",
     is_destructive: true,
   ) {
-    desk.replace_record(opened)
-    toasts.show("Opened {coming}.", kind: :success)
+    if desk.replace_record(opened) { toasts.show("Opened {coming}.", kind: :success) }
   }
 }

@@ -20,6 +20,12 @@ var opened_on = today()
 // The day that's shown.
 pub var date = @opened_on
 
+// Today, when the page last looked at the clock.
+pub var device_date = @opened_on
+
+// Whether the date has changed, and she has yet to say which day she wants.
+pub var is_asking = false
+
 // Undoing past another tab's change would erase it, so the steps are forgotten then.
 live store = storage.slot(
   "record",
@@ -42,9 +48,30 @@ pub fn today() -> Date {
   calendar.nearest(time.date(Clock.now() + 1m * Window.utc_offset_minutes()))
 }
 
+pub fn notice_date() {
+  now = today()
+  if now == @device_date { return }
+  @device_date = now
+  @is_asking = @date != now
+}
+
+pub fn stay() { @is_asking = false }
+
 pub fn show(date: Date) {
+  notice_date()
   @date = date
+  if date == @device_date { @is_asking = false }
   end_burst()
+}
+
+// A change may come sooner after midnight than the question does, so this looks at the clock too.
+fn may_change() -> Bool {
+  notice_date()
+  if @is_asking {
+    toasts.show("The date has changed, so that change wasn't made.", kind: :warning, duration: 15s)
+  }
+
+  not @is_asking
 }
 
 // Each saved gauge says whether its entry is an example's, unless an older page saved it.
@@ -94,7 +121,7 @@ task catch_up_on_waking {
 pub fn change<R: Owned, E>(
   make_change: pure fn(edit Sheet) -> R fails E,
   part_of: Burst? = none,
-) -> R fails E {
+) -> ignorable R? fails E {
   shown = @date
   change_record(it => {
     var changed = it.sheet_on(shown)
@@ -104,13 +131,15 @@ pub fn change<R: Owned, E>(
   }, part_of: part_of)
 }
 
+// Gives none, and changes nothing, while she's being asked which day she wants.
 pub fn change_record<R: Owned, E>(
   make_change: pure fn(edit Record) -> R fails E,
   part_of: Burst? = none,
-) -> R fails E {
+) -> ignorable R? fails E {
+  if not may_change() { return none }
   catch_up()
   before = copy @record
-  outcome = @store.change(make_change)
+  outcome = save(make_change)
   if @record == before { return outcome }
   if part_of is none or part_of != @burst { @history.record(before) }
   @burst = part_of
@@ -120,6 +149,7 @@ pub fn change_record<R: Owned, E>(
 pub fn end_burst() { @burst = none }
 
 pub fn undo() {
+  if not may_change() { return }
   catch_up()
   var earlier = copy @record
   if @history.undo(edit earlier) { restore(earlier) }
@@ -127,6 +157,7 @@ pub fn undo() {
 }
 
 pub fn redo() {
+  if not may_change() { return }
   catch_up()
   var later = copy @record
   if @history.redo(edit later) { restore(later) }
@@ -135,7 +166,11 @@ pub fn redo() {
 
 fn restore(version: Record) {
   show(@record.day_to_show(version, @date))
-  @store.set(version)
+  save(it => it = copy version)
+}
+
+fn save<R: Owned, E>(make_change: pure fn(edit Record) -> R fails E) -> R fails E {
+  @store.change(make_change)
 }
 
 fn forget_steps() {

@@ -1,4 +1,4 @@
-import test_tabs { BrowserTab, css, open_tab, role, wait }
+import test_tabs { BrowserTab, css, open_blank_tab, open_tab, role, wait }
 import ./examples
 import ./helpers { enter_everywhere, fill, saved_record, week }
 import ./record { Record }
@@ -14,8 +14,10 @@ fn is_asked(tab: BrowserTab) -> Bool { tab.count(css("dialog"), showing: "date h
 // The clock starts at 09:00. Opening the page a little later means that it's her own step which
 // first meets the new date, and not one of the page's looks at the clock.
 fn open_at_nine() -> BrowserTab {
+  tab = open_blank_tab()
   wait(20s)
-  open_tab("/")
+  tab.visit("/")
+  tab
 }
 
 fn wait_past_midnight() { wait(15h - 19s) }
@@ -163,4 +165,66 @@ test "whichever control she uses first after midnight, nothing changes until she
   if control is not (:normal | :season_start) { begin(tab, control) }
   finish(tab, control)
   expect saved_record(tab) != before.0 and not is_asked(tab)
+}
+
+test "a page that's in sight asks within a minute, and names the latest date" {
+  tab = open_at_nine()
+  wait_past_midnight()
+  wait(59s)
+  expect is_asked(tab) and tab.has_text(css("dialog"), "2 March 2027, and the page shows 1 March")
+  wait(24h)
+  tab.click("Go to today, 3 March 2027")
+  expect tab.value("Date") == "2027-03-03" and not is_asked(tab)
+}
+
+test "a page that wakes asks at once" {
+  tab = open_at_nine()
+  tab.hide()
+  wait_past_midnight()
+  tab.show()
+  expect is_asked(tab)
+}
+
+test "going to today just after midnight is an answer, and going anywhere else isn't" {
+  button = each("Today", "Next day", "Previous day")
+  tab = open_at_nine()
+  wait_past_midnight()
+  tab.click(button)
+  expect is_asked(tab) == (button == "Previous day")
+}
+
+test "readings that she goes on typing don't answer the question" {
+  tab = open_at_nine()
+  tab.type("Rain at Mandi", "30")
+  before = saved_record(tab)
+  wait_past_midnight()
+  for key in ["2", "enter", "3", "space", "enter", "ctrl+z"] { tab.press(key) }
+  expect is_asked(tab) and saved_record(tab) == before
+  tab.click(go)
+  expect tab.value("Rain at Mandi") == "" and tab.is_focused("Rain at Mandi")
+}
+
+test "a drag that the question interrupts leaves nothing held" {
+  tab = open_at_nine()
+  before = shown(tab)
+  begin(tab, :drag)
+  wait_past_midnight()
+  wait(1m)
+  tab.pointer_up()
+  tab.click(stay)
+  expect shown(tab) == before
+  begin(tab, :drag)
+  tab.pointer_up()
+  expect shown(tab) != before and tab.is_enabled("Undo")
+}
+
+test "Escape answers the question, over a dialog that she had left open" {
+  tab = open_at_nine()
+  begin(tab, :normal)
+  wait_past_midnight()
+  wait(1m)
+  tab.press("escape")
+  expect not is_asked(tab) and tab.value("Date") == "2027-03-01"
+  tab.click("Save")
+  expect tab.is_visible("against a normal of 4.0 mm")
 }

@@ -16,8 +16,7 @@ pub view SeasonStartDialog(on.close) {
       return
     }
 
-    desk.set_season_start(start)
-    on.close()
+    if desk.set_season_start(start) { on.close() }
   }
 
   <dialog.AlertDialog aria-label="The season's start" on.close={on.close()}>

@@ -34,8 +34,7 @@ pub view Thresholds(on.close) {
       return
     }
 
-    desk.set_scale(chosen)
-    on.close()
+    if desk.set_scale(chosen) { on.close() }
   }
 
   fn use_usual() {
