@@ -39,6 +39,13 @@ pub fn area_inside(path: Str) -> Int {
 
 fn number(text: Str) -> Int { text.to_int() else panic("{text} isn't a number") }
 
+pub fn middle(tab: BrowserTab, target: Str) -> (F64, F64) {
+  box = tab.bounding_box(target)
+  (box.x + box.width / 2.0, box.y + box.height / 2.0)
+}
+
+pub fn is_near(a: (F64, F64), b: (F64, F64)) -> Bool { (a.0 - b.0).hypot(a.1 - b.1) < 2.0 }
+
 pub fn category(tab: BrowserTab) -> Text { tab.texts(css(".category")).join("") }
 pub fn weighted(tab: BrowserTab) -> List<Text> { tab.texts(css(".weighted dd")) }
 pub fn simple(tab: BrowserTab) -> List<Text> { tab.texts(css(".simple dd")) }

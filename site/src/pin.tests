@@ -1,17 +1,10 @@
 import test_tabs { BrowserTab, css, open_blank_tab, open_tab }
 import ./district { Spot }
-import ./helpers { drawn_area, shares, weighted }
+import ./helpers { drawn_area, is_near, middle, shares, weighted }
 
 with test_tabs
 
 const dry_tank = "Dry Tank on the map"
-
-fn middle(tab: BrowserTab, target: Str) -> (F64, F64) {
-  box = tab.bounding_box(target)
-  (box.x + box.width / 2.0, box.y + box.height / 2.0)
-}
-
-fn is_near(a: (F64, F64), b: (F64, F64)) -> Bool { (a.0 - b.0).hypot(a.1 - b.1) < 2.0 }
 
 // Presses on a gauge and moves the pointer by some pixels, without letting go.
 fn pull(tab: BrowserTab, target: Str, dx: F64, dy: F64) {
