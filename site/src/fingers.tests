@@ -63,3 +63,125 @@ test "a swipe from a pin scrolls the page, a pinch moves nothing, and a tapped p
   tab.click("Undo")
   expect saved_record(tab) == before
 }
+
+type Gesture = up | sideways | pinch | pinch_from_beside
+
+fn perform(tab: BrowserTab, gesture: Gesture, at: (F64, F64)) {
+  beside = (at.0 - 70.0, at.1)
+  match gesture {
+    :up => swipe(tab, at, 0.0, -60.0)
+    :sideways => swipe(tab, at, -60.0, 0.0)
+    :pinch | :pinch_from_beside => {
+      put(tab, if gesture == :pinch { at } else { beside })
+      put(tab, if gesture == :pinch { beside } else { at }, finger: 2)
+      (on_pin, other) = if gesture == :pinch { (1, 2) } else { (2, 1) }
+      slide(tab, at, 30.0, 0.0, finger: on_pin)
+      slide(tab, beside, -30.0, 0.0, finger: other)
+      tab.finger_up()
+      tab.finger_up(finger: 2)
+    }
+  }
+
+  wait(1s)
+}
+
+test "from a pin that she hasn't tapped, any gesture does what it does on the bare map" {
+  set_time_limit(120s)
+  (gesture, is_zoomed) = (each(Gesture.all), each(false, true))
+  tab = open_phone()
+  before = saved_record(tab)
+  var widths = List<F64>(), shifts = List<(F64, F64)>()
+  for below_pin in [0.0, 45.0] {
+    tab.reload()
+    tab.scroll_by(css(".verdict"), 0.0, -5000.0)
+    tab.scroll_by(css(".verdict"), 0.0, 200.0)
+    if is_zoomed { tab.click("Zoom in") }
+    wait(1s)
+    (x, y) = middle(tab, "Old Fort on the map")
+    start = tab.bounding_box(css("#map"))
+    perform(tab, gesture, (x, y - below_pin))
+    end = tab.bounding_box(css("#map"))
+    widths.push(end.width)
+
+    // A pinch zooms about the fingers, so what's compared is the land that they began on.
+    grown = end.width / start.width
+    shifts.push(
+      (
+        end.x + (x - start.x) * grown - x,
+        end.y + (y - below_pin - start.y) * grown - (y - below_pin),
+      )
+    )
+    expect saved_record(tab) == before and tab.count(css(".pin.ready")) == 0
+  }
+
+  expect (widths[0] - widths[1]).abs() < 2.0 and helpers.is_near(shifts[0], shifts[1])
+  expect helpers.is_near(shifts[0], (0.0, 0.0)) == (gesture == :sideways and not is_zoomed)
+}
+
+type Approach =
+  | enter_reading
+  | click
+  | press_enter
+  | tap
+  | tap_twice
+  | tap_another
+  | touch_map
+  | touch_page
+  | change_days
+  | drag
+  | drag_a_little
+
+test "whatever she did last, a swipe moves a gauge exactly when she has just tapped its pin" {
+  set_time_limit(120s)
+  approach = each(Approach.all)
+  tab = open_phone()
+  if approach is not (:enter_reading | :click | :press_enter) { tab.tap(dry_tank) }
+  (x, y) = middle(tab, dry_tank)
+  match approach {
+    :enter_reading | :tap => {}
+    :click => tab.click(dry_tank)
+    :press_enter => {
+      swipe(tab, (x, y), -60.0, 0.0)
+      tab.press_in(dry_tank, "enter")
+    }
+    :tap_twice => tab.tap(dry_tank)
+    :tap_another => tab.tap("Teak Depot on the map")
+    :touch_map => swipe(tab, (x - 70.0, y), -60.0, 0.0)
+    :touch_page => tab.tap(css(".category"))
+    :change_days => for button in ["Next day", "Previous day"] { tab.press_in(button, "enter") }
+    :drag => swipe(tab, (x, y), -40.0, 0.0)
+    :drag_a_little => swipe(tab, (x, y), -8.0, 0.0)
+  }
+
+  wait(10s)
+  (before, is_ready) = (saved_record(tab), approach is :tap | :tap_twice)
+  expect tab.count(css("#pin-11.ready")) == if is_ready { 1 } else { 0 }
+  swipe(tab, middle(tab, dry_tank), 0.0, -60.0)
+  expect (saved_record(tab) != before) == is_ready and (scrolled(tab) == 0.0) == is_ready
+  expect tab.has_text(css("body"), "Moved Dry Tank") == is_ready
+}
+
+test "a second finger abandons a drag, wherever it lands and whichever lifts first" {
+  set_time_limit(120s)
+  (place, lifts_first) = (each("pin", "other pin", "map", "page"), each(1, 2))
+  tab = open_phone()
+  tab.tap(dry_tank)
+  (before, (x, y)) = (saved_record(tab), middle(tab, dry_tank))
+  put(tab, (x, y))
+  slide(tab, (x, y), -40.0, 0.0)
+  expect helpers.is_near(middle(tab, dry_tank), (x - 40.0, y))
+  second = match place {
+    "pin" => (x - 35.0, y)
+    "other pin" => middle(tab, "Teak Depot on the map")
+    "map" => (x - 110.0, y)
+    else => middle(tab, css(".category"))
+  }
+
+  put(tab, second, finger: 2)
+  slide(tab, (x, y), -20.0, 0.0)
+  slide(tab, second, -20.0, 0.0, finger: 2)
+  tab.finger_up(finger: lifts_first)
+  tab.finger_up(finger: 3 - lifts_first)
+  expect saved_record(tab) == before and weighted(tab)[0] == "11.9 mm"
+  expect tab.count(css(".pin.ready")) == 0
+}
