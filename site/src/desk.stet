@@ -101,9 +101,16 @@ pub fn drag(id: Int, spot: Spot) {
   @selected = id
 }
 
-pub fn drop(id: Int) {
-  spot = let_go(id) else return
-  logbook.change(it => it.move(id, spot)) catch refusal { explain(refusal) }
+// Returns whether the gauge has moved.
+pub fn drop(id: Int) -> Bool {
+  spot = let_go(id) else return false
+  was_there = logbook.sheet.gauges.any(gauge => gauge.id == id and gauge.spot == spot)
+  outcome = logbook.change(it => it.move(id, spot)) catch refusal {
+    explain(refusal)
+    return false
+  }
+
+  outcome is not none and not was_there
 }
 
 pub fn cancel_drag(id: Int) { _ = let_go(id) }
@@ -116,13 +123,6 @@ fn let_go(id: Int) -> Spot? {
 // Undo or another tab may remove the gauge, whose pin then never hears the pointer lift.
 task forget_drag {
   run while @held is some((id, _)) and logbook.sheet.index_of(id) is none
-
-  @held = none
-}
-
-// Undo may show another day, whose gauge she hasn't taken hold of.
-task leave_drag_behind {
-  restart on logbook.date
 
   @held = none
 }

@@ -56,6 +56,8 @@ test "a swipe from a pin scrolls the page, a pinch moves nothing, and a tapped p
   tab.finger_up(finger: 2)
   expect saved_record(tab) == before
 
+  // With no time between them, the map would take her two taps for a double one, and zoom.
+  wait(1s)
   tab.tap(dry_tank)
   swipe(tab, middle(tab, dry_tank), -40.0, 30.0)
   expect helpers.is_near(middle(tab, dry_tank), (x - 40.0, y + 30.0))
@@ -184,4 +186,13 @@ test "a second finger abandons a drag, wherever it lands and whichever lifts fir
   tab.finger_up(finger: 3 - lifts_first)
   expect saved_record(tab) == before and weighted(tab)[0] == "11.9 mm"
   expect tab.count(css(".pin.ready")) == 0
+}
+
+test "the hint tells a finger what to do, and a mouse's drag needs no tap and gets no message" {
+  tab = open_phone()
+  tab.reload()
+  expect tab.has_text(css(".inspector"), "With a finger, tap it first")
+  before = saved_record(tab)
+  tab.drag(dry_tank, css(".patch[data-gauge='10']"))
+  expect saved_record(tab) != before and not tab.has_text(css("body"), "Moved")
 }

@@ -14,7 +14,9 @@ pub view Inspector() {
         plots={desk.day?.patches.areas.get(index) else 0}
       />
     } else {
-      <p>"Drag a gauge, and watch the patches follow. Select one to rename or remove it."</p>
+      <p>
+        "Drag a gauge to move it. With a finger, tap it first. Select one to rename or remove it."
+      </p>
     }
   </div>
 }

@@ -6,7 +6,6 @@
   padding: 0;
   border-radius: 1rem;
   cursor: grab;
-  touch-action: none;
   user-select: none;
   translate: -50% -50%;
   scale: calc(1 / var(--zoom));
@@ -42,6 +41,11 @@ span {
 .pin[aria-pressed="true"] { z-index: 1 }
 .pin:focus-visible { z-index: 2 }
 .pin[aria-pressed="true"] b { background: var(--ink); color: var(--panel) }
+
+/* Only the pin that she has tapped keeps a finger from scrolling. */
+.pin.ready { z-index: 2; touch-action: none }
+.ready b { box-shadow: 0 0 0 3px var(--panel), 0 0 0 6px var(--silent) }
+.ready span { translate: -50% 7px }
 .pin:active { cursor: grabbing }
 
 /* A small map has no room for the names of gauges that are close together, until it's zoomed. */

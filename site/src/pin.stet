@@ -2,8 +2,10 @@
 //
 // A press or a move selects it. The focus doesn't, since Tab passes the other pins on its way to
 // the selected gauge's name.
+//
+// A finger may only be scrolling or zooming, so it can't drag a pin until it has tapped it.
 import page
-import ./calendar { Date }
+import widgets/toasts
 import ./desk
 import ./district { Spot }
 import ./logbook
@@ -16,44 +18,81 @@ const slack = 4.0
 // An arrow key moves a gauge by half a kilometer, or with Shift by one plot.
 const stride = district.plots_per_km / 2
 
-// Where the gauge and the pointer were when the press began, and on which day.
-data Grip { pointer: Int, date: Date, spot: Spot, x: F64, y: F64, has_moved: Bool = false }
+// Where the gauge and the pointer were when the press began.
+data Grip { pointer: Int, spot: Spot, x: F64, y: F64, has_moved: Bool = false }
 
 pub view Pin(gauge: Gauge, is_zoomed: Bool) {
   var grip: Grip? = none
 
+  // Whether a finger has pressed the pin, and hasn't dragged it.
+  var is_tapping = false
+
+  // Whether a finger may drag it.
+  var is_ready = false
+
+  // A touch elsewhere may be a pinch's second finger.
+  task watch_elsewhere {
+    run while @is_ready
+
+    await Window.wait_for_press_outside("#pin-{gauge.id}")
+    cancel()
+  }
+
+  // Undo may show another day, whose gauge she hasn't taken hold of.
+  task watch_day {
+    restart on logbook.date
+
+    cancel()
+  }
+
   fn grab(event: PointerEvent) {
+    @is_tapping = is_finger(event) and @grip is none
+    if is_finger(event) and not @is_ready { return }
+
     // The map would otherwise take this for the start of a pan.
     event.stop_propagation()
-    if event.button != 0 or @grip is not none { return }
+    if @grip is not none {
+      if is_finger(event) { cancel() }
+      return
+    }
+
+    if event.button != 0 { return }
 
     // Taking the focus saves a name that's being typed, before this gauge is selected.
     Window.focus("pin-{gauge.id}")
-    @grip = Grip {
-      pointer: event.id,
-      date: logbook.date,
-      spot: gauge.spot,
-      x: event.client_x,
-      y: event.client_y,
-    }
+    @grip = Grip { pointer: event.id, spot: gauge.spot, x: event.client_x, y: event.client_y }
   }
 
   fn follow(event: PointerEvent) {
     start = @grip else return
-    if event.id != start.pointer or start.date != logbook.date { return }
+    if event.id != start.pointer { return }
     (dx, dy) = (event.client_x - start.x, event.client_y - start.y)
     if not start.has_moved and dx.hypot(dy) < slack { return }
     @grip = Grip { ..start, has_moved: true }
+    @is_tapping = false
     if spot_after(start.spot, dx, dy) is some(spot) { desk.drag(gauge.id, spot) }
   }
 
   fn release(event: PointerEvent) {
     if @grip?.pointer != event.id { return }
-    @grip = none
-    desk.drop(gauge.id)
+    if @grip.take()?.has_moved == true { @is_ready = false }
+    if desk.drop(gauge.id) and is_finger(event) {
+      toasts.show("Moved {gauge.name}. Undo puts it back.")
+    }
+  }
+
+  // The browser only sends a click if the finger stayed still, and was alone. A key's has no count.
+  fn click(event: PointerEvent) {
+    if @is_tapping and event.click_count > 0 {
+      Window.focus("pin-{gauge.id}")
+      @is_ready = true
+    }
+
+    desk.select(gauge.id)
   }
 
   fn cancel() {
+    @is_ready = false
     if @grip.take() is not none { desk.cancel_drag(gauge.id) }
   }
 
@@ -74,13 +113,14 @@ pub view Pin(gauge: Gauge, is_zoomed: Bool) {
   <button
     id="pin-{gauge.id}"
     class="pin plain"
+    class.ready={@is_ready}
     class.silent={gauge.rain() is none}
     class.crowded={not is_zoomed and is_crowded(gauge)}
     aria-label="{gauge.name} on the map"
     aria-pressed={desk.selected == gauge.id}
     style.left="{100.0 * F64(gauge.spot.x) / F64(district.width)}%"
     style.top="{100.0 * F64(gauge.spot.y) / F64(district.height)}%"
-    on.click={desk.select(gauge.id)}
+    on.click={click(event)}
     on.blur={logbook.end_burst()}
     on.pointerdown={grab(event)}
     on.pointermove={follow(event)}
@@ -98,6 +138,9 @@ pub view Pin(gauge: Gauge, is_zoomed: Bool) {
     <span>{gauge.name}</span>
   </button>
 }
+
+// A pen scrolls the page as a finger does.
+fn is_finger(event: PointerEvent) -> Bool { event.touch or event.pen }
 
 fn is_crowded(gauge: Gauge) -> Bool {
   reach = 8 * district.plots_per_km

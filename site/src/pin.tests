@@ -72,6 +72,7 @@ test "a touch that the browser takes away leaves the gauge where it was" {
   tab = open_blank_tab()
   tab.add_touch_screen()
   tab.visit("/")
+  tab.tap(dry_tank)
   (before, (x, y)) = (shares(tab), middle(tab, dry_tank))
   tab.finger_down(css("body"), x, y)
   tab.finger_move(css("body"), x - 50.0, y + 50.0)
@@ -98,8 +99,9 @@ test "a drag is forgotten if its gauge goes" {
   expect is_near(middle(tab, "Gauge 13 on the map"), start)
 }
 
-test "a second finger on another gauge doesn't lose the first one's move" {
+test "a second finger on another gauge moves neither" {
   tab = open_tab("/")
+  tab.tap(dry_tank)
   ((x, y), other) = (middle(tab, dry_tank), middle(tab, "Salt Road on the map"))
   tab.finger_down(css("body"), x, y)
   tab.finger_move(css("body"), x - 40.0, y)
@@ -107,21 +109,23 @@ test "a second finger on another gauge doesn't lose the first one's move" {
   tab.finger_move(css("body"), other.0 + 40.0, other.1, finger: 2)
   tab.finger_up()
   tab.finger_up(finger: 2)
-  expect is_near(middle(tab, dry_tank), (x - 40.0, y))
+  expect is_near(middle(tab, dry_tank), (x, y)) and tab.is_disabled("Undo")
 }
 
 type Interruption = second_tap | second_drag | longer_drag | undo | removal_elsewhere
 
-test "whatever interrupts a drag, its move is kept if its gauge is, and what shows is saved" {
+test "whatever interrupts a drag, its gauge goes back, and what shows is saved" {
   set_time_limit(120s)
   (interruption, added) = (each(Interruption.all), "Gauge 13 on the map")
   tab = open_tab("/")
   tab.type("Rain at Ghat Top", "40")
   without = tab.stored(:local, "record")
   tab.click("Add a gauge")
+  tab.tap(added)
   ((x, y), other) = (middle(tab, added), middle(tab, "Salt Road on the map"))
   tab.finger_down(css("body"), x, y)
   tab.finger_move(css("body"), x + 40.0, y)
+  expect is_near(middle(tab, added), (x + 40.0, y))
   match interruption {
     :undo => tab.press("ctrl+z")
     :removal_elsewhere => tab.store(:local, "record", without)
@@ -135,9 +139,8 @@ test "whatever interrupts a drag, its move is kept if its gauge is, and what sho
   if interruption is :second_tap | :second_drag { tab.finger_up(finger: 2) }
   tab.finger_up()
   if interruption == :longer_drag { tab.finger_up(finger: 2) }
-  is_gone = interruption is :undo | :removal_elsewhere
-  if is_gone { tab.click("Add a gauge") }
-  expect is_near(middle(tab, added), (if is_gone { x } else { x + 40.0 }, y))
+  if interruption is :undo | :removal_elsewhere { tab.click("Add a gauge") }
+  expect is_near(middle(tab, added), (x, y))
 
   // Nothing is left holding on, so the next drag works.
   start = middle(tab, dry_tank)
@@ -152,6 +155,7 @@ test "a name that's being typed is kept when a finger drags another gauge" {
   tab = open_tab("/")
   tab.click("Mandi on the map")
   tab.type("Gauge's name", "Bazaar")
+  tab.tap(dry_tank)
   (x, y) = middle(tab, dry_tank)
   tab.finger_down(css("body"), x, y)
   tab.finger_move(css("body"), x - 50.0, y + 50.0)
