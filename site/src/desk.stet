@@ -67,7 +67,9 @@ pub fn switch(id: Int, is_on: Bool) {
 // Where one of these gives a Bool, it's whether the change was made.
 pub fn set_scale(scale: DayScale) -> Bool { logbook.change(it => it.scale = scale) is not none }
 
-pub fn set_season_start(start: SeasonStart) -> Bool { logbook.change_record(it => it.season_start = start) is not none }
+pub fn set_season_start(start: SeasonStart) -> Bool {
+  logbook.change_record(it => it.season_start = start) is not none
+}
 
 pub fn clear_readings() { logbook.change(it => it.clear_readings()) }
 
@@ -85,7 +87,9 @@ pub fn kept_count() -> Size {
   logbook.record.days.size
 }
 
-pub fn replace_record(opened: Record) -> Bool { logbook.change_record(it => it = copy opened) is not none }
+pub fn replace_record(opened: Record) -> Bool {
+  logbook.change_record(it => it = copy opened) is not none
+}
 
 pub fn start_over() {
   today = logbook.today()
@@ -133,7 +137,9 @@ pub fn nudge(id: Int, spot: Spot) {
 
 // Returns the new gauge's id.
 pub fn add_gauge() -> Int? {
-  logbook.change(it => it.add(siting.unused_name(it.gauges), siting.widest_gap(it.gauges))) catch refusal {
+  logbook.change(
+    it => it.add(siting.unused_name(it.gauges), siting.widest_gap(it.gauges))
+  ) catch refusal {
     explain(refusal)
     none
   }

@@ -1,5 +1,5 @@
 // The gauges that the page starts with, and some days of readings for them.
-import ./category
+import ./category { Normal }
 import ./district { Spot }
 import ./sheet { Gauge, Name, Sheet }
 
@@ -19,6 +19,8 @@ const network: List<(Name, Spot)> = [
   ("Salt Road", Spot { x: 236, y: 700 }),
 ]
 
+const starting_normal: Normal = 18
+
 // `entries` has one for each gauge above, in order.
 pub table Day | label: Str               | entries: Str {
   town_storm  | "A storm over the town"  | "64.2,48.5,41.0,37.6,33.4,29.8,26.0,31.5,,6.4,0,9.2"
@@ -35,9 +37,24 @@ pub fn first_sheet() -> Sheet {
 }
 
 fn starting_gauges() -> Sheet {
-  var example = Sheet(network[0].0, network[0].1, category.usual_scale(18))
+  var example = Sheet(network[0].0, network[0].1, category.usual_scale(starting_normal))
   for (name, spot) in network[1..] { _ = example.add(name, spot) }
   example
+}
+
+// Whether a day has the starting gauges, unchanged and all on, the starting normal, and only blanks
+// or an example's readings.
+pub fn is_nothing_of_hers(gauges: [Gauge], normal: Normal) -> Bool {
+  claim if result {
+    gauges.all(gauge => gauge.is_on and (gauge.is_example or gauge.entry.is_blank()))
+  }
+
+  normal == starting_normal and gauges.size == network.size and every i, gauge in gauges {
+    gauge.name == network[i].0
+      and gauge.spot == network[i].1
+      and gauge.is_on
+      and not gauge.has_own_entry()
+  }
 }
 
 // A gauge that she has moved or added gets the entry of the starting gauge that's nearest to it.

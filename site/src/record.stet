@@ -2,10 +2,13 @@
 import json { Json }
 import ./calendar { Date, SeasonStart }
 import ./category { Normal, Thresholds }
+import ./examples
 import ./packing { Packed }
 import ./sheet as sheets { Gauge, Sheet }
 
 pub data Day { date: Date, normal: Normal, gauges: List<Gauge> }
+
+pub fn Day.is_hers(self) -> Bool { not examples.is_nothing_of_hers(@gauges, @normal) }
 
 // The days are Frozen, so that the steps that can be undone share them.
 pub type Record {
@@ -75,6 +78,9 @@ pub fn Record.kept(self, date: Date) -> Frozen<Day>? {
   if day.date == date { day } else { none }
 }
 
+// Whether the only kept day holds nothing of hers, as on a first visit.
+pub fn Record.is_untouched(self) -> Bool { @days.size == 1 and not @days[0].is_hers() }
+
 // The day that one which isn't kept takes after: the nearest earlier one, or else the earliest.
 spec fn Record.is_pattern(self, pattern: Day, date: Date) -> Bool {
   if pattern.date < date {
@@ -115,6 +121,14 @@ fn Record.sheet_of(self, day: Day) -> Sheet {
   Sheet.of(day.gauges, @thresholds.around(day.normal))
 }
 
+spec fn has_same_setup(a: Sheet, b: Sheet) -> Bool {
+  a.scale == b.scale and a.gauges.size == b.gauges.size and every i, gauge in a.gauges {
+    gauge.is_on == b.gauges[i].is_on
+      and gauge.name == b.gauges[i].name
+      and gauge.spot == b.gauges[i].spot
+  }
+}
+
 // The sheet's thresholds become every day's. They aren't this day's own, so changing only those
 // doesn't keep it.
 pub fn Record.put(edit self, date: Date, sheet: Sheet) {
@@ -127,6 +141,11 @@ pub fn Record.put(edit self, date: Date, sheet: Sheet) {
 
   // No other day is changed, kept or lost.
   claim every other: Date { other == date or @kept(other) == (old self).kept(other) }
+
+  // The example never switches her gauge on, or overrides the rest of her setup, on any day.
+  claim if old @is_untouched() and @kept(date) is not none {
+    every other: Date { has_same_setup(@sheet_on(other), sheet) }
+  }
 
   before = @sheet_on(date)
   @thresholds = sheet.scale.thresholds()
