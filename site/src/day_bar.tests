@@ -42,7 +42,7 @@ test "a click that follows a refused date lands, on the day where she began" {
 test "each day keeps its own readings and normal, and looking at one doesn't keep it" {
   tab = open_june()
   tab.reload()
-  expect tab.value("Date") == "2027-03-01" and weighted(tab)[0] == "18.5 mm"
+  expect tab.value("Date") == "2027-03-01" and tab.is_visible("0 of 12 reporting")
   go_to_june(tab, 1)
   expect category(tab) == "Deficient" and weighted(tab)[0] == "11.9 mm"
   tab.click("Next day")
@@ -53,7 +53,7 @@ test "each day keeps its own readings and normal, and looking at one doesn't kee
   tab.click("Save")
   tab.click("Next day")
   expect category(tab) == "No rain" and tab.is_visible("against a normal of 10.0 mm")
-  expect kept(tab) == ["2026-06-01", "2026-06-02", "2026-06-04", "2027-03-01"]
+  expect kept(tab) == ["2026-06-01", "2026-06-02", "2026-06-04"]
 }
 
 test "a day that was only looked at follows the gauges of the day before, and earlier ones don't" {
@@ -84,6 +84,9 @@ test "the thresholds are every day's" {
 
 test "clearing and an example day touch only the day that's shown" {
   tab = open_june()
+  tab.click("Today")
+  tab.type("Rain at Mandi", "12")
+  go_to_june(tab, 4)
   before = saved_record(tab).days
   tab.click("Clear this day")
   tab.click("Previous day")
@@ -120,7 +123,7 @@ test "starting over says how many days it erases, and can be undone" {
   tab = open_june()
   before = saved_record(tab)
   choose(tab, "Start over…")
-  expect tab.has_text(css("dialog"), "erases your 4 kept days")
+  expect tab.has_text(css("dialog"), "erases your 3 kept days")
   tab.click(role(:button, "Start over"))
   expect kept(tab) == ["2027-03-01"] and tab.value("Date") == "2027-03-01"
   expect helpers.marked(tab).size == 11

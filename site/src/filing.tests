@@ -26,7 +26,7 @@ test "a file brings every day back, after asking, and that can be undone" {
   tab.click(role(:button, "Start over"))
 
   open_file(tab, file)
-  expect tab.has_text(css("dialog"), "Your 1 kept day will go, and the file's 5 days will come in")
+  expect tab.has_text(css("dialog"), "Your 1 kept day will go, and the file's 4 days will come in")
   tab.click("Cancel")
   expect saved_record(tab).days.size == 1
   open_file(tab, file)

@@ -152,7 +152,7 @@ pub fn undo() {
   if not may_change() { return }
   catch_up()
   var earlier = copy @record
-  if @history.undo(edit earlier) { restore(earlier) }
+  if @history.undo(edit earlier) { restore(earlier, earlier.day_to_show(@record, @date)) }
   end_burst()
 }
 
@@ -160,12 +160,12 @@ pub fn redo() {
   if not may_change() { return }
   catch_up()
   var later = copy @record
-  if @history.redo(edit later) { restore(later) }
+  if @history.redo(edit later) { restore(later, @record.day_to_show(later, @date)) }
   end_burst()
 }
 
-fn restore(version: Record) {
-  show(@record.day_to_show(version, @date))
+fn restore(version: Record, date: Date) {
+  show(date)
   save(it => it = copy version)
 }
 

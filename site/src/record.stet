@@ -139,8 +139,18 @@ pub fn Record.put(edit self, date: Date, sheet: Sheet) {
       and sheet.gauges == was.gauges
       and sheet.scale.normal == was.scale.normal)
 
-  // No other day is changed, kept or lost.
-  claim every other: Date { other == date or @kept(other) == (old self).kept(other) }
+  // No other day is changed, kept or lost, but for an only day that holds nothing of hers.
+  claim every other: Date {
+    replaces_example = old @is_untouched() and @kept(date) is not none
+    other == date or @kept(other) == if replaces_example { none } else { (old self).kept(other) }
+  }
+
+  // So a reading of hers, or a gauge that she has switched off, is never lost with it.
+  claim every day in old @days {
+    if day.date != date and day.gauges.any(gauge => gauge.has_own_entry() or not gauge.is_on) {
+      @kept(day.date) == day
+    }
+  }
 
   // The example never switches her gauge on, or overrides the rest of her setup, on any day.
   claim if old @is_untouched() and @kept(date) is not none {
@@ -151,21 +161,31 @@ pub fn Record.put(edit self, date: Date, sheet: Sheet) {
   @thresholds = sheet.scale.thresholds()
   if sheet.gauges == before.gauges and sheet.scale.normal == before.scale.normal { return }
   place = @place_of(date)
-  if @kept(date) is none {
+  if @is_untouched() {
+    @days = [day_of(date, sheet)]
+  } else if @kept(date) is none {
     @days.insert(place, day_of(date, sheet))
   } else {
     @days[place] = day_of(date, sheet)
   }
 }
 
-// The day to show when `other` takes this record's place. It's one that changes, if any does: the
-// day that's shown already, or else the latest.
-pub fn Record.day_to_show(self, other: Record, shown: Date) -> Date {
-  claim if @kept(result) == other.kept(result) {
-    result == shown and every date: Date { @kept(date) == other.kept(date) }
+// The day to show when the step from this record to `later` is undone or redone. It's one that
+// changes, if any does: the day that's shown already, or else the latest. An example that only
+// comes or goes along with her own days is passed over.
+pub fn Record.day_to_show(self, later: Record, shown: Date) -> Date {
+  claim if @kept(result) == later.kept(result) {
+    result == shown and every date: Date { @kept(date) == later.kept(date) }
   }
 
-  if @kept(shown) != other.kept(shown) { return shown }
-  dates = @days.map(day => day.date) + other.days.map(day => day.date)
-  dates.filter(date => @kept(date) != other.kept(date)).max() else shown
+  if @kept(shown) != later.kept(shown) and @own(shown) != later.own(shown) { return shown }
+  dates = @days.map(day => day.date) + later.days.map(day => day.date)
+  changed = dates.filter(date => @kept(date) != later.kept(date))
+
+  // If one example took another's place, the later is on the day that she changed.
+  changed.filter(date => @own(date) != later.own(date)).max() else changed.last() else shown
+}
+
+fn Record.own(self, date: Date) -> Frozen<Day>? {
+  if @is_untouched() { none } else { @kept(date) }
 }

@@ -1,4 +1,5 @@
 import time
+import ./district
 import ./examples { first_sheet }
 
 fn june(day: Int) -> Date {
@@ -13,9 +14,11 @@ fn Record.change(edit self, day: Int, make_change: fn(edit Sheet)) {
 
 fn Record.dates(self) -> List<Int> { @days.map(day => Int(day.date.day)) }
 
-// 10 June is the example. On 20 June, Mandi is off and the normal is 9 mm.
+// 10 June is the example, with one reading of hers. On 20 June, Mandi is off and the normal is 9
+// mm.
 fn two_days() -> Record {
   var record = Record(june(10), first_sheet())
+  record.change(10, it => it.enter(9, "40"))
   record.change(20, it => {
     it.switch(3, false)
     it.scale.normal = 9
@@ -45,6 +48,39 @@ test "a day is kept once it's changed, and the others stay as they were" {
   for day in [10, 20] {
     expect record.sheet_on(june(day)) == two_days().sheet_on(june(day))
   }
+}
+
+test "an only day goes when another is kept, unless any one thing on it is hers" {
+  touch = each(0..=10)
+  var record = Record(june(10), first_sheet())
+  record.change(10, it => match touch {
+    0 => it.scale.excess = 35
+    1 => it.clear_readings()
+    2 => examples.enter_day(edit it, :wet_hills)
+    3 => it.enter(1, "  ")
+    4 => it.enter(1, "64.2")
+    5 => it.enter(9, "nil")
+    6 => it.switch(12, false)
+    7 => it.scale.normal = 18.1
+    8 => it.rename(12, "salt road") catch _ { never }
+    9 => it.move(12, district.Spot { x: 236, y: 701 }) catch _ { never }
+    else => it.remove(12) catch _ { never }
+  })
+
+  // Neither looking at another day nor changing the thresholds keeps it.
+  other = each(2, 20)
+  record.change(other, it => it.scale.deficient = 25)
+  expect record.dates() == [10]
+  record.change(other, it => it.enter(3, "5"))
+  expect record.dates() == if touch <= 3 { [other] } else { [10, other].sorted() }
+}
+
+test "an example that isn't the only day stays, when the record is read and when it's changed" {
+  days = [day_of(june(10), first_sheet()), two_days().days[1]]
+  saved = checked(days, two_days().thresholds, calendar.usual_start) else never
+  var record = json.decode<Record>(json.encode(saved))
+  record.change(15, it => it.enter(1, "7"))
+  expect record.dates() == [10, 15, 20]
 }
 
 test "the thresholds are every day's, and changing them keeps no day" {

@@ -21,7 +21,7 @@ data Page { written: Written = :blank, normal: Int = 18, is_mandi_on: Bool = tru
 // The pages are by the day of June 2026.
 data Diary { pages: Map<Int, Page> }
 
-// Today's example is kept too, long after June.
+// Today's example is the only kept day at first, long after June.
 const today = 274
 
 fn Diary.page(self, day: Int) -> Page {
@@ -29,6 +29,12 @@ fn Diary.page(self, day: Int) -> Page {
   days = @pages.keys()
   like = days.filter(other => other < day).max() else days.min() else never
   Page { ..@pages[like], written: :blank }
+}
+
+fn Diary.keep(edit self, day: Int, page: Page) {
+  holds_nothing = @pages.all((_, only) => only == Page {} or only == Page { written: :example })
+  if @pages.size == 1 and holds_nothing { @pages.clear() }
+  @pages[day] = page
 }
 
 fn Diary.total(self, from: Int, to: Int) -> (Int, Int, Int) {
@@ -135,7 +141,7 @@ test "after any steps, each day is as she left it, and the totals are those of t
     before = copy diary
     go_to_june(tab, day)
     page = take_step(tab, before.page(day), edit rng)
-    if page != before.page(day) { diary.pages[day] = page }
+    if page != before.page(day) { diary.keep(day, page) }
     expect_shown(tab, diary, day)
 
     if rng.below(8) == 0 {
