@@ -1,18 +1,8 @@
-import test_tabs { BrowserTab, css, open_tab, role }
-import ./helpers { choose, go_to_june, june_season, open_june, saved_record, season }
+import test_tabs { css, open_tab, role }
+import ./helpers { choose, go_to_june, june_season, open_file, open_june, save_file, saved_record, season }
 import ./examples
 
 with test_tabs
-
-fn save_file(tab: BrowserTab) -> Text {
-  tab.click("Save to a file")
-  (tab.downloads().last() else panic("nothing was downloaded")).text()
-}
-
-fn open_file(tab: BrowserTab, contents: [u8]) {
-  tab.add_file("rain.json", "application/json", contents)
-  tab.type("Open a file", "rain.json")
-}
 
 test "a file brings every day back, after asking, and that can be undone" {
   tab = open_june()

@@ -82,6 +82,16 @@ pub fn store_sheet(tab: BrowserTab, sheet: Sheet, is_heard: Bool = true) {
   tab.store(:local, "record", json.encode(Record(today, sheet)), is_heard: is_heard)
 }
 
+pub fn save_file(tab: BrowserTab) -> Text {
+  tab.click("Save to a file")
+  (tab.downloads().last() else panic("nothing was downloaded")).text()
+}
+
+pub fn open_file(tab: BrowserTab, contents: [u8]) {
+  tab.add_file("rain.json", "application/json", contents)
+  tab.type("Open a file", "rain.json")
+}
+
 pub fn go_to_june(tab: BrowserTab, day: Int) { tab.type("Date", "2026-06-{day.zero_pad(2)}") }
 
 // Fills the readings from the top.

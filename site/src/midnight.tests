@@ -104,9 +104,7 @@ fn begin(tab: BrowserTab, control: Control) {
     }
     :start_over => helpers.choose(tab, "Start over…")
     :file => {
-      file = record_file.write(Record(helpers.today, examples.first_sheet()))
-      tab.add_file("rain.json", "application/json", file)
-      tab.type("Open a file", "rain.json")
+      helpers.open_file(tab, record_file.write(Record(helpers.today, examples.first_sheet())))
     }
     else => {}
   }
