@@ -1,6 +1,9 @@
 // One tab can't save, and then another does.
+import random
 import test_tabs { BrowserTab, css, open_blank_tab, open_tab, wait }
 import ./helpers { fill, go_to_june, save_file, saved_record, season }
+import ./record { Record }
+import ./record_file
 
 with test_tabs
 
@@ -77,4 +80,92 @@ test "where both tabs changed a day, the saved one stands, and she's told until 
   wait(1s)
   tab.type("Rain at Mandi", "7")
   expect dropped(tab) == [] and saved_record(tab).days[3].gauges[2].entry == "7"
+}
+
+// The rest takes steps in both tabs in any order, and holds them against a plain list of figures.
+// It follows the owner's words, and shares no rule with the program.
+
+// A figure is the reading at every gauge, the Excess threshold less 20, or the day in May on which
+// the season begins. Each starts as 0.
+const things: List<Text> = [
+  "1 June 2026", "2 June 2026", "3 June 2026", "the thresholds", "the season's start",
+]
+
+fn set_thing(tab: BrowserTab, thing: Int, figure: Int) {
+  match thing {
+    3 => helpers.set_figure(tab, "Excess threshold", "{20 + figure}")
+    4 => helpers.start_season(tab, figure, "May")
+    else => rain_on(tab, thing + 1, "{figure}")
+  }
+}
+
+fn figures(record: Record) -> List<Int> {
+  var found = List.filled(3, 0)
+  for day in record.days {
+    if day.date.month == 6 {
+      found[day.date.day - 1] = day.gauges[0].entry.to_int() else never
+    }
+  }
+
+  start = record.season_start
+  found
+    + [record.thresholds.excess.units / 10 - 20, if start.month == 5 { Int(start.day) } else { 0 }]
+}
+
+// What a tab last saw saved, what it has, what Undo would go back to, and what it has to own up to.
+data Known { seen: List<Int>, held: List<Int>, steps: List<List<Int>> = [], lost: Set<Int> = Set() }
+
+fn Known.hear(edit self, saved: List<Int>) {
+  if saved == @seen { return }
+  for thing, figure in saved {
+    if figure == @seen[thing] { continue }
+    if @held[thing] != @seen[thing] and @held[thing] != figure { @lost.add(thing) }
+    @held[thing] = figure
+  }
+
+  @seen = saved
+  @steps = []
+}
+
+test "in any order, no tab loses what another saved, or drops its own changes without saying so" {
+  set_time_limit(120s)
+  var rng = random.new(each(0..8)), saved = List.filled(5, 0)
+  var known = List.filled(2, Known { seen: saved, held: saved })
+
+  // Each has a browser of its own, so that the test can choose which saves it hears of.
+  tabs = [open_tab("/", browser: "first"), open_tab("/", browser: "second")]
+  for _ in 0..16 {
+    (at, is_full, is_heard) = (rng.below(2), rng.below(2) == 0, rng.below(2) == 0)
+    (tab, other) = (tabs[at], tabs[1 - at])
+    tab.set_storage_full(is_full)
+    known[at].hear(saved)
+    before = copy known[at].held
+    if rng.below(4) == 0 {
+      tab.press_in("Today", "ctrl+z")
+      if known[at].steps.pop() is some(earlier) { known[at].held = earlier }
+    } else {
+      thing = rng.below(5)
+      known[at].held[thing] = before[thing] % 2 + 1
+      known[at].steps.push(before)
+      set_thing(tab, thing, known[at].held[thing])
+    }
+
+    if not is_full and known[at].held != before {
+      saved = known[at].held
+      known[at].seen = saved
+      other.store(:local, "record", tab.stored(:local, "record"), is_heard: is_heard)
+      if is_heard { known[1 - at].hear(saved) }
+    }
+
+    tab.set_storage_full(false)
+    expect tab.stored(:local, "record") is none or figures(saved_record(tab)) == saved
+    expect record_file.read(save_file(tab)).map(figures) == known[at].held
+    expect is_warned(tab) == (known[at].held != saved)
+    for i, each_tab in tabs {
+      expect each_tab.is_enabled("Undo") == not known[i].steps.is_empty()
+      for thing, name in things {
+        expect dropped(each_tab).any(text => text.contains(name)) == known[i].lost.has(thing)
+      }
+    }
+  }
 }
