@@ -1,5 +1,7 @@
 import test_tabs { css, open_tab, role }
-import ./helpers { choose, go_to_june, june_season, open_file, open_june, save_file, saved_record, season }
+import ./helpers {
+  choose, go_to_june, june_season, open_file, open_june, save_file, saved_record, season,
+}
 import ./examples
 
 with test_tabs

@@ -7,6 +7,7 @@ import extra/undo { History }
 import widgets/toasts
 import ./calendar { Date }
 import ./examples
+import ./merging
 import ./record as records { Record }
 import ./sheet as sheets { Sheet }
 
@@ -26,22 +27,30 @@ pub var device_date = @opened_on
 // Whether the date has changed, and she has yet to say which day she wants.
 pub var is_asking = false
 
+const key = "record"
+
 // Undoing past another tab's change would erase it, so the steps are forgotten then.
-live store = storage.slot(
-  "record",
-  Record(@opened_on, examples.first_sheet()),
-  on.outside_change: forget_steps(),
-)
+live store = storage.slot(key, first_record(), on.outside_change: forget_steps())
 
 // The one sheet that the page kept before it had dates. It's only read. The record has another key,
 // so that a tab which still runs that page can't save over it.
 live undated = storage.slot("sheet", examples.first_sheet(), from_text: read_saved)
 
-pub live record = @store.value
+// Once a save has failed, the slot reads nothing until one succeeds. So this holds the record
+// meanwhile, with what was last seen saved. `text` spares reading the same save again.
+data Unsaved { record: Record, base: Record, text: Text? }
+
+var unsaved: Unsaved? = none
+
+live other_tabs = storage.watch(key, on.outside_change: catch_up())
+
+pub live record = @unsaved?.record else @store.value
 pub live sheet = @record.sheet_on(@date)
-pub live is_unsaved = @store.has_failed
+pub live is_unsaved = @unsaved is some(it) and it.record != it.base
 pub live can_undo = @history.can_undo()
 pub live can_redo = @history.can_redo()
+
+fn first_record() -> Record { Record(@opened_on, examples.first_sheet()) }
 
 // A browser always knows its offset from UTC, even if it can't name its time zone.
 pub fn today() -> Date {
@@ -89,6 +98,7 @@ task date_older_sheet {
   if @store.found is not none or @store.is_unreadable { return }
   older = @undated.found else return
   @store.set(Record(@opened_on, older))
+  hold_if_unsaved(first_record())
   toasts.show(
     "The page now keeps every day. Your saved sheet had no date, so it's kept as today, {calendar.in_words(@opened_on)}.",
     duration: 0s,
@@ -108,7 +118,30 @@ task warn_if_unreadable {
 
 // A tab that the browser has put to sleep doesn't hear of other tabs' saves. So this comes before
 // anything that writes to the record, or decides what to write.
-pub fn catch_up() { @store.read_again() }
+pub fn catch_up() {
+  if @unsaved is none { @store.read_again() }
+
+  // Reading a long record takes time, in which another tab may save again.
+  while @unsaved is some(held) and Storage.get(:local, key) != held.text {
+    @unsaved = taking_in(held, Storage.get(:local, key))
+  }
+}
+
+// Nothing is saved here, or it could cross with the other tab's next key.
+fn taking_in(held: Unsaved, text: Text?) -> Unsaved {
+  // If the storage has been cleared or damaged, this tab has the only copy of all that it holds.
+  saved = json.try_decode<Record>(text else "")
+    else return Unsaved { record: held.record, base: first_record(), text }
+
+  if saved == held.base { return Unsaved { ..held, text } }
+  forget_steps()
+  merged = merging.merge(held.base, held.record, saved)
+  if merged.dropped.message() is some(message) {
+    toasts.show(message, kind: :warning, duration: 0s)
+  }
+
+  Unsaved { record: merged.record, base: saved, text }
+}
 
 task catch_up_on_waking {
   loop {
@@ -170,7 +203,28 @@ fn restore(version: Record, date: Date) {
 }
 
 fn save<R: Owned, E>(make_change: pure fn(edit Record) -> R fails E) -> R fails E {
-  @store.change(make_change)
+  before = copy @record
+  outcome = if @unsaved is none {
+    @store.change(make_change)
+  } else {
+    var changed = copy before
+    made = make_change(edit changed)
+    @store.set(changed)
+    made
+  }
+
+  hold_if_unsaved(before)
+  outcome
+}
+
+fn hold_if_unsaved(before: Record) {
+  @unsaved = if not @store.has_failed {
+    none
+  } else if @unsaved is some(held) {
+    Unsaved { ..held, record: @store.value }
+  } else {
+    Unsaved { record: @store.value, base: before, text: Storage.get(:local, key) }
+  }
 }
 
 fn forget_steps() {

@@ -81,6 +81,11 @@ pub fn Record.kept(self, date: Date) -> Frozen<Day>? {
 // Whether the only kept day holds nothing of hers, as on a first visit.
 pub fn Record.is_untouched(self) -> Bool { @days.size == 1 and not @days[0].is_hers() }
 
+// The kept day, unless it's that one.
+pub fn Record.own(self, date: Date) -> Frozen<Day>? {
+  if @is_untouched() { none } else { @kept(date) }
+}
+
 // The day that one which isn't kept takes after: the nearest earlier one, or else the earliest.
 spec fn Record.is_pattern(self, pattern: Day, date: Date) -> Bool {
   if pattern.date < date {
@@ -170,6 +175,27 @@ pub fn Record.put(edit self, date: Date, sheet: Sheet) {
   }
 }
 
+pub fn Record.set_thresholds(edit self, thresholds: Thresholds) { @thresholds = thresholds }
+
+// Makes this date as it is in `other`, kept or not. Returns false if that would leave no day.
+pub fn Record.take_day(edit self, other: Record, date: Date) -> Bool {
+  claim result == (other.kept(date) is not none or old @days.any(day => day.date != date))
+  claim every any_date: Date {
+    @kept(any_date)
+      == if result and any_date == date { other.kept(date) } else { (old self).kept(any_date) }
+  }
+
+  (place, is_kept) = (@place_of(date), @kept(date) is not none)
+  if other.kept(date) is some(day) {
+    if is_kept { @days[place] = day } else { @days.insert(place, day) }
+  } else if is_kept {
+    if @days.size == 1 { return false }
+    _ = @days.remove(place)
+  }
+
+  true
+}
+
 // The day to show when the step from this record to `later` is undone or redone. It's one that
 // changes, if any does: the day that's shown already, or else the latest. An example that only
 // comes or goes along with her own days is passed over.
@@ -184,8 +210,4 @@ pub fn Record.day_to_show(self, later: Record, shown: Date) -> Date {
 
   // If one example took another's place, the later is on the day that she changed.
   changed.filter(date => @own(date) != later.own(date)).max() else changed.last() else shown
-}
-
-fn Record.own(self, date: Date) -> Frozen<Day>? {
-  if @is_untouched() { none } else { @kept(date) }
 }

@@ -82,6 +82,54 @@ test "where both tabs changed a day, the saved one stands, and she's told until 
   expect dropped(tab) == [] and saved_record(tab).days[3].gauges[2].entry == "7"
 }
 
+test "whichever control is used in a tab that slept, the other's save and its own are both kept" {
+  control = each("type", "undo", "redo", "threshold", "start", "example", "wake")
+  tab = open_unsaved()
+  tab.set_storage_full(true)
+  tab.type("Rain at Salt Road", "9")
+  tab.click("Undo")
+  tab.set_storage_full(false)
+  elsewhere(tab, true, other => rain_on(other, 1, "25"))
+  theirs = saved_record(tab)
+  match control {
+    "type" => tab.type("Rain at Salt Road", "4")
+    "undo" => tab.click("Undo")
+    "redo" => tab.click("Redo")
+    "threshold" => helpers.set_figure(tab, "Excess threshold", "35")
+    "start" => helpers.start_season(tab, 2, "June")
+    "example" => {
+      tab.click("Next day")
+      helpers.choose(tab, "A close call")
+    }
+    else => {
+      tab.hide()
+      tab.show()
+    }
+  }
+
+  is_idle = control is "undo" | "redo" | "wake"
+  expect is_warned(tab) == is_idle and tab.is_disabled("Undo") == is_idle
+  expect tab.is_disabled("Redo") and (saved_record(tab) == theirs) == is_idle
+  filed = record_file.read(save_file(tab)) else panic("the file can't be read")
+  expect filed.days[..3] == theirs.days and filed.days[3].gauges[2].entry == "3"
+  expect is_idle or saved_record(tab) == filed
+}
+
+test "a tab that couldn't save keeps all that it has, if the storage is cleared or damaged" {
+  text: Text? = each(none, some(`{"days":`))
+  tab = open_unsaved()
+  tab.store(:local, "record", text)
+  tab.type("Rain at Rail Yard", "4")
+  expect saved_record(tab).days.size == 4 and tab.stored(:local, "record.unread") == text
+}
+
+test "nor does it lose them to a tab that begins again in the cleared storage" {
+  tab = open_unsaved()
+  tab.store(:local, "record", none)
+  elsewhere(tab, false, other => rain_on(other, 5, "25"))
+  expect record_file.read(save_file(tab))?.days.size == 5 and dropped(tab) == []
+}
+
 // The rest takes steps in both tabs in any order, and holds them against a plain list of figures.
 // It follows the owner's words, and shares no rule with the program.
 
@@ -157,6 +205,8 @@ test "in any order, no tab loses what another saved, or drops its own changes wi
       if is_heard { known[1 - at].hear(saved) }
     }
 
+    // A browser only allows ten downloads in a second.
+    wait(2s)
     tab.set_storage_full(false)
     expect tab.stored(:local, "record") is none or figures(saved_record(tab)) == saved
     expect record_file.read(save_file(tab)).map(figures) == known[at].held
