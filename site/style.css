@@ -128,3 +128,9 @@ main {
 .toolbar { display: flex; flex-wrap: wrap; gap: 0.35rem }
 .toolbar > button { color: inherit; background: #ffffff17; outline-color: white }
 .toolbar > button:hover:enabled { background: #ffffff30 }
+
+/* A message may list many days, and its button has to stay in sight. */
+.toast[data-kind="warning"] { align-items: start; max-height: 40dvh; overflow-y: auto }
+
+/* The notice that a save has failed would cover the messages. */
+.toasts.raised { --toasts-inset: auto 1rem 6rem auto }

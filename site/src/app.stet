@@ -60,7 +60,7 @@ view Page() {
     </footer>
     <dialog.ConfirmDialog/>
     <WhichDay/>
-    <toasts.ToastList/>
+    <toasts.ToastList class.raised={logbook.has_failed}/>
     <tooltips.Tooltips/>
   </div>
 }

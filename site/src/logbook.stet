@@ -46,6 +46,7 @@ live other_tabs = storage.watch(key, on.outside_change: catch_up())
 
 pub live record = @unsaved?.record else @store.value
 pub live sheet = @record.sheet_on(@date)
+pub live has_failed = @store.has_failed
 pub live is_unsaved = @unsaved is some(it) and it.record != it.base
 pub live can_undo = @history.can_undo()
 pub live can_redo = @history.can_redo()

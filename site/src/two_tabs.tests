@@ -82,6 +82,14 @@ test "where both tabs changed a day, the saved one stands, and she's told until 
   expect dropped(tab) == [] and saved_record(tab).days[3].gauges[2].entry == "7"
 }
 
+test "on a phone, the notice that a save failed doesn't cover what was dropped" {
+  tab = open_unsaved()
+  tab.resize(390, 800)
+  elsewhere(tab, false, other => rain_on(other, 4, "25"))
+  wait(10s)
+  expect not tab.bounding_box(css(".toast")).overlaps(tab.bounding_box(css("#notices")))
+}
+
 test "whichever control is used in a tab that slept, the other's save and its own are both kept" {
   control = each("type", "undo", "redo", "threshold", "start", "example", "wake")
   tab = open_unsaved()
