@@ -1,5 +1,8 @@
 # Reviews
 
+Both bugs below have since been mended, and so have the findings on the first example, the page left
+open overnight and the swipe. The rest are among README.md's limits.
+
 ## 9 January 2027, at 8c37eea
 
 One bug, which loses data but needs a failed save and two tabs. No wrong figure was found. "The three
