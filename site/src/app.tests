@@ -114,3 +114,15 @@ test "on a laptop, the readings are at most one line lower than before there wer
   helpers.choose(tab, "A storm over the town")
   expect tab.bounding_box("Rain at Collectorate").y <= top_before + 40.0
 }
+
+test "the morning in README.md goes as it says" {
+  tab = open_tab("/")
+  tab.paste("Rain at Collectorate", "30\n".repeat(8) + "\n4\ntrace\n9\n")
+  expect helpers.category(tab) == "Normal" and tab.is_visible("11 of 12 reporting")
+  expect helpers.weighted(tab) == ["14.9 mm", "−17.2% from normal"]
+  expect helpers.simple(tab)[0] == "23.0 mm"
+  lines = helpers.bulletin(tab)
+  expect not lines.any(line => line.starts_with("EXAMPLE"))
+  expect lines.last()
+    == "Ghat Top: silent. At 3.2 mm, the district falls to Deficient. At 49.1 mm, the district rises to Excess."
+}

@@ -131,6 +131,25 @@ test "starting over says how many days it erases, and can be undone" {
   expect saved_record(tab) == before and tab.value("Date") == "2026-06-04"
 }
 
+test "starting over resets the thresholds and the season's start, and one Undo brings them back" {
+  tab = helpers.open_three_days()
+  helpers.set_figure(tab, "Deficient threshold", "10")
+  helpers.start_season(tab, 2, "June")
+  hers = "22.8 mm Deficient | −18.5% from a normal of 28.0 mm, over 2 of 2 days"
+  expect helpers.season(tab) == hers
+
+  choose(tab, "Start over…")
+  tab.click(role(:button, "Start over"))
+  expect tab.value("Date") == "2027-03-01" and weighted(tab)[0] == "18.5 mm"
+  expect tab.texts(css(".ruler b")) == ["−60%", "−20%", "+20%", "+60%"]
+  expect tab.texts(css("#season h3")) == ["Season from 1 June 2026"]
+
+  tab.click("Undo")
+  expect tab.value("Date") == "2026-06-03" and helpers.season(tab) == hers
+  expect tab.texts(css(".ruler b")) == ["−60%", "−10%", "+20%", "+60%"]
+  expect tab.texts(css("#season h3")) == ["Season from 2 June 2026"]
+}
+
 test "two tabs on different days keep each other's work" {
   (first, second) = (open_tab("/"), open_tab("/"))
   first.click("Previous day")

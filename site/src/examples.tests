@@ -187,6 +187,30 @@ test "an older sheet becomes the day on which it's first opened, and she's told 
   expect weighted(tab)[0] == "20.0 mm" and marked(tab) == []
 }
 
+test "an older sheet that can't be saved as today is still shown and filed, and is saved later" {
+  var gauges = wet_hills()
+  for i in 0..12 {
+    gauges[i].entry = if i < 8 { "20" } else { "" }
+  }
+
+  starting = `"large_deficient":60.0,"deficient":20.0,"excess":20.0,"large_excess":60.0`
+  hers = `"large_deficient":70.0,"deficient":25.0,"excess":35.0,"large_excess":80.0`
+  tab = open_blank_tab()
+  tab.store(:local, "sheet", old_save(gauges, "18.0").replace(hers, starting))
+  tab.set_storage_full(true)
+  tab.visit("/")
+  expect helpers.category(tab) == "Normal" and weighted(tab)[0] == "20.0 mm" and marked(tab) == []
+  expect tab.has_text(css("body"), "kept as today") and helpers.says_unsaved(tab)
+  expect helpers.filed_record(tab).days.map(day => day.gauges) == [gauges]
+
+  tab.set_storage_full(false)
+  tab.type("Rain at Ghat Top", "100")
+  expect not helpers.says_unsaved(tab)
+  tab.reload()
+  expect helpers.category(tab) == "Large excess" and weighted(tab)[0] == "48.9 mm"
+  expect not tab.has_text(css("body"), "kept as today")
+}
+
 test "an older sheet that can't be read is left as it was, and she's told" {
   tab = open_blank_tab()
   tab.store(:local, "sheet", `{"gauges":[{"id":1,"name":"Man`)

@@ -50,6 +50,18 @@ test "a file takes the thresholds and the season's start to another browser" {
   expect tab.downloads()[0].name == "Meghavali rain 2027-03-01.json"
 }
 
+test "opening a file stays on the day that's shown, and Undo brings the first example back" {
+  file = save_file(helpers.open_three_days())
+  phone = open_tab("/", browser: "phone")
+  go_to_june(phone, 5)
+  open_file(phone, file)
+  phone.click("Replace it")
+  expect phone.value("Date") == "2026-06-05" and phone.is_visible("0 of 12 reporting")
+  expect season(phone) == "39.9 mm Normal | −13.2% from a normal of 46.0 mm, over 3 of 5 days"
+  phone.click("Undo")
+  expect saved_record(phone) == Record(helpers.today, examples.first_sheet())
+}
+
 test "a file that's cut off, or isn't text, is refused, and nothing changes" {
   tab = open_june()
   (before, file) = (saved_record(tab), save_file(tab))
@@ -71,13 +83,13 @@ test "if the browser can't save, the page says so, and the file has what wasn't 
   tab.click("Dismiss")
   tab.click("Next day")
   tab.type("Rain at Mandi", "88")
-  expect tab.has_text(css(".filing"), "This browser can't save")
-  filed = record_file.read(save_file(tab)) else panic("the file can't be read")
+  expect helpers.says_unsaved(tab)
+  filed = helpers.filed_record(tab)
   expect filed.days.map(day => day.gauges[2].entry) == ["77", "88"]
 
   tab.set_storage_full(false)
   tab.type("Rain at Mandi", "99")
-  expect not tab.has_text(css(".filing"), "This browser can't save")
+  expect not helpers.says_unsaved(tab)
   expect saved_record(tab).days.map(day => day.gauges[2].entry) == ["77", "99"]
 }
 

@@ -3,6 +3,7 @@ import test_tabs { BrowserTab, css, open_tab }
 import time
 import ./calendar { Date }
 import ./record { Record }
+import ./record_file
 import ./sheet as sheets { Sheet }
 
 // The areas, averages and tipping points that page tests expect come from plot_by_plot.tests.
@@ -85,6 +86,15 @@ pub fn store_sheet(tab: BrowserTab, sheet: Sheet, is_heard: Bool = true) {
 pub fn save_file(tab: BrowserTab) -> Text {
   tab.click("Save to a file")
   (tab.downloads().last() else panic("nothing was downloaded")).text()
+}
+
+// Saves a file, and returns the record that's in it.
+pub fn filed_record(tab: BrowserTab) -> Record {
+  record_file.read(save_file(tab)) else panic("the file can't be read")
+}
+
+pub fn says_unsaved(tab: BrowserTab) -> Bool {
+  tab.has_text(css(".filing"), "This browser can't save")
 }
 
 pub fn open_file(tab: BrowserTab, contents: [u8]) {

@@ -35,6 +35,26 @@ test "after a night, the page asks which day she wants, and yesterday keeps its 
   expect week(tab) == "32.0 mm Normal | −11.1% from a normal of 36.0 mm, over 2 of 7 days"
 }
 
+test "a night with the storage full loses neither day, and Undo saves once there's room" {
+  tab = open_at_nine()
+  tab.set_storage_full(true)
+  fill(tab, List<Text>.filled(12, "30"))
+  tab.hide()
+  wait(24h)
+  tab.show()
+  tab.click(go)
+  fill(tab, List<Text>.filled(12, "2"))
+  expect week(tab) == "32.0 mm Normal | −11.1% from a normal of 36.0 mm, over 2 of 7 days"
+  expect helpers.filed_record(tab).days.map(day => "{day.date}") == ["2027-03-01", "2027-03-02"]
+  expect tab.downloads()[0].name == "Meghavali rain 2027-03-02.json" and helpers.says_unsaved(tab)
+
+  tab.set_storage_full(false)
+  tab.click("Undo")
+  expect not helpers.says_unsaved(tab)
+  [only] = saved_record(tab).days else panic("one day should be left")
+  expect only.date == helpers.today and only.gauges.all(gauge => gauge.entry == "30")
+}
+
 test "a paste just after midnight changes nothing, and once she stays she isn't asked for a day" {
   tab = open_at_nine()
   enter_everywhere(tab, "30")

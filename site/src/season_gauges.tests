@@ -91,6 +91,17 @@ test "a gauge is judged on the days that it reported, and one that never has com
   expect gauge_rows(tab)[12..] == ["Gauge 13 0 of 4 days No reading"]
 }
 
+test "a gauge that's flagged and switched off is still the driest, for its earlier readings" {
+  tab = open_three_days()
+  tab.type("Rain at Dry Tank", "nil")
+  tab.click("Dry Tank is on")
+  expect helpers.shares(tab)[10] == "switched off"
+  expect season(tab) == "40.1 mm Normal | −12.8% from a normal of 46.0 mm, over 3 of 3 days"
+  expect driest(tab)
+    == "Driest this season: Dry Tank, No rain, 0.0 mm, −100.0% from a normal of 36.0 mm, over 2 of 3 days"
+  expect bulletin(tab).has("Dry Tank: switched off. At 22.6 mm, the district rises to Deficient.")
+}
+
 test "a driest gauge that's a close call says so in the bulletin too" {
   tab = open_tab("/")
   go_to_june(tab, 1)

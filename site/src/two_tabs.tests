@@ -1,13 +1,10 @@
 // One tab can't save, and then another does.
 import random
 import test_tabs { BrowserTab, css, open_blank_tab, open_tab, wait }
-import ./helpers { fill, go_to_june, save_file, saved_record, season }
+import ./helpers { filed_record, fill, go_to_june, save_file, saved_record, says_unsaved, season }
 import ./record { Record }
-import ./record_file
 
 with test_tabs
-
-fn is_warned(tab: BrowserTab) -> Bool { tab.has_text(css(".filing"), "This browser can't save") }
 
 fn dropped(tab: BrowserTab) -> List<Text> { tab.texts(css(".toasts [data-kind=warning]")) }
 
@@ -43,12 +40,12 @@ test "after a failed save, Undo can't erase another tab's day, and both tabs' da
   (first, second) = (open_unsaved(), open_tab("/"))
   rain_on(second, 5, "25")
   before = saved_record(second)
-  expect first.is_disabled("Undo") and is_warned(first)
+  expect first.is_disabled("Undo") and says_unsaved(first)
   first.press("ctrl+z")
   expect saved_record(second) == before and first.value("Rain at Mandi") == "3"
 
   first.type("Rain at Rail Yard", "4")
-  expect not is_warned(first) and dropped(first) == []
+  expect not says_unsaved(first) and dropped(first) == []
   for tab in [first, second] {
     for _ in 0..2 {
       go_to_june(tab, 5)
@@ -73,13 +70,33 @@ test "where both tabs changed a day, the saved one stands, and she's told until 
   tab = open_unsaved()
   elsewhere(tab, false, other => rain_on(other, 4, "25"))
   wait(10m)
-  expect tab.texts(css(".pin b")) == List.filled(12, "25.0") and not is_warned(tab)
+  expect tab.texts(css(".pin b")) == List.filled(12, "25.0") and not says_unsaved(tab)
   expect season(tab) == "64.9 mm Normal | +15.9% from a normal of 56.0 mm, over 4 of 4 days"
   expect tab.has_text(css(".toasts"), "unsaved changes to 4 June 2026 were dropped")
   tab.click(css(".toasts [data-kind=warning] button"))
   wait(1s)
   tab.type("Rain at Mandi", "7")
   expect dropped(tab) == [] and saved_record(tab).days[3].gauges[2].entry == "7"
+}
+
+test "where both tabs changed the thresholds, only those are dropped, and all four together" {
+  first = open_unsaved()
+  first.set_storage_full(true)
+  helpers.set_figure(first, "Deficient threshold", "35")
+  helpers.start_season(first, 2, "June")
+  first.set_storage_full(false)
+  second = open_tab("/")
+  helpers.set_figure(second, "Excess threshold", "30")
+  expect dropped(first).size == 1
+  expect dropped(first)[0].contains("Your unsaved changes to the thresholds were dropped")
+  expect first.texts(css(".ruler b")) == ["−60%", "−20%", "+30%", "+60%"]
+  expect season(first) == "24.8 mm Deficient | −34.6% from a normal of 38.0 mm, over 3 of 3 days"
+
+  first.type("Rain at Rail Yard", "4")
+  go_to_june(second, 4)
+  for tab in [first, second] {
+    expect season(tab) == "25.0 mm Deficient | −34.3% from a normal of 38.0 mm, over 3 of 3 days"
+  }
 }
 
 test "on a phone, the notice that a save failed doesn't cover what was dropped" {
@@ -116,9 +133,9 @@ test "whichever control is used in a tab that slept, the other's save and its ow
   }
 
   is_idle = control is "undo" | "redo" | "wake"
-  expect is_warned(tab) == is_idle and tab.is_disabled("Undo") == is_idle
+  expect says_unsaved(tab) == is_idle and tab.is_disabled("Undo") == is_idle
   expect tab.is_disabled("Redo") and (saved_record(tab) == theirs) == is_idle
-  filed = record_file.read(save_file(tab)) else panic("the file can't be read")
+  filed = filed_record(tab)
   expect filed.days[..3] == theirs.days and filed.days[3].gauges[2].entry == "3"
   expect is_idle or saved_record(tab) == filed
 }
@@ -135,7 +152,7 @@ test "nor does it lose them to a tab that begins again in the cleared storage" {
   tab = open_unsaved()
   tab.store(:local, "record", none)
   elsewhere(tab, false, other => rain_on(other, 5, "25"))
-  expect record_file.read(save_file(tab))?.days.size == 5 and dropped(tab) == []
+  expect filed_record(tab).days.size == 5 and dropped(tab) == []
 }
 
 // The rest takes steps in both tabs in any order, and holds them against a plain list of figures.
@@ -217,8 +234,8 @@ test "in any order, no tab loses what another saved, or drops its own changes wi
     wait(2s)
     tab.set_storage_full(false)
     expect tab.stored(:local, "record") is none or figures(saved_record(tab)) == saved
-    expect record_file.read(save_file(tab)).map(figures) == known[at].held
-    expect is_warned(tab) == (known[at].held != saved)
+    expect figures(filed_record(tab)) == known[at].held
+    expect says_unsaved(tab) == (known[at].held != saved)
     for i, each_tab in tabs {
       expect each_tab.is_enabled("Undo") == not known[i].steps.is_empty()
       for thing, name in things {
