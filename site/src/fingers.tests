@@ -71,7 +71,14 @@ type Gesture = up | sideways | pinch | pinch_from_beside
 fn perform(tab: BrowserTab, gesture: Gesture, at: (F64, F64)) {
   beside = (at.0 - 70.0, at.1)
   match gesture {
-    :up => swipe(tab, at, 0.0, -60.0)
+    :up => {
+      put(tab, at)
+      slide(tab, at, 0.0, -60.0)
+
+      // Chromium scrolls to where it expects a finger to be, so a level end is steadier.
+      slide(tab, at, 8.0, -60.0)
+      tab.finger_up()
+    }
     :sideways => swipe(tab, at, -60.0, 0.0)
     :pinch | :pinch_from_beside => {
       put(tab, if gesture == :pinch { at } else { beside })
