@@ -10,9 +10,9 @@ import ./district
 import ./inspector { Inspector }
 import ./logbook
 import ./map { DistrictMap }
-import ./midnight { WhichDay }
 import ./readings { Readings }
 import ./season_gauges { SeasonGauges }
+import ./shown_day { WhichDay }
 import ./silent { SilentGauges }
 import ./standing { SeasonDays, Standing }
 import ./toolbar { Toolbar }
@@ -30,7 +30,7 @@ claim before desk.start_over() { dialog.confirm returned true }
 claim before desk.replace_record(_) { dialog.confirm returned true }
 
 // Every change checks first that the date hasn't changed without her answer.
-claim before logbook.save(_) { logbook.may_change() returned true }
+claim before logbook.save(_) { shown_day.may_change() returned true }
 claim never uses Storage.set except [logbook.save, logbook.date_older_sheet]
 
 view Page() {

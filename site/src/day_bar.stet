@@ -6,6 +6,7 @@ import widgets/toasts
 import ./calendar { Date }
 import ./filing { Filing }
 import ./logbook
+import ./shown_day
 
 pub view DayBar() {
   <div class="day-bar">
@@ -13,22 +14,22 @@ pub view DayBar() {
       <Step label="Previous day" days={-1}><Icon name={icons.chevron_left}/></Step>
       <DateField/>
       <Step label="Next day" days={1}><Icon name={icons.chevron_right}/></Step>
-      <button class="small" on.click={logbook.show(logbook.today())}>"Today"</button>
-      <span class="muted wide-only">{locale.date(logbook.date, style: :weekday)}</span>
+      <button class="small" on.click={shown_day.go_to_today()}>"Today"</button>
+      <span class="muted wide-only">{locale.date(shown_day.date, style: :weekday)}</span>
     </nav>
     <Filing/>
   </div>
 }
 
 view Step(label: Str, days: Int, children: view()) {
-  live target = calendar.step(logbook.date, days)
+  live target = calendar.step(shown_day.date, days)
 
   <button
     class="small icon"
     aria-label={label}
     data-tip={label}
     disabled={@target is none}
-    on.click={if @target is some(date) { logbook.show(date) }}
+    on.click={if @target is some(date) { shown_day.go_to(date) }}
   >
     children()
   </button>
@@ -38,18 +39,18 @@ view Step(label: Str, days: Int, children: view()) {
 // through others, so she's then taken back to where she began. That can't wait until she leaves the
 // field, or the page would shift under her click.
 view DateField() {
-  var typed: time.Date? = logbook.date
-  var began_on = logbook.date
+  var typed: time.Date? = shown_day.date
+  var began_on = shown_day.date
 
   live chosen = if @typed is some(date) { Date.of(date) } else { none }
   live wanted = @chosen else @began_on
 
   task follow {
-    restart on logbook.date
+    restart on shown_day.date
 
-    if logbook.date == @wanted { return }
-    @began_on = logbook.date
-    @typed = logbook.date
+    if shown_day.date == @wanted { return }
+    @began_on = shown_day.date
+    @typed = shown_day.date
   }
 
   fn leave() {
@@ -64,8 +65,8 @@ view DateField() {
     min="{calendar.first}"
     max="{calendar.last}"
     value={edit @typed}
-    on.focus={@began_on = logbook.date}
-    on.input={logbook.show(@wanted)}
+    on.focus={@began_on = shown_day.date}
+    on.input={shown_day.go_to(@wanted)}
     on.blur={leave()}
   />
 }

@@ -9,6 +9,7 @@ import ./pasting
 import ./record { Record }
 import ./report
 import ./sheet as sheets { Sheet }
+import ./shown_day
 import ./siting
 import ./tally { Memo }
 import ./totals as summing
@@ -27,15 +28,15 @@ live worked_out = report.of_sheet(@sheet)
 pub live day = @worked_out.day
 pub live now = @worked_out.category
 pub live silences = @worked_out.silences
-pub live totals = summing.ending_on(logbook.record, logbook.date, @memo)
+pub live totals = summing.ending_on(logbook.record, shown_day.date, @memo)
 
 // The silent gauge that's shown in full, which is the first unless another is selected.
 pub live featured = @silences.first_where(it => it.gauge.id == @selected) else @silences.first()
 
 task remember_tallies {
-  restart on logbook.record, logbook.date
+  restart on logbook.record, shown_day.date
 
-  summing.prepare(edit @memo, logbook.record, logbook.date)
+  summing.prepare(edit @memo, logbook.record, shown_day.date)
 }
 
 fn with_move(take changed: Sheet, move: (Int, Spot)?) -> Sheet? {
@@ -92,8 +93,8 @@ pub fn replace_record(opened: Record) -> Bool {
 }
 
 pub fn start_over() {
-  today = logbook.today()
-  if replace_record(Record(today, examples.first_sheet())) { logbook.show(today) }
+  today = shown_day.today()
+  if replace_record(Record(today, examples.first_sheet())) { shown_day.go_to(today) }
 }
 
 // One gauge is dragged at a time. If it comes too near another, it waits at the last spot that was

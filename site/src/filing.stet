@@ -9,6 +9,7 @@ import ./district
 import ./logbook
 import ./record { Record }
 import ./record_file
+import ./shown_day
 
 pub view Filing() {
   <div class="filing row">
@@ -29,7 +30,7 @@ pub view Filing() {
 
 fn save() {
   logbook.catch_up()
-  name = "{district.name} rain {logbook.today()}.json"
+  name = "{district.name} rain {shown_day.today()}.json"
   Files.download(File([record_file.write(logbook.record)], name))
 }
 

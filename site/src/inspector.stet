@@ -4,12 +4,13 @@ import ./desk
 import ./district
 import ./logbook
 import ./sheet { Gauge }
+import ./shown_day
 
 pub view Inspector() {
   <div class="inspector" tabindex="-1">
     if desk.selected is some(id) and desk.sheet.index_of(id) is some(index) {
       <Details
-        key={(logbook.date, id)}
+        key={(shown_day.date, id)}
         gauge={desk.gauges[index]}
         plots={desk.day?.patches.areas.get(index) else 0}
       />

@@ -1,36 +1,19 @@
-// Keeps the record in the browser, along with the day that's shown and the steps that can be
-// undone.
+// Keeps the record in the browser, and makes each change to it.
 import json { Json }
 import storage
-import time
-import extra/undo { History }
 import widgets/toasts
-import ./calendar { Date }
+import ./calendar
 import ./examples
 import ./merging
 import ./record as records { Record }
 import ./sheet as sheets { Sheet }
-
-// A run of small changes that's undone as one step.
-pub type Burst = typing(id: Int) | nudging(id: Int)
-
-var history = History<Record>.new()
-var burst: Burst? = none
-var opened_on = today()
-
-// The day that's shown.
-pub var date = @opened_on
-
-// Today, when the page last looked at the clock.
-pub var device_date = @opened_on
-
-// Whether the date has changed, and she has yet to say which day she wants.
-pub var is_asking = false
+import ./shown_day
+import ./steps { Burst, Direction }
 
 const key = "record"
 
 // Undoing past another tab's change would erase it, so the steps are forgotten then.
-live store = storage.slot(key, first_record(), on.outside_change: forget_steps())
+live store = storage.slot(key, first_record(), on.outside_change: steps.forget())
 
 // The one sheet that the page kept before it had dates. It's only read. The record has another key,
 // so that a tab which still runs that page can't save over it.
@@ -45,44 +28,11 @@ var unsaved: Unsaved? = none
 live other_tabs = storage.watch(key, on.outside_change: catch_up())
 
 pub live record = @unsaved?.record else @store.value
-pub live sheet = @record.sheet_on(@date)
+pub live sheet = @record.sheet_on(shown_day.date)
 pub live has_failed = @store.has_failed
 pub live is_unsaved = @unsaved is some(it) and it.record != it.base
-pub live can_undo = @history.can_undo()
-pub live can_redo = @history.can_redo()
 
-fn first_record() -> Record { Record(@opened_on, examples.first_sheet()) }
-
-// A browser always knows its offset from UTC, even if it can't name its time zone.
-pub fn today() -> Date {
-  calendar.nearest(time.date(Clock.now() + 1m * Window.utc_offset_minutes()))
-}
-
-pub fn notice_date() {
-  now = today()
-  if now == @device_date { return }
-  @device_date = now
-  @is_asking = @date != now
-}
-
-pub fn stay() { @is_asking = false }
-
-pub fn show(date: Date) {
-  notice_date()
-  @date = date
-  if date == @device_date { @is_asking = false }
-  end_burst()
-}
-
-// A change may come sooner after midnight than the question does, so this looks at the clock too.
-fn may_change() -> Bool {
-  notice_date()
-  if @is_asking {
-    toasts.show("The date has changed, so that change wasn't made.", kind: :warning, duration: 15s)
-  }
-
-  not @is_asking
-}
+fn first_record() -> Record { Record(shown_day.opened_on, examples.first_sheet()) }
 
 // Each saved gauge says whether its entry is an example's, unless an older page saved it.
 data Mark is Json { is_example: Bool }
@@ -98,10 +48,10 @@ fn read_saved(text: Str) -> Sheet? {
 task date_older_sheet {
   if @store.found is not none or @store.is_unreadable { return }
   older = @undated.found else return
-  @store.set(Record(@opened_on, older))
+  @store.set(Record(shown_day.opened_on, older))
   hold_if_unsaved(first_record())
   toasts.show(
-    "The page now keeps every day. Your saved sheet had no date, so it's kept as today, {calendar.in_words(@opened_on)}.",
+    "The page now keeps every day. Your saved sheet had no date, so it's kept as today, {calendar.in_words(shown_day.opened_on)}.",
     duration: 0s,
   )
 }
@@ -135,7 +85,7 @@ fn taking_in(held: Unsaved, text: Text?) -> Unsaved {
     else return Unsaved { record: held.record, base: first_record(), text }
 
   if saved == held.base { return Unsaved { ..held, text } }
-  forget_steps()
+  steps.forget()
   merged = merging.merge(held.base, held.record, saved)
   if merged.dropped.message() is some(message) {
     toasts.show(message, kind: :warning, duration: 0s)
@@ -156,7 +106,7 @@ pub fn change<R: Owned, E>(
   make_change: pure fn(edit Sheet) -> R fails E,
   part_of: Burst? = none,
 ) -> ignorable R? fails E {
-  shown = @date
+  shown = shown_day.date
   change_record(it => {
     var changed = it.sheet_on(shown)
     outcome = make_change(edit changed)
@@ -170,36 +120,26 @@ pub fn change_record<R: Owned, E>(
   make_change: pure fn(edit Record) -> R fails E,
   part_of: Burst? = none,
 ) -> ignorable R? fails E {
-  if not may_change() { return none }
+  if not shown_day.may_change() { return none }
   catch_up()
   before = copy @record
   outcome = save(make_change)
-  if @record == before { return outcome }
-  if part_of is none or part_of != @burst { @history.record(before) }
-  @burst = part_of
+  if @record != before { steps.note(before, part_of) }
   outcome
 }
 
-pub fn end_burst() { @burst = none }
+pub fn undo() { retrace(:back) }
+pub fn redo() { retrace(:forward) }
 
-pub fn undo() {
-  if not may_change() { return }
+fn retrace(direction: Direction) {
+  if not shown_day.may_change() { return }
   catch_up()
-  var earlier = copy @record
-  if @history.undo(edit earlier) { restore(earlier, earlier.day_to_show(@record, @date)) }
-  end_burst()
-}
+  version = steps.retrace(direction, @record) else return
+  shown_day.go_to(match direction {
+    :back => version.day_to_show(@record, shown_day.date)
+    :forward => @record.day_to_show(version, shown_day.date)
+  })
 
-pub fn redo() {
-  if not may_change() { return }
-  catch_up()
-  var later = copy @record
-  if @history.redo(edit later) { restore(later, @record.day_to_show(later, @date)) }
-  end_burst()
-}
-
-fn restore(version: Record, date: Date) {
-  show(date)
   save(it => it = copy version)
 }
 
@@ -226,9 +166,4 @@ fn hold_if_unsaved(before: Record) {
   } else {
     Unsaved { record: @store.value, base: before, text: Storage.get(:local, key) }
   }
-}
-
-fn forget_steps() {
-  @history.clear()
-  end_burst()
 }

@@ -11,6 +11,8 @@ import ./district { Spot }
 import ./logbook
 import ./rain
 import ./sheet { Gauge }
+import ./shown_day
+import ./steps
 
 // A press that strays less than this many pixels is a click, and leaves the gauge where it is.
 const slack = 4.0
@@ -40,7 +42,7 @@ pub view Pin(gauge: Gauge, is_zoomed: Bool) {
 
   // Undo may show another day, whose gauge she hasn't taken hold of.
   task watch_day {
-    restart on logbook.date
+    restart on shown_day.date
 
     cancel()
   }
@@ -121,7 +123,7 @@ pub view Pin(gauge: Gauge, is_zoomed: Bool) {
     style.left="{100.0 * F64(gauge.spot.x) / F64(district.width)}%"
     style.top="{100.0 * F64(gauge.spot.y) / F64(district.height)}%"
     on.click={click(event)}
-    on.blur={logbook.end_burst()}
+    on.blur={steps.end_burst()}
     on.pointerdown={grab(event)}
     on.pointermove={follow(event)}
     on.pointerup={release(event)}

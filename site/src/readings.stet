@@ -9,6 +9,8 @@ import ./desk
 import ./logbook
 import ./rain { Percent }
 import ./sheet
+import ./shown_day
+import ./steps
 import ./undo_keys
 
 // A silent gauge has no `share`.
@@ -54,7 +56,7 @@ pub view Readings() {
 
   <section class="panel readings" aria-labelledby="readings-title">
     <header>
-      <h2 id="readings-title">"Readings for {calendar.in_words(logbook.date)}"</h2>
+      <h2 id="readings-title">"Readings for {calendar.in_words(shown_day.date)}"</h2>
       <p>
         "Type them, or paste a column. Blank is silent, 0 is dry, and “trace” or T counts as 0 mm."
       </p>
@@ -126,7 +128,7 @@ view Entry(row: Row) {
     on.beforeinput={undo_keys.refuse_browser_undo(event)}
     on.paste={paste(row.id, event)}
     on.focus={desk.select(row.id)}
-    on.blur={logbook.end_burst()}
+    on.blur={steps.end_burst()}
     on.keydown={undo_keys.press_in_reading(event)}
     on.keydown.enter={focus_neighbor(row.id, 1)}
     on.keydown.down.prevent={focus_neighbor(row.id, 1)}

@@ -6,6 +6,7 @@ import ./calendar { Date }
 import ./category { Category, Thresholds }
 import ./desk
 import ./logbook
+import ./shown_day
 import ./totals { Entry }
 import ./words
 
@@ -61,7 +62,7 @@ pub view SeasonList() {
 
 // A season may begin in 1999, which can't be shown.
 fn show(date: time.Date) {
-  logbook.show(Date.of(date) else return)
+  shown_day.go_to(Date.of(date) else return)
   Window.scroll_into_view("day")
   Window.focus("day")
 }

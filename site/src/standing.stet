@@ -5,6 +5,7 @@ import ./logbook
 import ./season_charts { SeasonCharts }
 import ./season_list { SeasonList }
 import ./season_start { SeasonStartDialog }
+import ./shown_day
 import ./totals { Sum, Total }
 import ./words
 
@@ -16,7 +17,7 @@ pub view Standing() {
       <h2 id="standing-title">"Week and season"</h2>
       <button class="small" on.click={@is_choosing = true}>"Season's start"</button>
       <p>
-        "Up to {calendar.in_words(logbook.date)}. A day with no report, or with an example's readings, is left out with its normal."
+        "Up to {calendar.in_words(shown_day.date)}. A day with no report, or with an example's readings, is left out with its normal."
       </p>
     </header>
     <div class="totals">
@@ -37,7 +38,7 @@ pub view SeasonDays() {
     </header>
     <div class="days">
       <div class="charts"><SeasonCharts season={desk.totals.season}/></div>
-      <SeasonList key={logbook.date}/>
+      <SeasonList key={shown_day.date}/>
     </div>
   </section>
 }

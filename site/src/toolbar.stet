@@ -7,6 +7,8 @@ import ./bulletin
 import ./desk
 import ./examples
 import ./logbook
+import ./shown_day
+import ./steps
 
 pub view Toolbar() {
   <div class="toolbar">
@@ -23,7 +25,7 @@ pub view Toolbar() {
       class="ghost icon"
       aria-label="Undo"
       data-tip="Undo"
-      disabled={not logbook.can_undo}
+      disabled={not steps.can_undo}
       on.click={logbook.undo()}
     >
       <Icon name={icons.undo_2}/>
@@ -32,7 +34,7 @@ pub view Toolbar() {
       class="ghost icon"
       aria-label="Redo"
       data-tip="Redo"
-      disabled={not logbook.can_redo}
+      disabled={not steps.can_redo}
       on.click={logbook.redo()}
     >
       <Icon name={icons.redo_2}/>
@@ -75,7 +77,7 @@ action start_over() {
 action copy_bulletin() {
   skip if running
 
-  if await Clipboard.write(bulletin.write(desk.sheet, logbook.date, desk.totals)) {
+  if await Clipboard.write(bulletin.write(desk.sheet, shown_day.date, desk.totals)) {
     toasts.show("The bulletin is copied, ready to paste into a message.", kind: :success)
   } else {
     toasts.show("This browser wouldn't copy the bulletin.", kind: :error)
