@@ -10,11 +10,13 @@ import ./district
 import ./inspector { Inspector }
 import ./logbook
 import ./map { DistrictMap }
+import ./older_sheet
 import ./readings { Readings }
 import ./season_gauges { SeasonGauges }
 import ./shown_day { WhichDay }
 import ./silent { SilentGauges }
 import ./standing { SeasonDays, Standing }
+import ./store
 import ./toolbar { Toolbar }
 import ./undo_keys
 import ./verdict { Verdict }
@@ -29,9 +31,24 @@ claim before desk.start_over() { dialog.confirm returned true }
 // Nor does a file.
 claim before desk.replace_record(_) { dialog.confirm returned true }
 
-// Every change checks first that the date hasn't changed without her answer.
-claim before logbook.save(_) { shown_day.may_change() returned true }
-claim never uses Storage.set except [logbook.save, logbook.date_older_sheet]
+// Every change checks first that the date hasn't changed without her answer. The only other save
+// gives an older sheet its date, as the page opens.
+claim before store.save(_) {
+  shown_day.may_change() returned true or older_sheet.awaiting_date() returned some(_)
+}
+
+claim never uses Storage.set except [store.save]
+
+// The example would otherwise pass for her own record. The warning stays until it's dismissed.
+task warn_if_unreadable {
+  run while (store.is_unreadable or older_sheet.is_unreadable) and not store.has_record
+
+  toasts.show(
+    "What you saved here couldn't be read. These gauges, readings and thresholds are only an example.",
+    kind: :error,
+    duration: 0s,
+  )
+}
 
 view Page() {
   <div class="page" on.keydown={undo_keys.press(event)}>
@@ -60,7 +77,7 @@ view Page() {
     </footer>
     <dialog.ConfirmDialog/>
     <WhichDay/>
-    <toasts.ToastList class.raised={logbook.has_failed}/>
+    <toasts.ToastList class.raised={store.last_save_failed}/>
     <tooltips.Tooltips/>
   </div>
 }

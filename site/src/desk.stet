@@ -11,6 +11,7 @@ import ./report
 import ./sheet as sheets { Sheet }
 import ./shown_day
 import ./siting
+import ./store
 import ./tally { Memo }
 import ./totals as summing
 
@@ -28,15 +29,15 @@ live worked_out = report.of_sheet(@sheet)
 pub live day = @worked_out.day
 pub live now = @worked_out.category
 pub live silences = @worked_out.silences
-pub live totals = summing.ending_on(logbook.record, shown_day.date, @memo)
+pub live totals = summing.ending_on(store.record, shown_day.date, @memo)
 
 // The silent gauge that's shown in full, which is the first unless another is selected.
 pub live featured = @silences.first_where(it => it.gauge.id == @selected) else @silences.first()
 
 task remember_tallies {
-  restart on logbook.record, shown_day.date
+  restart on store.record, shown_day.date
 
-  summing.prepare(edit @memo, logbook.record, shown_day.date)
+  summing.prepare(edit @memo, store.record, shown_day.date)
 }
 
 fn with_move(take changed: Sheet, move: (Int, Spot)?) -> Sheet? {
@@ -76,17 +77,11 @@ pub fn clear_readings() { logbook.change(it => it.clear_readings()) }
 
 pub fn remove_examples() { logbook.change(it => it.remove_examples()) }
 
-pub fn has_own_readings() -> Bool {
-  logbook.catch_up()
-  logbook.sheet.has_own_readings()
-}
+pub fn has_own_readings() -> Bool { logbook.latest_sheet().has_own_readings() }
 
 pub fn show_example(day: examples.Day) { logbook.change(it => examples.enter_day(edit it, day)) }
 
-pub fn kept_count() -> Size {
-  logbook.catch_up()
-  logbook.record.days.size
-}
+pub fn kept_count() -> Size { store.latest().days.size }
 
 pub fn replace_record(opened: Record) -> Bool {
   logbook.change_record(it => it = copy opened) is not none

@@ -10,10 +10,11 @@ import ./logbook
 import ./record { Record }
 import ./record_file
 import ./shown_day
+import ./store
 
 pub view Filing() {
   <div class="filing row">
-    if logbook.is_unsaved {
+    if store.has_unsaved_changes {
       <span class="problem">"This browser can't save. Keep your work in a file."</span>
     }
     <button class="small" on.click={save()}><Icon name={icons.download}/>"Save to a file"</button>
@@ -29,9 +30,8 @@ pub view Filing() {
 }
 
 fn save() {
-  logbook.catch_up()
   name = "{district.name} rain {shown_day.today()}.json"
-  Files.download(File([record_file.write(logbook.record)], name))
+  Files.download(File([record_file.write(store.latest())], name))
 }
 
 fn record_in(file: File) -> Record? { record_file.read(try await Files.read_text(file)) }

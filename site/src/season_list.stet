@@ -7,6 +7,7 @@ import ./category { Category, Thresholds }
 import ./desk
 import ./logbook
 import ./shown_day
+import ./store
 import ./totals { Entry }
 import ./words
 
@@ -29,7 +30,7 @@ live columns = [
 ]
 
 live rows =
-  desk.totals.season.entries.reversed().map(entry => row_of(entry, logbook.record.thresholds))
+  desk.totals.season.entries.reversed().map(entry => row_of(entry, store.record.thresholds))
 
 fn row_of(entry: Entry, thresholds: Thresholds) -> Row {
   match entry.tally {

@@ -4,10 +4,11 @@ import widgets/dialog
 import ./calendar { SeasonStart }
 import ./desk
 import ./logbook
+import ./store
 
 pub view SeasonStartDialog(on.close) {
-  var day: Int = logbook.record.season_start.day
-  var month: Int = logbook.record.season_start.month
+  var day: Int = store.record.season_start.day
+  var month: Int = store.record.season_start.month
   var is_refused = false
 
   fn save() {

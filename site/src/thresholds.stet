@@ -4,6 +4,7 @@ import ./category { Category, Scale }
 import ./desk
 import ./logbook
 import ./scale_draft { Draft }
+import ./sheet as sheets { Sheet }
 import ./words
 
 pub view Thresholds(on.close) {
@@ -14,8 +15,8 @@ pub view Thresholds(on.close) {
   live scale = try_scale(@draft)
 
   // Another tab may change the scale while this is open, and saving mustn't change it back.
-  fn follow_sheet() {
-    latest = Draft.of(desk.sheet.scale)
+  fn follow(sheet: Sheet) {
+    latest = Draft.of(sheet.scale)
     @draft = @draft.carried_over(@basis, latest)
     @basis = latest
   }
@@ -23,12 +24,11 @@ pub view Thresholds(on.close) {
   task keep_up {
     restart on desk.sheet.scale
 
-    follow_sheet()
+    follow(desk.sheet)
   }
 
   fn save() {
-    logbook.catch_up()
-    follow_sheet()
+    follow(logbook.latest_sheet())
     chosen = @draft.to_scale() catch mistake {
       @problem = mistake.message
       return
