@@ -58,7 +58,7 @@ pub fn is_nothing_of_hers(gauges: [Gauge], normal: Normal) -> Bool {
 }
 
 // A gauge that she has moved or added gets the entry of the starting gauge that's nearest to it.
-fn Day.entry_at(self, spot: Spot) -> Text {
+pub fn Day.entry_at(self, spot: Spot) -> Text {
   nearest =
     List.filled_by(network.size, i => i).min_by(i => network[i].1.squared_distance(spot)) else never
   @entries.split(',').list()[nearest]
@@ -73,33 +73,6 @@ pub fn enter_day(edit target: Sheet, day: Day) {
   }
 
   for gauge in copy target.gauges { target.enter_example(gauge.id, day.entry_at(gauge.spot)) }
-}
-
-// For a sheet that was saved without marks. If all its entries are one example day's, they're
-// marked, and otherwise they're hers.
-pub fn mark_if_example(edit older: Sheet) {
-  claim older.scale == old older.scale and older.gauges.size == old older.gauges.size
-  claim older.gauges == old older.gauges or every i, was in old older.gauges {
-    older.gauges[i] == Gauge { ..was, is_example: not was.entry.is_blank() }
-  }
-
-  if not Day.all.any(day => older.gauges.all(gauge => day.could_have_left(gauge))) { return }
-  for at, gauge in copy older.gauges {
-    invariant every i, was in old older.gauges {
-      older.gauges[i]
-        == if i < at { Gauge { ..was, is_example: not was.entry.is_blank() } } else { was }
-    }
-
-    older.enter_example(gauge.id, gauge.entry)
-  }
-}
-
-// A gauge that was moved after the day was entered still has its starting entry, and one that was
-// added has none.
-fn Day.could_have_left(self, gauge: Gauge) -> Bool {
-  entries = @entries.split(',').list()
-  starting = if 1 <= gauge.id <= entries.size { entries[gauge.id - 1] } else { "" }
-  gauge.entry == @entry_at(gauge.spot) or gauge.entry == starting
 }
 
 test "a change to any one entry makes the readings her own" {

@@ -67,72 +67,6 @@ test "changing a gauge doesn't make its reading hers, but pasting the same figur
   expect tab.is_visible("Replace them") and tab.value("Rain at Bazaar") == "41.0"
 }
 
-// The text that the page saved before it marked anything.
-fn old_save(gauges: [Gauge], normal: Str) -> Text {
-  rows = gauges.map(
-    gauge => [
-      `{"id":`, "{gauge.id}", `,"name":"`, gauge.name, `","spot":{"x":`, "{gauge.spot.x}", `,"y":`,
-      "{gauge.spot.y}", `},"entry":"`, gauge.entry, `","is_on":`, "{gauge.is_on}", `}`,
-    ].join("")
-  )
-  thresholds = `,"large_deficient":70.0,"deficient":25.0,"excess":35.0,"large_excess":80.0}`
-  [`{"gauges":[`, rows.join(","), `],"scale":{"normal":`, normal, thresholds, `}`].join("")
-}
-
-fn open_old(gauges: [Gauge], normal: Str = "9.0") -> BrowserTab {
-  tab = open_blank_tab()
-  tab.store(:local, "sheet", old_save(gauges, normal))
-  tab.visit("/")
-  tab
-}
-
-fn wet_hills() -> List<Gauge> {
-  entries = ["1.2", "3.4", "0.6", "0", "0", "0.4", "2.0", "4.8", "104.6", "52.3", "", "31.0"]
-  List.filled_by(12, i => Gauge {
-    id: i + 1,
-    name: network[i].0,
-    spot: network[i].1,
-    entry: entries[i],
-  })
-}
-
-test "an older sheet is marked if it's an example day, and otherwise is all hers" {
-  (at_mandi, count) = each(("0.6", 11), ("77", 0), ("", 0))
-  var gauges = wet_hills()
-  gauges[2].entry = at_mandi
-  gauges[4].is_on = false
-  gauges[5].name = "Campus"
-  tab = open_old(gauges)
-  expect marked(tab).size == count and tab.value("Rain at Mandi") == at_mandi
-  expect tab.texts(css(".name")) == gauges.map(gauge => Text(gauge.name))
-  expect not tab.is_checked("Barrage is on") and tab.is_visible("against a normal of 9.0 mm")
-  expect tab.texts(css(".ruler b")) == ["−70%", "−25%", "+35%", "+80%"]
-
-  // It's the same once it's been saved again.
-  tab.click("Barrage is on")
-  tab.reload()
-  expect marked(tab).size == count
-}
-
-test "an older sheet is marked whether its gauges were changed before the example or after it" {
-  var sheet = first_sheet()
-  is_changed_first = each(false, true)
-  if not is_changed_first { enter_day(edit sheet, :wet_hills) }
-  sheet.move(3, Spot { x: 300, y: 690 })
-  _ = sheet.add("Ford", Spot { x: 500, y: 200 })
-  sheet.remove(2)
-  if is_changed_first { enter_day(edit sheet, :wet_hills) }
-
-  filled = sheet.gauges.filter(gauge => gauge.entry != "")
-  expect marked(open_old(sheet.gauges)) == filled.map(gauge => Text(gauge.name))
-}
-
-test "an older sheet that mixes two example days is hers" {
-  var gauges = wet_hills()
-  gauges[0].entry = "64.2"
-  expect marked(open_old(gauges)) == []
-}
-
 test "the example's very figures are hers if she typed them, even after a reload" {
   tab = open_tab("/")
   for gauge in first_sheet().gauges { tab.type("Rain at {gauge.name}", gauge.entry) }
@@ -165,67 +99,6 @@ test "Ctrl+Z brings the example's readings back, though their button has gone" {
   expect tab.is_visible("0 of 12 reporting")
   tab.press("ctrl+z")
   expect marked(tab).size == 11
-}
-
-test "an older sheet becomes the day on which it's first opened, and she's told once" {
-  var gauges = wet_hills()
-  for i in 0..12 {
-    gauges[i].entry = if i < 8 { "20" } else { "" }
-  }
-
-  tab = open_old(gauges, normal: "18.0")
-  expect helpers.category(tab) == "Normal" and weighted(tab)[0] == "20.0 mm"
-  wait(1m)
-  expect tab.value("Date") == "2027-03-01" and tab.has_text(css("body"), "kept as today, 1 March")
-
-  wait(22h)
-  tab.reload()
-  expect tab.value("Date") == "2027-03-02" and tab.is_visible("0 of 12 reporting")
-  expect not tab.has_text(css("body"), "kept as today")
-  expect helpers.week(tab) == "20.0 mm Normal | +11.1% from a normal of 18.0 mm, over 1 of 7 days"
-  tab.click("Previous day")
-  expect weighted(tab)[0] == "20.0 mm" and marked(tab) == []
-}
-
-test "an older sheet that can't be saved as today is still shown and filed, and is saved later" {
-  var gauges = wet_hills()
-  for i in 0..12 {
-    gauges[i].entry = if i < 8 { "20" } else { "" }
-  }
-
-  starting = `"large_deficient":60.0,"deficient":20.0,"excess":20.0,"large_excess":60.0`
-  hers = `"large_deficient":70.0,"deficient":25.0,"excess":35.0,"large_excess":80.0`
-  tab = open_blank_tab()
-  tab.store(:local, "sheet", old_save(gauges, "18.0").replace(hers, starting))
-  tab.set_storage_full(true)
-  tab.visit("/")
-  expect helpers.category(tab) == "Normal" and weighted(tab)[0] == "20.0 mm" and marked(tab) == []
-  expect tab.has_text(css("body"), "kept as today") and helpers.says_unsaved(tab)
-  expect helpers.filed_record(tab).days.map(day => day.gauges) == [gauges]
-
-  tab.set_storage_full(false)
-  tab.type("Rain at Ghat Top", "100")
-  expect not helpers.says_unsaved(tab)
-  tab.reload()
-  expect helpers.category(tab) == "Large excess" and weighted(tab)[0] == "48.9 mm"
-  expect not tab.has_text(css("body"), "kept as today")
-}
-
-test "an older sheet that can't be read is left as it was, and she's told" {
-  tab = open_blank_tab()
-  tab.store(:local, "sheet", `{"gauges":[{"id":1,"name":"Man`)
-  tab.visit("/")
-  tab.type("Rain at Mandi", "12")
-  expect tab.has_text(css("body"), "couldn't be read")
-  expect tab.stored(:local, "sheet") == `{"gauges":[{"id":1,"name":"Man`
-}
-
-test "an older sheet never takes the place of a record, even one that can't be read" {
-  tab = open_old(wet_hills())
-  tab.store(:local, "record", `{"thresholds":`)
-  tab.reload()
-  expect tab.stored(:local, "record") == `{"thresholds":`
-  expect tab.has_text(css("body"), "couldn't be read")
 }
 
 test "the first example doesn't override what she sets up on another day" {

@@ -1,17 +1,20 @@
-// Reads the one sheet that the page kept before it had dates.
+// Before it had dates, the page kept just one sheet. This file reads that, and makes it the first
+// day of a record. No other file knows how such a sheet was saved.
+import format
 import json { Json }
 import storage
 import widgets/toasts
 import ./calendar
+import ./category { DayScale, Expected, Normal, Thresholds }
 import ./examples
 import ./record { Record }
-import ./sheet as sheets { Sheet }
+import ./sheet as sheets { Gauge, Sheet }
 import ./shown_day
 import ./store
 
-// It's only read. The record has another key, so that a tab which still runs that page can't save
-// over it.
-live slot = storage.slot("sheet", examples.first_sheet(), from_text: read_saved)
+// It's only read. The record has another key, so that a tab which still runs the older page can't
+// save over it.
+live slot = storage.slot("sheet", OlderSheet { sheet: examples.first_sheet() }, from_text: read)
 
 pub live is_unreadable = @slot.is_unreadable
 
@@ -27,15 +30,78 @@ task keep_as_today {
 
 // It never takes the place of a record, even one that can't be read.
 fn awaiting_date() -> Sheet? {
-  if store.has_record or store.is_unreadable { none } else { @slot.found }
+  if store.has_record or store.is_unreadable { none } else { @slot.found?.sheet }
 }
 
-// Each saved gauge says whether its entry is an example's, unless an older page saved it.
-data Mark is Json { is_example: Bool }
-data Marks is Json { gauges: List<Mark> }
+// The sheet as it was saved, which may have been edited by hand.
+data Saved { gauges: List<Gauge>, scale: SavedScale }
+data SavedScale { normal: Expected, thresholds: format.Flat<Thresholds> }
 
-fn read_saved(text: Str) -> Sheet? {
-  var saved = try json.try_decode<Sheet>(text)
-  if json.try_decode<Marks>(text) is none { examples.mark_if_example(edit saved) }
-  saved
+Saved is Json
+
+// The sheet once it has been checked.
+data OlderSheet { sheet: Sheet }
+
+OlderSheet is Json
+
+// A slot's type has to be writable too, though this one is never written.
+OlderSheet is StandIn {
+  fn stand_in(self) -> Saved {
+    thresholds = format.Flat(@sheet.scale.thresholds())
+    Saved { gauges: @sheet.gauges, scale: SavedScale { normal: @sheet.scale.normal, thresholds } }
+  }
+
+  fn from_stand_in(take saved: Saved) -> OlderSheet? {
+    scale = saved.scale.thresholds.value.around(try Normal.of(saved.scale.normal))
+    OlderSheet { sheet: try checked(saved.gauges, scale) }
+  }
+}
+
+fn read(text: Str) -> OlderSheet? {
+  var older = try json.try_decode<OlderSheet>(text)
+
+  // The earliest pages saved no marks. No name or entry can hold this key, as its quotes are
+  // escaped.
+  marks = text.split_text(`"is_example":`).list().size - 1
+  if marks < older.sheet.gauges.size { mark_if_example(edit older.sheet) }
+  older
+}
+
+fn checked(gauges: [Gauge], scale: DayScale) -> Sheet? {
+  claim if result is some(sheet) { sheet.gauges == gauges and sheet.scale == scale }
+
+  if sheets.passes(gauges) { Sheet.of(gauges, scale) } else { none }
+}
+
+// No sheet that the page once saved is ever turned away.
+pub proof fn every_sheet_passes(sheet: Sheet) { claim checked(sheet.gauges, sheet.scale) == sheet }
+
+// For a sheet that was saved without marks. If all its entries are one example day's, they're
+// marked, and otherwise they're hers.
+fn mark_if_example(edit older: Sheet) {
+  claim older.scale == old older.scale and older.gauges.size == old older.gauges.size
+  claim older.gauges == old older.gauges or every i, was in old older.gauges {
+    older.gauges[i] == Gauge { ..was, is_example: not was.entry.is_blank() }
+  }
+
+  if not examples.Day.all.any(day => older.gauges.all(gauge => could_have_left(day, gauge))) {
+    return
+  }
+
+  for at, gauge in copy older.gauges {
+    invariant every i, was in old older.gauges {
+      older.gauges[i]
+        == if i < at { Gauge { ..was, is_example: not was.entry.is_blank() } } else { was }
+    }
+
+    older.enter_example(gauge.id, gauge.entry)
+  }
+}
+
+// A gauge that was moved after the day was entered still has its starting entry, and one that was
+// added has none.
+fn could_have_left(day: examples.Day, gauge: Gauge) -> Bool {
+  entries = day.entries.split(',').list()
+  starting = if 1 <= gauge.id <= entries.size { entries[gauge.id - 1] } else { "" }
+  gauge.entry == day.entry_at(gauge.spot) or gauge.entry == starting
 }

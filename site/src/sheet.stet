@@ -1,5 +1,4 @@
 // The monitor's sheet for one day: her gauges, what she has entered for each, and her scale.
-import json { Json }
 import unicode
 import ./category { DayScale }
 import ./district { Spot }
@@ -61,25 +60,6 @@ pub type Sheet { pub readonly gauges: List<Gauge>, pub scale: DayScale }
     }
   }
 
-// A sheet as it's saved, which may have been edited by hand.
-pub data Unchecked { gauges: List<Gauge>, scale: DayScale }
-
-pub Unchecked is Json
-pub Sheet is Json
-
-// A saved sheet is checked here, since the check that Stet would derive from the claims can't be
-// proved to compare names without a panic.
-pub Sheet is StandIn {
-  fn stand_in(self) -> Unchecked { Unchecked { gauges: @gauges, scale: @scale } }
-  fn from_stand_in(take saved: Unchecked) -> Sheet? { checked(saved.gauges, saved.scale) }
-}
-
-fn checked(gauges: [Gauge], scale: DayScale) -> Sheet? {
-  claim if result is some(sheet) { sheet.gauges == gauges and sheet.scale == scale }
-
-  if passes(gauges) { Sheet.of(gauges, scale) } else { none }
-}
-
 // These are a Sheet's rules, for gauges that are kept without a scale.
 pub spec fn are_sound(gauges: [Gauge]) -> Bool {
   1 <= gauges.size <= max_gauges and every i, a in gauges {
@@ -87,6 +67,7 @@ pub spec fn are_sound(gauges: [Gauge]) -> Bool {
   }
 }
 
+// Whatever is read back is checked here, since it may have been edited by hand.
 pub fn passes(gauges: [Gauge]) -> Bool {
   claim result == are_sound(gauges)
 
@@ -104,9 +85,6 @@ pub fn Sheet.of(gauges: [Gauge], scale: DayScale) -> Sheet {
 
   Sheet { gauges, scale }
 }
-
-// No sheet that the page has saved is ever turned away.
-pub proof fn every_sheet_passes(sheet: Sheet) { claim checked(sheet.gauges, sheet.scale) == sheet }
 
 fn clash(a: Gauge, b: Gauge) -> Bool {
   a.id == b.id or not are_apart(a.spot, b.spot) or is_same_name(a.name, b.name)

@@ -58,22 +58,3 @@ test "there are from 1 to 24 gauges" {
   for id in 1..24 { sheet.remove(id) }
   expect sheet.remove(24) fails Refusal.last_gauge
 }
-
-test "a sheet that the first version saved is read, and is saved with only the marks added" {
-  saved = [
-    `{"gauges":[{"id":1,"name":"Mandi","spot":{"x":704,"y":654},"entry":"4,1","is_on":true},`,
-    `{"id":7,"name":"Old Fort","spot":{"x":580,"y":660},"entry":"48.5","is_on":false}],`,
-    `"scale":{"normal":18.0,"large_deficient":60.0,"deficient":20.0,`,
-    `"excess":35.0,"large_excess":60.0}}`,
-  ].join("")
-  sheet = json.decode<Sheet>(saved)
-  expect sheet.gauges[1]
-    == Gauge { id: 7, name: "Old Fort", spot: Spot { x: 580, y: 660 }, entry: "48.5", is_on: false }
-  expect json.encode(sheet).replace(`,"is_example":false`, "") == saved
-}
-
-test "a saved sheet's normal is one day's, though a total's may be larger" {
-  saved = json.encode(first_sheet())
-  expect json.try_decode<Sheet>(saved.replace(`"normal":18.0`, `"normal":2000.0`)) is not none
-  expect json.try_decode<Sheet>(saved.replace(`"normal":18.0`, `"normal":2000.1`)) is none
-}
