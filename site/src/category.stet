@@ -20,19 +20,8 @@ pub type Expected = Mm where 0 < it <= calendar.most_days * rain.most
 pub type Shortfall = Percent where 0 < it < 100
 pub type Surplus = Percent where 0 < it <= 1000
 
-// The monitor's own normal, and how far from it each category begins. A day that's exactly on a
-// threshold is in the category that begins there, which is the one further from normal.
-pub data Scale {
-  normal: Expected,
-  large_deficient: Shortfall,
-  deficient: Shortfall,
-  excess: Surplus,
-  large_excess: Surplus,
-} where deficient < large_deficient and excess < large_excess
-
-pub type DayScale = Scale where it.normal <= rain.most
-
-// The part of a scale that all days share.
+// How far from normal each category begins, on every day. A day that's exactly on a threshold is in
+// the category that begins there, which is the one further from normal.
 pub data Thresholds {
   large_deficient: Shortfall,
   deficient: Shortfall,
@@ -40,30 +29,15 @@ pub data Thresholds {
   large_excess: Surplus,
 } where deficient < large_deficient and excess < large_excess
 
-pub fn Scale.thresholds(self) -> Thresholds {
-  Thresholds {
-    large_deficient: @large_deficient,
-    deficient: @deficient,
-    excess: @excess,
-    large_excess: @large_excess,
-  }
-}
+// What some rain is judged against: the monitor's own normal for it, and her thresholds.
+pub data Scale { normal: Expected, thresholds: Thresholds }
 
-pub fn Thresholds.around(self, normal: Expected) -> Scale {
-  claim result.normal == normal and result.thresholds() == self
-
-  Scale {
-    normal,
-    large_deficient: @large_deficient,
-    deficient: @deficient,
-    excess: @excess,
-    large_excess: @large_excess,
-  }
-}
+pub type DayScale = Scale where it.normal <= rain.most
 
 // These thresholds follow the India Meteorological Department's.
 pub fn usual_scale(normal: Normal) -> DayScale {
-  Scale { normal, large_deficient: 60, deficient: 20, excess: 20, large_excess: 60 }
+  thresholds = Thresholds { large_deficient: 60, deficient: 20, excess: 20, large_excess: 60 }
+  Scale { normal, thresholds }
 }
 
 // The departure from normal is exactly `surplus / expected` tenths of a percent.
@@ -79,11 +53,13 @@ pub fn Scale.judge(self, average: Average) -> Category {
 
   claim match result {
     :no_rain => average.total == 0
-    :large_deficient => average.total > 0 and -over >= @large_deficient.units * whole
-    :deficient => @deficient.units * whole <= -over < @large_deficient.units * whole
-    :normal => -over < @deficient.units * whole and over < @excess.units * whole
-    :excess => @excess.units * whole <= over < @large_excess.units * whole
-    :large_excess => over >= @large_excess.units * whole
+    :large_deficient => average.total > 0 and -over >= @thresholds.large_deficient.units * whole
+    :deficient =>
+      @thresholds.deficient.units * whole <= -over < @thresholds.large_deficient.units * whole
+    :normal =>
+      -over < @thresholds.deficient.units * whole and over < @thresholds.excess.units * whole
+    :excess => @thresholds.excess.units * whole <= over < @thresholds.large_excess.units * whole
+    :large_excess => over >= @thresholds.large_excess.units * whole
   }
 
   // A day that's wetter than normal is never called dry, nor the other way round.
@@ -107,10 +83,10 @@ fn Scale.least_total(self, category: Category, weight: Int) -> Int {
   match category {
     :no_rain => 0
     :large_deficient => 1
-    :deficient => at_normal * (1000 - @large_deficient.units) / 1000 + 1
-    :normal => at_normal * (1000 - @deficient.units) / 1000 + 1
-    :excess => (at_normal * (1000 + @excess.units)).ceil_div(1000)
-    :large_excess => (at_normal * (1000 + @large_excess.units)).ceil_div(1000)
+    :deficient => at_normal * (1000 - @thresholds.large_deficient.units) / 1000 + 1
+    :normal => at_normal * (1000 - @thresholds.deficient.units) / 1000 + 1
+    :excess => (at_normal * (1000 + @thresholds.excess.units)).ceil_div(1000)
+    :large_excess => (at_normal * (1000 + @thresholds.large_excess.units)).ceil_div(1000)
   }
 }
 
@@ -135,20 +111,22 @@ pub fn Scale.departure(self, average: Average) -> Percent {
 
 // What a reader would say, from holding the figure that's shown against her thresholds.
 spec fn read_from_departure(scale: Scale, shown: Percent) -> Category {
+  Thresholds { large_deficient, deficient, excess, large_excess } = scale.thresholds
   if shown <= -100 { return :no_rain }
-  if shown.units <= -scale.large_deficient.units { return :large_deficient }
-  if shown.units <= -scale.deficient.units { return :deficient }
-  if shown < scale.excess { return :normal }
-  if shown < scale.large_excess { :excess } else { :large_excess }
+  if shown.units <= -large_deficient.units { return :large_deficient }
+  if shown.units <= -deficient.units { return :deficient }
+  if shown < excess { return :normal }
+  if shown < large_excess { :excess } else { :large_excess }
 }
 
 spec fn read_from_depth(scale: Scale, shown: Mm) -> Category {
   (depth, normal) = (1000 * shown.units, scale.normal.units)
+  Thresholds { large_deficient, deficient, excess, large_excess } = scale.thresholds
   if depth == 0 { return :no_rain }
-  if depth <= normal * (1000 - scale.large_deficient.units) { return :large_deficient }
-  if depth <= normal * (1000 - scale.deficient.units) { return :deficient }
-  if depth < normal * (1000 + scale.excess.units) { return :normal }
-  if depth < normal * (1000 + scale.large_excess.units) { :excess } else { :large_excess }
+  if depth <= normal * (1000 - large_deficient.units) { return :large_deficient }
+  if depth <= normal * (1000 - deficient.units) { return :deficient }
+  if depth < normal * (1000 + excess.units) { return :normal }
+  if depth < normal * (1000 + large_excess.units) { :excess } else { :large_excess }
 }
 
 // Gives the category that a reader would wrongly work out from the rounded average or the rounded

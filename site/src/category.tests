@@ -15,7 +15,8 @@ test "the least drizzle isn't called no rain" {
 }
 
 test "the monitor's own thresholds decide" {
-  own = Scale { normal: 10, large_deficient: 50, deficient: 10, excess: 25.5, large_excess: 100 }
+  thresholds = Thresholds { large_deficient: 50, deficient: 10, excess: 25.5, large_excess: 100 }
+  own = Scale { normal: 10, thresholds }
   expect own.judge(depth(9_000)) == :deficient and own.judge(depth(5_000)) == :large_deficient
   expect own.judge(depth(12_549)) == :normal and own.judge(depth(19_999)) == :excess
 }

@@ -1,7 +1,7 @@
 // Reads the page's figures back for whole sheets, and holds them against plot_by_plot.tests.
 import random
 import test_tabs { BrowserTab, css, open_tab }
-import ./category { Category, Scale }
+import ./category { Category, Thresholds }
 import ./district
 import ./examples
 import ./helpers { drawn_area }
@@ -93,8 +93,8 @@ fn scattered_sheet(seed: Int) -> Sheet {
   sheet.enter(3 + rng.below(10), "")
   sheet.switch(3 + rng.below(10), false)
   (below, above) = (1 + rng.below(400), 1 + rng.below(400))
-  sheet.scale = Scale {
-    normal: Rain.units(200 + rng.below(200)),
+  sheet.scale.normal = Rain.units(200 + rng.below(200))
+  sheet.scale.thresholds = Thresholds {
     large_deficient: Percent.units(below + 1 + rng.below(400)),
     deficient: Percent.units(below),
     excess: Percent.units(above),

@@ -2,7 +2,7 @@
 import time
 import unicode
 import ./calendar { Date, Period }
-import ./category { Normal, Thresholds }
+import ./category { Normal, Scale, Thresholds }
 import ./rain { Average, Mm, Rain }
 import ./record as records { Day, Record }
 import ./sheet as sheets { Gauge, Name }
@@ -53,7 +53,7 @@ spec fn adds_up(row: GaugeTotal, readings: [Reading?], thresholds: Thresholds) -
     and if row.sum is some(sum) {
       sum.fallen.total == readings.sum(rain_in)
         and sum.scale.normal.units == readings.sum(normal_in)
-        and sum.scale.thresholds() == thresholds
+        and sum.scale.thresholds == thresholds
     }
 }
 
@@ -113,16 +113,16 @@ pub proof fn none_is_drier(rows: [GaugeTotal], record: Record, period: Period, a
 
 proof fn smaller_part_is_no_wetter(a: Sum, b: Sum) {
   require a.fallen.weight == 1 and b.fallen.weight == 1
-  require a.scale.thresholds() == b.scale.thresholds()
+  require a.scale.thresholds == b.scale.thresholds
   require a.fallen.total * b.scale.normal.units <= b.fallen.total * a.scale.normal.units
   claim Int(a.scale.judge(a.fallen)) <= Int(b.scale.judge(b.fallen))
 
   (x, m) = (a.fallen.total, a.scale.normal.units)
   (y, n) = (b.fallen.total, b.scale.normal.units)
-  keeps_side(x, m, y, n, 1000 - a.scale.large_deficient.units)
-  keeps_side(x, m, y, n, 1000 - a.scale.deficient.units)
-  keeps_side(x, m, y, n, 1000 + a.scale.excess.units)
-  keeps_side(x, m, y, n, 1000 + a.scale.large_excess.units)
+  keeps_side(x, m, y, n, 1000 - a.scale.thresholds.large_deficient.units)
+  keeps_side(x, m, y, n, 1000 - a.scale.thresholds.deficient.units)
+  keeps_side(x, m, y, n, 1000 + a.scale.thresholds.excess.units)
+  keeps_side(x, m, y, n, 1000 + a.scale.thresholds.large_excess.units)
 }
 
 // If x / m is at most y / n, then y / n is past any edge that x / m is. `edge` is in thousandths.
@@ -164,7 +164,7 @@ fn total(name: Name, days: [Readings], thresholds: Thresholds) -> GaugeTotal {
   if counted == 0 { return GaugeTotal { name, counted, sum: none } }
   sum = Sum {
     fallen: Average { total: fallen, weight: 1 },
-    scale: thresholds.around(Mm.units(normal)),
+    scale: Scale { normal: Mm.units(normal), thresholds },
   }
 
   GaugeTotal { name, counted, sum }

@@ -140,7 +140,7 @@ test "whichever control is used, what another tab has just saved is kept" {
   theirs.rename(1, "Kacheri")
   theirs.move(1, Spot { x: 650, y: 770 })
   theirs.scale.normal = 9
-  theirs.scale.deficient = 25
+  theirs.scale.thresholds.deficient = 25
   helpers.store_sheet(tab, theirs, is_heard: is_heard)
 
   match control {
@@ -164,7 +164,9 @@ test "whichever control is used, what another tab has just saved is kept" {
   }
 
   now = saved_sheet(tab)
-  expect now.gauges[0] == theirs.gauges[0] and now.scale.normal == 9 and now.scale.deficient == 25
+  expect now.gauges[0] == theirs.gauges[0]
+    and now.scale.normal == 9
+    and now.scale.thresholds.deficient == 25
   expect (now == theirs) == (control is :undo | :redo)
 }
 

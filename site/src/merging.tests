@@ -64,7 +64,8 @@ test "if each tab took away the other's last day, the saved one stays" {
 
 test "a file that couldn't be saved still replaces the only day, if that's unchanged" {
   (base, opened) = (entered(example(), 1, "1"), entered(example(), 2, "2"))
-  expect outcome(base, opened, changed(base, 1, it => it.scale.excess = 35)) == (["2: 2"], [])
+  expect outcome(base, opened, changed(base, 1, it => it.scale.thresholds.excess = 35))
+    == (["2: 2"], [])
 }
 
 test "the message names all that was dropped" {

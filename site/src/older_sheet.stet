@@ -5,7 +5,7 @@ import json { Json }
 import storage
 import widgets/toasts
 import ./calendar
-import ./category { DayScale, Expected, Normal, Thresholds }
+import ./category { DayScale, Expected, Normal, Scale, Thresholds }
 import ./examples
 import ./record { Record }
 import ./sheet as sheets { Gauge, Sheet }
@@ -47,12 +47,13 @@ OlderSheet is Json
 // A slot's type has to be writable too, though this one is never written.
 OlderSheet is StandIn {
   fn stand_in(self) -> Saved {
-    thresholds = format.Flat(@sheet.scale.thresholds())
+    thresholds = format.Flat(@sheet.scale.thresholds)
     Saved { gauges: @sheet.gauges, scale: SavedScale { normal: @sheet.scale.normal, thresholds } }
   }
 
   fn from_stand_in(take saved: Saved) -> OlderSheet? {
-    scale = saved.scale.thresholds.value.around(try Normal.of(saved.scale.normal))
+    normal = try Normal.of(saved.scale.normal)
+    scale = Scale { normal, thresholds: saved.scale.thresholds.value }
     OlderSheet { sheet: try checked(saved.gauges, scale) }
   }
 }

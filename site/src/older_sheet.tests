@@ -58,7 +58,7 @@ test "an older sheet is read whole" {
     Gauge { id: 7, name: "Old Fort", spot: Spot { x: 580, y: 660 }, entry: "48.5", is_on: false },
   ]
   hers = Thresholds { large_deficient: 60, deficient: 20, excess: 35, large_excess: 60 }
-  expect sheet.scale == hers.around(18)
+  expect sheet.scale == Scale { normal: 18, thresholds: hers }
   expect json.encode(OlderSheet { sheet }).replace(`,"is_example":false`, "") == sample
 }
 

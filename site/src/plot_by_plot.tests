@@ -5,7 +5,7 @@
 // The tests at the end work out the figures that the page tests expect. To work out others:
 //
 //     stet eval site/src/plot_by_plot.tests 'figures(storm_with(9, 40), usual(18))'
-import ./category { Category, Scale }
+import ./category { Category, Scale, Thresholds }
 import ./district { Spot }
 import ./examples
 import ./rain { Mm, Percent, Rain }
@@ -78,10 +78,10 @@ pub fn category_of(average: Mean, scale: Scale) -> Category {
   // The average is `part / whole` tenths of a percent of normal.
   (part, whole) = (1000 * average.tenths, scale.normal.units * average.count)
   if part == 0 { return :no_rain }
-  if part <= (1000 - scale.large_deficient.units) * whole { return :large_deficient }
-  if part <= (1000 - scale.deficient.units) * whole { return :deficient }
-  if part >= (1000 + scale.large_excess.units) * whole { return :large_excess }
-  if part >= (1000 + scale.excess.units) * whole { return :excess }
+  if part <= (1000 - scale.thresholds.large_deficient.units) * whole { return :large_deficient }
+  if part <= (1000 - scale.thresholds.deficient.units) * whole { return :deficient }
+  if part >= (1000 + scale.thresholds.large_excess.units) * whole { return :large_excess }
+  if part >= (1000 + scale.thresholds.excess.units) * whole { return :excess }
   :normal
 }
 
@@ -190,7 +190,8 @@ pub fn runs(stations: [Station], index: Size, scale: Scale) -> List<(Category, R
 }
 
 fn usual(normal: category.Normal) -> Scale {
-  Scale { normal, large_deficient: 60, deficient: 20, excess: 20, large_excess: 60 }
+  thresholds = Thresholds { large_deficient: 60, deficient: 20, excess: 20, large_excess: 60 }
+  Scale { normal, thresholds }
 }
 
 // The day that the page opens on.

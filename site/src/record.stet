@@ -1,7 +1,7 @@
 // Every day that the monitor has kept, and the settings that the days share.
 import json { Json }
 import ./calendar { Date, SeasonStart }
-import ./category { Normal, Thresholds }
+import ./category { Normal, Scale, Thresholds }
 import ./examples
 import ./packing { Packed }
 import ./sheet as sheets { Gauge, Sheet }
@@ -54,7 +54,7 @@ pub fn Record.new(date: Date, sheet: Sheet) -> Record {
 
   Record {
     days: [day_of(date, sheet)],
-    thresholds: sheet.scale.thresholds(),
+    thresholds: sheet.scale.thresholds,
     season_start: calendar.usual_start,
   }
 }
@@ -97,7 +97,7 @@ spec fn Record.is_pattern(self, pattern: Day, date: Date) -> Bool {
 
 pub fn Record.sheet_on(self, date: Date) -> Sheet {
   claim never panics
-  claim result.scale.thresholds() == @thresholds
+  claim result.scale.thresholds == @thresholds
   claim if @kept(date) is some(day) {
     result.gauges == day.gauges and result.scale.normal == day.normal
   }
@@ -123,7 +123,7 @@ pub fn Record.sheet_on(self, date: Date) -> Sheet {
 fn Record.sheet_of(self, day: Day) -> Sheet {
   proved require sheets.are_sound(day.gauges)
 
-  Sheet.of(day.gauges, @thresholds.around(day.normal))
+  Sheet.of(day.gauges, Scale { normal: day.normal, thresholds: @thresholds })
 }
 
 spec fn has_same_setup(a: Sheet, b: Sheet) -> Bool {
@@ -163,7 +163,7 @@ pub fn Record.put(edit self, date: Date, sheet: Sheet) {
   }
 
   before = @sheet_on(date)
-  @thresholds = sheet.scale.thresholds()
+  @thresholds = sheet.scale.thresholds
   if sheet.gauges == before.gauges and sheet.scale.normal == before.scale.normal { return }
   place = @place_of(date)
   if @is_untouched() {

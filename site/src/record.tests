@@ -54,7 +54,7 @@ test "an only day goes when another is kept, unless any one thing on it is hers"
   touch = each(0..=10)
   var record = Record(june(10), first_sheet())
   record.change(10, it => match touch {
-    0 => it.scale.excess = 35
+    0 => it.scale.thresholds.excess = 35
     1 => it.clear_readings()
     2 => examples.enter_day(edit it, :wet_hills)
     3 => it.enter(1, "  ")
@@ -69,7 +69,7 @@ test "an only day goes when another is kept, unless any one thing on it is hers"
 
   // Neither looking at another day nor changing the thresholds keeps it.
   other = each(2, 20)
-  record.change(other, it => it.scale.deficient = 25)
+  record.change(other, it => it.scale.thresholds.deficient = 25)
   expect record.dates() == [10]
   record.change(other, it => it.enter(3, "5"))
   expect record.dates() == if touch <= 3 { [other] } else { [10, other].sorted() }
@@ -85,8 +85,9 @@ test "an example that isn't the only day stays, when the record is read and when
 
 test "the thresholds are every day's, and changing them keeps no day" {
   var record = two_days()
-  record.change(15, it => it.scale.excess = 35)
-  expect record.dates() == [10, 20] and record.sheet_on(june(each(1, 10, 20))).scale.excess == 35
+  record.change(15, it => it.scale.thresholds.excess = 35)
+  expect record.dates() == [10, 20]
+    and record.sheet_on(june(each(1, 10, 20))).scale.thresholds.excess == 35
 }
 
 test "a saved record reads back, unless it breaks a rule" {

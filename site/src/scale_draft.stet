@@ -1,5 +1,5 @@
 // The normal and the thresholds while they're being typed, before they make a Scale.
-import ./category { DayScale, Normal, Scale, Shortfall, Surplus }
+import ./category { DayScale, Normal, Scale, Shortfall, Surplus, Thresholds }
 import ./rain { Percent }
 
 pub data Draft {
@@ -21,10 +21,10 @@ pub table Problem | message: Str {
 pub fn Draft.of(scale: Scale) -> Draft {
   Draft {
     normal: "{scale.normal}",
-    large_deficient: plain(scale.large_deficient),
-    deficient: plain(scale.deficient),
-    excess: plain(scale.excess),
-    large_excess: plain(scale.large_excess),
+    large_deficient: plain(scale.thresholds.large_deficient),
+    deficient: plain(scale.thresholds.deficient),
+    excess: plain(scale.thresholds.excess),
+    large_excess: plain(scale.thresholds.large_excess),
   }
 }
 
@@ -53,10 +53,10 @@ pub fn Draft.to_scale(self) -> DayScale {
   // Each figure is the one that she typed in its own field.
   claim if succeeds {
     rain.read(@normal) == result.normal
-      and Percent.read(@large_deficient.trim()) == result.large_deficient
-      and Percent.read(@deficient.trim()) == result.deficient
-      and Percent.read(@excess.trim()) == result.excess
-      and Percent.read(@large_excess.trim()) == result.large_excess
+      and Percent.read(@large_deficient.trim()) == result.thresholds.large_deficient
+      and Percent.read(@deficient.trim()) == result.thresholds.deficient
+      and Percent.read(@excess.trim()) == result.thresholds.excess
+      and Percent.read(@large_excess.trim()) == result.thresholds.large_excess
   }
 
   // Figures that are in range and in order are never refused.
@@ -72,7 +72,7 @@ pub fn Draft.to_scale(self) -> DayScale {
   large_excess = surplus(@large_excess) else fail Problem.surplus
   if large_deficient <= deficient { fail Problem.dry_order }
   if large_excess <= excess { fail Problem.wet_order }
-  Scale { normal, large_deficient, deficient, excess, large_excess }
+  Scale { normal, thresholds: Thresholds { large_deficient, deficient, excess, large_excess } }
 }
 
 fn plain(percent: Percent) -> Text { "{percent}".replace(".0", "") }

@@ -3,7 +3,7 @@ import fields
 import time
 import extra/data_table
 import ./calendar { Date }
-import ./category { Category, Thresholds }
+import ./category { Category, Scale, Thresholds }
 import ./desk
 import ./logbook
 import ./shown_day
@@ -37,7 +37,7 @@ fn row_of(entry: Entry, thresholds: Thresholds) -> Row {
     :unreported => Row { date: entry.date, verdict: "Left out: no gauge reported" }
     :invented => Row { date: entry.date, verdict: "Left out: example readings" }
     :counted(count) => {
-      scale = thresholds.around(count.normal)
+      scale = Scale { normal: count.normal, thresholds }
       Row {
         date: entry.date,
         depth: "{count.weighted.rounded()}",

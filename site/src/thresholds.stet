@@ -7,7 +7,7 @@ import ./scale_draft { Draft }
 import ./sheet as sheets { Sheet }
 import ./words
 
-pub view Thresholds(on.close) {
+pub view ThresholdsDialog(on.close) {
   var basis = Draft.of(desk.sheet.scale)
   var draft = Draft.of(desk.sheet.scale)
   var problem: Text? = none

@@ -69,7 +69,7 @@ spec fn is_total(total: Total, record: Record, period: Period) -> Bool {
       sum.fallen.weight == district.land_plots
         and sum.fallen.total == total.entries.sum(entry => rain_in(entry.tally))
         and sum.scale.normal.units == total.entries.sum(entry => normal_in(entry.tally))
-        and sum.scale.thresholds() == record.thresholds
+        and sum.scale.thresholds == record.thresholds
     }
 }
 
@@ -117,7 +117,7 @@ fn total(record: Record, period: Period, memo: Memo) -> Total {
   if counted == 0 { return Total { period, entries, counted, sum: none } }
   sum = Sum {
     fallen: Average { total: fallen, weight: district.land_plots },
-    scale: record.thresholds.around(Mm.units(normal)),
+    scale: Scale { normal: Mm.units(normal), thresholds: record.thresholds },
   }
 
   Total { period, entries, counted, sum }

@@ -1,9 +1,9 @@
 // The district's category, and the two averages side by side.
-import ./category { Category, Scale }
+import ./category { Category, Scale, Thresholds }
 import ./desk
 import ./rain { Average, Percent }
 import ./survey { Survey }
-import ./thresholds { Thresholds }
+import ./thresholds { ThresholdsDialog }
 import ./words
 
 pub view Verdict() {
@@ -21,7 +21,7 @@ pub view Verdict() {
         "No gauge has reported, so there's no average. That isn't the same as no rain."
       </p>
     }
-    if @is_editing { <Thresholds on.close={@is_editing = false}/> }
+    if @is_editing { <ThresholdsDialog on.close={@is_editing = false}/> }
   </section>
 }
 
@@ -78,14 +78,8 @@ view Ruler(day: Survey, scale: Scale) {
 // The departures at which the ruler's five parts meet. The last category has no end, so it's given
 // one.
 fn edges(scale: Scale) -> List<Percent> {
-  [
-    -100,
-    -scale.large_deficient,
-    -scale.deficient,
-    scale.excess,
-    scale.large_excess,
-    scale.large_excess + 100,
-  ]
+  Thresholds { large_deficient, deficient, excess, large_excess } = scale.thresholds
+  [-100, -large_deficient, -deficient, excess, large_excess, large_excess + 100]
 }
 
 // How far along the ruler an average is, from 0 to 100.

@@ -23,10 +23,10 @@ pub fn reading(entry: Str, depth: Rain) -> Text {
 pub fn limit(scale: Scale, category: Category) -> Text {
   match category {
     :no_rain | :normal => ""
-    :large_deficient => "{depth_at(scale, -scale.large_deficient)} mm or less"
-    :deficient => "{depth_at(scale, -scale.deficient)} mm or less"
-    :excess => "{depth_at(scale, scale.excess)} mm or more"
-    :large_excess => "{depth_at(scale, scale.large_excess)} mm or more"
+    :large_deficient => "{depth_at(scale, -scale.thresholds.large_deficient)} mm or less"
+    :deficient => "{depth_at(scale, -scale.thresholds.deficient)} mm or less"
+    :excess => "{depth_at(scale, scale.thresholds.excess)} mm or more"
+    :large_excess => "{depth_at(scale, scale.thresholds.large_excess)} mm or more"
   }
 }
 
