@@ -3,8 +3,9 @@ import ./calendar { Date }
 import ./district
 import ./report { Silence }
 import ./sheet as sheets { Sheet }
+import ./sum { Sum }
 import ./survey { Survey }
-import ./totals as summing { Sum, Total, Totals }
+import ./totals as summing { Total, Totals }
 import ./words
 
 pub fn write(sheet: Sheet, date: Date, totals: Totals) -> Text {

@@ -1,6 +1,6 @@
 // Names a day's rain, or several days', by how far it is from normal.
 import ./calendar
-import ./rain { Average, Mm, Percent }
+import ./rain { ExactDepth, Mm, Percent }
 
 // These are in order, from the driest to the wettest.
 pub table Category | label: Str {
@@ -41,19 +41,19 @@ pub fn usual_scale(normal: Normal) -> DayScale {
 }
 
 // The departure from normal is exactly `surplus / expected` tenths of a percent.
-spec fn surplus(scale: Scale, average: Average) -> Int {
-  1000 * (average.total - expected(scale, average))
+spec fn surplus(scale: Scale, fallen: ExactDepth) -> Int {
+  1000 * (fallen.total - expected(scale, fallen))
 }
 
-spec fn expected(scale: Scale, average: Average) -> Int { scale.normal.units * average.weight }
+spec fn expected(scale: Scale, fallen: ExactDepth) -> Int { scale.normal.units * fallen.weight }
 
-pub fn Scale.judge(self, average: Average) -> Category {
-  spec over = surplus(self, average)
-  spec whole = expected(self, average)
+pub fn Scale.judge(self, fallen: ExactDepth) -> Category {
+  spec over = surplus(self, fallen)
+  spec whole = expected(self, fallen)
 
   claim match result {
-    :no_rain => average.total == 0
-    :large_deficient => average.total > 0 and -over >= @thresholds.large_deficient.units * whole
+    :no_rain => fallen.total == 0
+    :large_deficient => fallen.total > 0 and -over >= @thresholds.large_deficient.units * whole
     :deficient =>
       @thresholds.deficient.units * whole <= -over < @thresholds.large_deficient.units * whole
     :normal =>
@@ -63,18 +63,18 @@ pub fn Scale.judge(self, average: Average) -> Category {
   }
 
   // A day that's wetter than normal is never called dry, nor the other way round.
-  claim if average.total >= whole { Int(result) >= Int(Category.normal) }
-  claim if average.total <= whole { Int(result) <= Int(Category.normal) }
+  claim if fallen.total >= whole { Int(result) >= Int(Category.normal) }
+  claim if fallen.total <= whole { Int(result) <= Int(Category.normal) }
 
   // Each category takes the totals from its own least up to the next one's.
   claim every other: Category {
-    (Int(result) >= Int(other)) == (average.total >= @least_total(other, average.weight))
+    (Int(result) >= Int(other)) == (fallen.total >= @least_total(other, fallen.weight))
   }
 
-  Category.all.last_where(it => average.total >= @least_total(it, average.weight)) else never
+  Category.all.last_where(it => fallen.total >= @least_total(it, fallen.weight)) else never
 }
 
-// The smallest total that puts an average with this weight in `category`, or in a wetter one.
+// The smallest total that puts a depth with this weight in `category`, or in a wetter one.
 fn Scale.least_total(self, category: Category, weight: Int) -> Int {
   proved require 0 < weight <= rain.max_weight
   claim never panics
@@ -90,21 +90,21 @@ fn Scale.least_total(self, category: Category, weight: Int) -> Int {
   }
 }
 
-// The total at which more rain would change this average's category, unless it's in the wettest.
-pub fn Scale.next_threshold(self, average: Average) -> Int? {
-  claim if result is some(total) { total > average.total }
+// The total at which more rain would change this depth's category, unless it's in the wettest.
+pub fn Scale.next_threshold(self, fallen: ExactDepth) -> Int? {
+  claim if result is some(total) { total > fallen.total }
 
-  wetter = try Category.all.get(Int(@judge(average)) + 1)
-  @least_total(wetter, average.weight)
+  wetter = try Category.all.get(Int(@judge(fallen)) + 1)
+  @least_total(wetter, fallen.weight)
 }
 
 // The departure from normal, rounded to be shown.
-pub fn Scale.departure(self, average: Average) -> Percent {
-  claim 2 * (result.units * expected(self, average) - surplus(self, average)).abs()
-    <= expected(self, average)
+pub fn Scale.departure(self, fallen: ExactDepth) -> Percent {
+  claim 2 * (result.units * expected(self, fallen) - surplus(self, fallen)).abs()
+    <= expected(self, fallen)
 
-  at_normal = @normal.units * average.weight
-  gap = average.total - at_normal
+  at_normal = @normal.units * fallen.weight
+  gap = fallen.total - at_normal
   size = (2000 * gap.abs() + at_normal) / (2 * at_normal)
   Percent.units(if gap < 0 { -size } else { size })
 }
@@ -129,35 +129,35 @@ spec fn read_from_depth(scale: Scale, shown: Mm) -> Category {
   if depth < normal * (1000 + large_excess.units) { :excess } else { :large_excess }
 }
 
-// Gives the category that a reader would wrongly work out from the rounded average or the rounded
+// Gives the category that a reader would wrongly work out from the rounded depth or the rounded
 // departure, if either would mislead her.
-pub fn Scale.lookalike(self, average: Average) -> Category? {
-  spec actual = @judge(average)
-  spec from_depth = read_from_depth(self, average.rounded())
-  spec from_departure = read_from_departure(self, @departure(average))
+pub fn Scale.lookalike(self, fallen: ExactDepth) -> Category? {
+  spec actual = @judge(fallen)
+  spec from_depth = read_from_depth(self, fallen.rounded())
+  spec from_departure = read_from_departure(self, @departure(fallen))
 
   claim (result is none) == (from_depth == actual and from_departure == actual)
   claim if result is some(other) {
     other != actual and (other == from_depth or other == from_departure)
   }
 
-  by_depth = @judge(Average { total: average.rounded().units, weight: 1 })
-  [by_depth, @judge_departure(@departure(average))].first_where(other => other != @judge(average))
+  by_depth = @judge(ExactDepth { total: fallen.rounded().units, weight: 1 })
+  [by_depth, @judge_departure(@departure(fallen))].first_where(other => other != @judge(fallen))
 }
 
 fn Scale.judge_departure(self, shown: Percent) -> Category {
   require shown >= -100
   claim result == read_from_departure(self, shown)
 
-  @judge(Average { total: @normal.units * (1000 + shown.units), weight: 1000 })
+  @judge(ExactDepth { total: @normal.units * (1000 + shown.units), weight: 1000 })
 }
 
-pub proof fn more_rain_is_never_drier(scale: Scale, less: Average, more: Average) {
+pub proof fn more_rain_is_never_drier(scale: Scale, less: ExactDepth, more: ExactDepth) {
   require less.weight == more.weight and less.total <= more.total
   claim Int(scale.judge(less)) <= Int(scale.judge(more))
 }
 
-pub proof fn holds_until_next_threshold(scale: Scale, start: Average, later: Average) {
+pub proof fn holds_until_next_threshold(scale: Scale, start: ExactDepth, later: ExactDepth) {
   claim if later.weight == start.weight and later.total >= start.total {
     (scale.judge(later) == scale.judge(start))
       == (if scale.next_threshold(start) is some(total) { later.total < total })

@@ -1,7 +1,7 @@
 const scale = usual_scale(10)
 
 // An average of this many thousandths of a millimeter.
-fn depth(thousandths: Size) -> Average { Average { total: thousandths, weight: 100 } }
+fn depth(thousandths: Size) -> ExactDepth { ExactDepth { total: thousandths, weight: 100 } }
 
 test "a day that's on a threshold is in the category further from normal" {
   expect scale.judge(depth(4_000)) == :large_deficient and scale.judge(depth(4_001)) == :deficient

@@ -1,6 +1,6 @@
 // Two charts of the same readings, which show why the two averages differ.
 import ./desk
-import ./rain { Average, Percent, Rain }
+import ./rain { ExactDepth, Percent, Rain }
 import ./shade { shade_of }
 import ./survey { Survey }
 import ./words
@@ -51,7 +51,7 @@ pub view Comparison() {
   </section>
 }
 
-view Chart(bars: List<Bar>, average: Average, is_by_area: Bool) {
+view Chart(bars: List<Bar>, average: ExactDepth, is_by_area: Bool) {
   // The top is never zero, even on a dry day.
   top = max(F64(bars.first()?.depth else 0), 1.0)
 

@@ -2,11 +2,11 @@
 import time
 import unicode
 import ./calendar { Date, Period }
-import ./category { Normal, Scale, Thresholds }
-import ./rain { Average, Mm, Rain }
+import ./category { Normal, Thresholds }
+import ./rain { ExactDepth, Rain }
 import ./record as records { Day, Record }
 import ./sheet as sheets { Gauge, Name }
-import ./totals { Sum }
+import ./sum as sums { Part, Sum }
 
 // `counted` is the number of days on which the gauge has a reading of hers. There's no `sum` if it
 // has none.
@@ -25,7 +25,7 @@ pub fn ranked(record: Record, period: Period) -> List<GaugeTotal> {
 
   days = period.dates().map(date => readings_on(record, date))
   var rows =
-    record.sheet_on(period.to).gauges.map(gauge => total(gauge.name, days, record.thresholds))
+    record.sheet_on(period.to).gauges.map(gauge => row_for(gauge.name, days, record.thresholds))
   prove every row in rows {
     days.map(day => look_up(day, unicode.name_key(row.name)))
       == period.dates().map(date => heard(record, date, row.name))
@@ -147,27 +147,19 @@ fn own_reading(gauge: Gauge, normal: Normal) -> Reading? {
 
 fn look_up(day: Readings, wanted: Str) -> Reading? { (try day.first_where(it => it.0 == wanted)).1 }
 
-fn total(name: Name, days: [Readings], thresholds: Thresholds) -> GaugeTotal {
+fn row_for(name: Name, days: [Readings], thresholds: Thresholds) -> GaugeTotal {
   proved require days.size <= calendar.most_days
   claim result.name == name
   claim adds_up(result, days.map(day => look_up(day, unicode.name_key(name))), thresholds)
 
   wanted = unicode.name_key(name)
-  var counted = 0, fallen = 0, normal = 0
-  for day in days {
-    reading = look_up(day, wanted) else continue
-    counted += 1
-    fallen += reading.depth.units
-    normal += reading.normal.units
-  }
-
-  if counted == 0 { return GaugeTotal { name, counted, sum: none } }
-  sum = Sum {
-    fallen: Average { total: fallen, weight: 1 },
-    scale: Scale { normal: Mm.units(normal), thresholds },
-  }
-
+  (counted, sum) = sums.add_up(days.map(day => part_of(look_up(day, wanted))), 1, thresholds)
   GaugeTotal { name, counted, sum }
+}
+
+fn part_of(reading: Reading?) -> Part? {
+  Reading { depth, normal } = try reading
+  Part { fallen: ExactDepth { total: depth.units, weight: 1 }, normal }
 }
 
 // Gauges may have missed different days, so it's the part of its own normal that each has had, and

@@ -5,7 +5,7 @@
 import ./category { Category, Scale }
 import ./district
 import ./patches
-import ./rain { Average, Rain }
+import ./rain { ExactDepth, Rain }
 import ./survey { Station, Survey }
 
 const most_tenths = rain.most * 10
@@ -31,10 +31,11 @@ pub spec fn are_in_order(bands: [Band]) -> Bool {
 
 // The district's average as a line in one gauge's reading. It starts at `if_dry`, and each tenth of
 // a millimeter adds the gauge's area to the total.
-pub data Line { if_dry: Average, area: Size } where area <= if_dry.weight and if_dry.is_possible()
+pub data Line { if_dry: ExactDepth, area: Size }
+  where area <= if_dry.weight and if_dry.is_possible()
 
-pub fn Line.at(self, depth: Rain) -> Average {
-  Average { total: @if_dry.total + @area * depth.units, weight: @if_dry.weight }
+pub fn Line.at(self, depth: Rain) -> ExactDepth {
+  ExactDepth { total: @if_dry.total + @area * depth.units, weight: @if_dry.weight }
 }
 
 // `reporting` is the day with the gauge back on the map, and `bands` covers every reading.
@@ -54,7 +55,7 @@ pub fn with_reading(stations: [Station], index: Size, depth: Rain) -> List<Stati
 
 // The district's average if the gauge at `index` reported `depth`, and the others stayed as they
 // are.
-pub fn average_with(stations: [Station], index: Size, depth: Rain) -> Average {
+pub fn average_with(stations: [Station], index: Size, depth: Rain) -> ExactDepth {
   proved require index < stations.size <= rain.max_weight
   claim never panics
   claim terminates

@@ -1,4 +1,4 @@
-// Depths of rain, and their averages.
+// Depths of rain, as they're typed and as they're worked out.
 import ./district
 
 pub type Mm = Decimal(1)
@@ -28,21 +28,21 @@ pub fn read(entry: Str) -> Rain? {
   Rain.of(try Mm.read(entry.trim()))
 }
 
-// An average is exactly `total / weight` tenths of a millimeter. It's kept as that fraction, and is
-// only rounded to be shown.
-pub data Average { total: Int, weight: Int } where total >= 0 and 0 < weight <= max_weight
+// A day's average, or several days' rain added up. It's exactly `total / weight` tenths of a
+// millimeter, and is only rounded to be shown.
+pub data ExactDepth { total: Int, weight: Int } where total >= 0 and 0 < weight <= max_weight
 
-// Readings can't average more than the most that one of them can be.
-pub fn Average.is_possible(self) -> Bool { @total <= most * 10 * @weight }
+// One day's readings can't average more than the most that one of them can be.
+pub fn ExactDepth.is_possible(self) -> Bool { @total <= most * 10 * @weight }
 
-pub fn Average.rounded(self) -> Mm {
+pub fn ExactDepth.rounded(self) -> Mm {
   claim 2 * (result.units * @weight - @total).abs() <= @weight
 
   Mm.units((2 * @total + @weight) / (2 * @weight))
 }
 
 // This is for placing marks on a drawing.
-pub fn Average.to_float(self) -> F64 { F64(@total) / F64(@weight) / 10.0 }
+pub fn ExactDepth.to_float(self) -> F64 { F64(@total) / F64(@weight) / 10.0 }
 
 // Any reading that the page names can be typed in as it's written.
 pub proof fn reads_back(depth: Rain) { claim read("{depth}") == depth }
@@ -76,6 +76,6 @@ test "no other word is a trace" {
 }
 
 test "an average is shown to the nearest tenth, and a half goes up" {
-  expect Average { total: 249, weight: 2 }.rounded() == 12.5
-  expect Average { total: 1244, weight: 10 }.rounded() == 12.4
+  expect ExactDepth { total: 249, weight: 2 }.rounded() == 12.5
+  expect ExactDepth { total: 1244, weight: 10 }.rounded() == 12.4
 }

@@ -5,7 +5,7 @@ import ./category { Category }
 import ./desk
 import ./gauge_totals { GaugeTotal }
 import ./sheet as sheets
-import ./totals { Sum }
+import ./sum { Sum }
 import ./words
 
 // A gauge with no reading has no figures and no `category`, and `verdict` says so.

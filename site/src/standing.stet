@@ -6,7 +6,8 @@ import ./season_charts { SeasonCharts }
 import ./season_list { SeasonList }
 import ./season_start { SeasonStartDialog }
 import ./shown_day
-import ./totals { Sum, Total }
+import ./sum { Sum }
+import ./totals { Total }
 import ./words
 
 pub view Standing() {

@@ -1,15 +1,19 @@
 // Turns a day's readings into the district's two averages.
 import ./district { Spot }
 import ./patches { Patches }
-import ./rain { Average, Percent, Rain }
+import ./rain { ExactDepth, Percent, Rain }
 
 // A gauge as the sums see it. It's silent if it has no `rain`.
 pub data Station { spot: Spot, rain: Rain? }
 
 // `shares` has each gauge's part of the district as it's shown. The weighted average doesn't use
 // those rounded figures, but the areas themselves.
-pub data Survey { patches: Patches, shares: List<Percent>, weighted: Average, simple: Average }
-  where weighted.is_possible() and simple.is_possible()
+pub data Survey {
+  patches: Patches,
+  shares: List<Percent>,
+  weighted: ExactDepth,
+  simple: ExactDepth,
+} where weighted.is_possible() and simple.is_possible()
 
 pub fn sites_of(stations: [Station]) -> List<Spot?> {
   claim result.size == stations.size
@@ -62,7 +66,7 @@ pub spec fn volume(station: Station, area: Int) -> Int {
   if station.rain is some(depth) { depth.units * area } else { 0 }
 }
 
-pub fn weighted_average(stations: [Station], areas: [Int]) -> Average {
+pub fn weighted_average(stations: [Station], areas: [Int]) -> ExactDepth {
   proved require areas.size == stations.size and 0 < areas.sum() <= rain.max_weight
   proved require every i, area in areas {
     area >= 0 and (area == 0 or stations[i].rain is not none)
@@ -82,10 +86,10 @@ pub fn weighted_average(stations: [Station], areas: [Int]) -> Average {
     weight += areas[i]
   }
 
-  Average { total, weight }
+  ExactDepth { total, weight }
 }
 
-fn simple_average(stations: [Station]) -> Average {
+fn simple_average(stations: [Station]) -> ExactDepth {
   proved require stations.any(station => station.rain is not none)
   proved require stations.size <= rain.max_weight
   claim never panics
@@ -101,12 +105,12 @@ fn simple_average(stations: [Station]) -> Average {
     weight += 1
   }
 
-  Average { total, weight }
+  ExactDepth { total, weight }
 }
 
 // A silent gauge can't drag an average down. If every gauge that reported had at least some depth,
 // then so has the average, and likewise for at most.
-spec fn is_among_readings(average: Average, stations: [Station]) -> Bool {
+spec fn is_among_readings(average: ExactDepth, stations: [Station]) -> Bool {
   every bound: Rain {
     (if all_at_least(stations, bound) { average.total >= bound.units * average.weight })
       and (if all_at_most(stations, bound) { average.total <= bound.units * average.weight })

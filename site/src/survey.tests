@@ -37,7 +37,7 @@ test "a silent gauge is the same as no gauge" (stations: [Station; 4]) {
   expect with_silent.weighted == without.weighted and with_silent.simple == without.simple
 }
 
-fn shown(average: Average, scale: Scale) -> Shown {
+fn shown(average: ExactDepth, scale: Scale) -> Shown {
   Shown {
     depth: average.rounded(),
     departure: scale.departure(average),

@@ -2,13 +2,13 @@
 import ./calendar { Date }
 import ./category { Normal }
 import ./district
-import ./rain { Average }
+import ./rain { ExactDepth }
 import ./record { Day }
 import ./sheet as sheets
 import ./survey
 
 // Every day's average is over the same land, so their fractions add up exactly.
-pub data Count { weighted: Average, normal: Normal, reporting: Int, gauges: Int }
+pub data Count { weighted: ExactDepth, normal: Normal, reporting: Int, gauges: Int }
   where weighted.weight == district.land_plots and weighted.is_possible()
 
 // A day is left out if no gauge reports, or if an example's reading counts in it.

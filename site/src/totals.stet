@@ -1,18 +1,13 @@
 // Adds up the last seven days and the season.
 import time
 import ./calendar { Date, Period }
-import ./category { Scale, Thresholds }
 import ./district
 import ./gauge_totals { GaugeTotal }
-import ./rain { Average, Mm }
 import ./record as records { Record }
+import ./sum as sums { Part, Sum }
 import ./tally as tallies { Memo, Tally }
 
 pub data Entry { date: time.Date, tally: Tally }
-
-// `fallen` is the sum of the counted days' averages, and the scale's normal is the sum of theirs.
-pub data Sum { fallen: Average, scale: Scale }
-  where fallen.total <= calendar.most_days * rain.most * 10 * fallen.weight
 
 // `entries` has each of the period's days, in order. There's no `sum` if none of them counts.
 pub data Total { period: Period, entries: List<Entry>, counted: Int, sum: Sum? }
@@ -31,14 +26,14 @@ pub fn ending_on(record: Record, date: Date, memo: Memo) -> Totals {
     gauge_totals.is_ranking(result.gauges, record, result.season.period)
   }
 
-  season = total(record, calendar.season_to(date, record.season_start), memo)
+  season = total_over(record, calendar.season_to(date, record.season_start), memo)
   gauges: List<GaugeTotal> = if season.sum is none {
     []
   } else {
     gauge_totals.ranked(record, season.period)
   }
 
-  Totals { week: total(record, calendar.week_to(date), memo), season, gauges }
+  Totals { week: total_over(record, calendar.week_to(date), memo), season, gauges }
 }
 
 // Has the memo learn the days that the totals ending on this date will ask for.
@@ -100,27 +95,22 @@ pub proof fn gaps_are_no_drought(found: Total, record: Record, sum: Sum) {
   }
 
   claim sum.scale.judge(sum.fallen) is :normal | :excess | :large_excess
+
+  prove sum.fallen.total >= sum.scale.normal.units * sum.fallen.weight
 }
 
-fn total(record: Record, period: Period, memo: Memo) -> Total {
+fn total_over(record: Record, period: Period, memo: Memo) -> Total {
   claim is_total(result, record, period)
 
   entries = period.dates().map(date => Entry { date, tally: tally_on(record, date, memo) })
-  var counted = 0, fallen = 0, normal = 0
-  for entry in entries {
-    :counted(count) = entry.tally else continue
-    counted += 1
-    fallen += count.weighted.total
-    normal += count.normal.units
-  }
-
-  if counted == 0 { return Total { period, entries, counted, sum: none } }
-  sum = Sum {
-    fallen: Average { total: fallen, weight: district.land_plots },
-    scale: Scale { normal: Mm.units(normal), thresholds: record.thresholds },
-  }
-
+  parts = entries.map(entry => part_of(entry.tally))
+  (counted, sum) = sums.add_up(parts, district.land_plots, record.thresholds)
   Total { period, entries, counted, sum }
+}
+
+fn part_of(tally: Tally) -> Part? {
+  :counted(count) = tally else return none
+  Part { fallen: count.weighted, normal: count.normal }
 }
 
 fn tally_on(record: Record, date: time.Date, memo: Memo) -> Tally {

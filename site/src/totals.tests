@@ -1,7 +1,9 @@
 import random
 import ./calendar { SeasonStart }
+import ./category
 import ./examples
 import ./plot_by_plot { Shown }
+import ./rain { Mm }
 import ./sheet { Sheet }
 
 fn june(day: Int) -> Date {

@@ -1,7 +1,7 @@
 // The district's category, and the two averages side by side.
 import ./category { Category, Scale, Thresholds }
 import ./desk
-import ./rain { Average, Percent }
+import ./rain { ExactDepth, Percent }
 import ./survey { Survey }
 import ./thresholds { ThresholdsDialog }
 import ./words
@@ -57,7 +57,7 @@ view Invented(count: Int) {
   </div>
 }
 
-view Figure(title: Str, average: Average, scale: Scale) {
+view Figure(title: Str, average: ExactDepth, scale: Scale) {
   <dt>{title}</dt>
   <dd class="depth">"{average.rounded()}" <small>" mm"</small></dd>
   <dd>"{words.signed(scale.departure(average))} from normal"</dd>
@@ -83,7 +83,7 @@ fn edges(scale: Scale) -> List<Percent> {
 }
 
 // How far along the ruler an average is, from 0 to 100.
-fn position(scale: Scale, average: Average) -> F64 {
+fn position(scale: Scale, average: ExactDepth) -> F64 {
   part = max(Int(scale.judge(average)) - 1, 0)
   (from, to) = (F64(edges(scale)[part]), F64(edges(scale)[part + 1]))
   departure = 100.0 * (average.to_float() / F64(scale.normal) - 1.0)

@@ -3,7 +3,7 @@ import ./calendar
 import ./category { Category, Scale }
 import ./gauge_totals { GaugeTotal }
 import ./outlook { Band }
-import ./rain { Average, Percent, Rain }
+import ./rain { ExactDepth, Percent, Rain }
 import ./tipping as tippings { Tipping, Turn }
 import ./totals { Total }
 
@@ -39,24 +39,24 @@ fn depth_at(scale: Scale, departure: Percent) -> Text {
 }
 
 // Explains a category that the rounded figures seem to contradict.
-pub fn close_call(scale: Scale, average: Average, noun: Str = "average") -> Text? {
-  claim (result is none) == (scale.lookalike(average) is none)
+pub fn close_call(scale: Scale, fallen: ExactDepth, noun: Str = "average") -> Text? {
+  claim (result is none) == (scale.lookalike(fallen) is none)
 
-  other = try scale.lookalike(average)
-  actual = scale.judge(average)
+  other = try scale.lookalike(fallen)
+  actual = scale.judge(fallen)
   "A close call. The rounded figures suggest {other.label}, but the unrounded {noun} is {actual.label}."
 }
 
 // For a category that's shown beside rounded figures, where there's no room to explain a close
 // call.
-pub fn verdict(scale: Scale, average: Average) -> Text {
-  label = scale.judge(average).label
-  if scale.lookalike(average) is none { label } else { "{label} before rounding" }
+pub fn verdict(scale: Scale, fallen: ExactDepth) -> Text {
+  label = scale.judge(fallen).label
+  if scale.lookalike(fallen) is none { label } else { "{label} before rounding" }
 }
 
 // As in "−30.7% from a normal of 46.0 mm".
-pub fn against(scale: Scale, average: Average) -> Text {
-  "{signed(scale.departure(average))} from a normal of {scale.normal} mm"
+pub fn against(scale: Scale, fallen: ExactDepth) -> Text {
+  "{signed(scale.departure(fallen))} from a normal of {scale.normal} mm"
 }
 
 pub const week_title = "Last 7 days"
