@@ -186,7 +186,6 @@ pub fn Sheet.switch(edit self, id: Int, is_on: Bool) {
 
 // Afterward, nothing has been heard from any gauge.
 pub fn Sheet.clear_readings(edit self) {
-  claim every gauge in @gauges { gauge.entry.is_empty() }
   claim @scale == old @scale and @gauges.size == old @gauges.size
   claim every i, was in old @gauges { @gauges[i] == Gauge { ..was, entry: "", is_example: false } }
 
