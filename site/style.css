@@ -115,7 +115,7 @@ main {
 .panel p { margin: 0 }
 .panel > header p { color: var(--muted-foreground); font-size: 0.8rem }
 .problem { color: var(--destructive); font-size: 0.8rem }
-.invented, .close-call {
+.example-notice, .close-call {
   padding-inline-start: 0.6rem;
   border-inline-start: 3px solid var(--silent);
   font-size: 0.8rem;

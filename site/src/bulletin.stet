@@ -13,11 +13,11 @@ pub fn write(sheet: Sheet, date: Date, totals: Totals) -> Text {
   claim terminates
 
   // Whoever reads it is told first if it rests on an example.
-  spec invented = sheet.gauges.count(gauge => gauge.is_example and gauge.rain() is not none)
-  claim if invented > 0 { result.starts_with("EXAMPLE: {invented} reading") }
+  spec examples = sheet.gauges.count(gauge => gauge.is_example and gauge.rain() is not none)
+  claim if examples > 0 { result.starts_with("EXAMPLE: {examples} reading") }
 
   body = results(sheet, date, totals)
-  match sheet.invented_count() {
+  match sheet.example_count() {
     0 => body
     1 => "EXAMPLE: 1 reading here is invented.\n{body}"
     count => "EXAMPLE: {count} readings here are invented.\n{body}"
@@ -30,20 +30,20 @@ fn results(sheet: Sheet, date: Date, totals: Totals) -> Text {
     + total_lines(words.season_title(totals.season), totals.season)
     + driest_lines(totals)
   worked_out = report.of_sheet(sheet)
-  day = worked_out.day else return "{heading}: no gauge has reported.\n{standing.join("\n")}"
-  (
-    summary(heading, sheet, day) + standing + [""] + gauge_lines(sheet, day, worked_out.silences)
-  ).join("\n")
+  surveyed =
+    worked_out.survey else return "{heading}: no gauge has reported.\n{standing.join("\n")}"
+  gauges = gauge_lines(sheet, surveyed, worked_out.silences)
+  (summary(heading, sheet, surveyed) + standing + [""] + gauges).join("\n")
 }
 
-fn summary(heading: Str, sheet: Sheet, day: Survey) -> List<Text> {
+fn summary(heading: Str, sheet: Sheet, surveyed: Survey) -> List<Text> {
   scale = sheet.scale
   var lines: List<Text> = [
-    "{heading}: {scale.judge(day.weighted).label}",
-    "Weighted by area: {day.weighted.rounded()} mm, {words.against(scale, day.weighted)}",
-    "Simple average: {day.simple.rounded()} mm",
+    "{heading}: {scale.judge(surveyed.weighted).label}",
+    "Weighted by area: {surveyed.weighted.rounded()} mm, {words.against(scale, surveyed.weighted)}",
+    "Simple average: {surveyed.simple.rounded()} mm",
   ]
-  if words.close_call(scale, day.weighted) is some(warning) { lines.push(warning) }
+  if words.close_call(scale, surveyed.weighted) is some(warning) { lines.push(warning) }
   reporting = sheet.gauges.count(gauge => gauge.rain() is not none)
   lines.push("Reporting: {reporting} of {sheet.gauges.size.with_noun("gauge", "gauges")}")
   lines
@@ -67,14 +67,14 @@ fn driest_lines(totals: Totals) -> List<Text> {
   ]
 }
 
-fn gauge_lines(sheet: Sheet, day: Survey, silences: [Silence]) -> List<Text> {
-  proved require day.shares.size == sheet.gauges.size
+fn gauge_lines(sheet: Sheet, surveyed: Survey, silences: [Silence]) -> List<Text> {
+  proved require surveyed.shares.size == sheet.gauges.size
 
   var lines = List<Text>()
   for i, gauge in sheet.gauges {
     if gauge.rain() is some(depth) {
       lines.push(
-        "{gauge.name}: {words.reading(gauge.entry, depth)}, on {day.shares[i]}% of the land"
+        "{gauge.name}: {words.reading(gauge.entry, depth)}, on {surveyed.shares[i]}% of the land"
       )
     }
   }

@@ -8,7 +8,7 @@ import ./words
 data Bar { key id: Int, name: Text, reading: Text, depth: Rain, area: Int, share: Percent }
 
 // The gauges that reported, from the wettest to the driest.
-fn bars_of(day: Survey) -> List<Bar> {
+fn bars_of(surveyed: Survey) -> List<Bar> {
   var bars = List<Bar>()
   for i, gauge in desk.gauges {
     depth = gauge.rain() else continue
@@ -17,8 +17,8 @@ fn bars_of(day: Survey) -> List<Bar> {
       name: gauge.name,
       reading: words.reading(gauge.entry, depth),
       depth,
-      area: day.patches.areas[i],
-      share: day.shares[i],
+      area: surveyed.patches.areas[i],
+      share: surveyed.shares[i],
     })
   }
 
@@ -26,8 +26,8 @@ fn bars_of(day: Survey) -> List<Bar> {
 }
 
 pub view Comparison() {
-  day = desk.day else return
-  bars = bars_of(day)
+  surveyed = desk.survey else return
+  bars = bars_of(surveyed)
 
   <section class="panel comparison" aria-labelledby="comparison-title">
     <header>
@@ -39,13 +39,13 @@ pub view Comparison() {
         <figcaption>
           <b>"Weighted by area."</b> " Each bar is as wide as its gauge's patch."
         </figcaption>
-        <Chart bars={bars} average={day.weighted} is_by_area={true}/>
+        <Chart bars={bars} average={surveyed.weighted} is_by_area={true}/>
       </figure>
       <figure id="by-count">
         <figcaption>
           <b>"Simple average."</b> " Every gauge counts the same, however they crowd."
         </figcaption>
-        <Chart bars={bars} average={day.simple} is_by_area={false}/>
+        <Chart bars={bars} average={surveyed.simple} is_by_area={false}/>
       </figure>
     </div>
   </section>

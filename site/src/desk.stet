@@ -26,8 +26,8 @@ var memo = Memo()
 pub live sheet = with_move(logbook.sheet, @held) else logbook.sheet
 pub live gauges = @sheet.gauges
 live worked_out = report.of_sheet(@sheet)
-pub live day = @worked_out.day
-pub live now = @worked_out.category
+pub live survey = @worked_out.survey
+pub live category = @worked_out.category
 pub live silences = @worked_out.silences
 pub live totals = summing.ending_on(store.record, shown_day.date, @memo)
 
@@ -79,7 +79,9 @@ pub fn remove_examples() { logbook.change(it => it.remove_examples()) }
 
 pub fn has_own_readings() -> Bool { logbook.latest_sheet().has_own_readings() }
 
-pub fn show_example(day: examples.Day) { logbook.change(it => examples.enter_day(edit it, day)) }
+pub fn show_example(example: examples.Example) {
+  logbook.change(it => examples.fill_in(edit it, example))
+}
 
 pub fn kept_count() -> Size { store.latest().days.size }
 

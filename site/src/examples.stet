@@ -22,24 +22,24 @@ const network: List<(Name, Spot)> = [
 const starting_normal: Normal = 18
 
 // `entries` has one for each gauge above, in order.
-pub table Day | label: Str               | entries: Str {
-  town_storm  | "A storm over the town"  | "64.2,48.5,41.0,37.6,33.4,29.8,26.0,31.5,,6.4,0,9.2"
-  wet_hills   | "Wet hills, a dry town"  | "1.2,3.4,0.6,0,0,0.4,2.0,4.8,104.6,52.3,,31.0"
-  lines_down  | "The lines are down"     | "22.4,,19.0,17.2,,20.6,24.1,26.3,,,8.8,15.5"
-  close_call  | "A close call"           | "64.2,48.5,41.0,37.6,33.4,29.8,26.0,31.5,28.2,6.4,0,9.2"
-  dry_spell   | "A break in the monsoon" | "0,0,0,0.4,0,0,0,0,6.2,1.1,0,"
+pub table Example | label: Str               | entries: Str {
+  town_storm      | "A storm over the town"  | "64.2,48.5,41.0,37.6,33.4,29.8,26.0,31.5,,6.4,0,9.2"
+  wet_hills       | "Wet hills, a dry town"  | "1.2,3.4,0.6,0,0,0.4,2.0,4.8,104.6,52.3,,31.0"
+  lines_down      | "The lines are down"     | "22.4,,19.0,17.2,,20.6,24.1,26.3,,,8.8,15.5"
+  close_call      | "A close call"           | "64.2,48.5,41.0,37.6,33.4,29.8,26.0,31.5,28.2,6.4,0,9.2"
+  dry_spell       | "A break in the monsoon" | "0,0,0,0.4,0,0,0,0,6.2,1.1,0,"
 }
 
 pub fn first_sheet() -> Sheet {
-  var example = starting_gauges() catch _ { panic("the example breaks a rule") }
-  enter_day(edit example, :town_storm)
-  example
+  var first = starting_gauges() catch _ { panic("the example breaks a rule") }
+  fill_in(edit first, :town_storm)
+  first
 }
 
 fn starting_gauges() -> Sheet {
-  var example = Sheet(network[0].0, network[0].1, category.usual_scale(starting_normal))
-  for (name, spot) in network[1..] { _ = example.add(name, spot) }
-  example
+  var blank = Sheet(network[0].0, network[0].1, category.usual_scale(starting_normal))
+  for (name, spot) in network[1..] { _ = blank.add(name, spot) }
+  blank
 }
 
 // Whether a day has the starting gauges, unchanged and all on, the starting normal, and only blanks
@@ -58,26 +58,26 @@ pub fn is_nothing_of_hers(gauges: [Gauge], normal: Normal) -> Bool {
 }
 
 // A gauge that she has moved or added gets the entry of the starting gauge that's nearest to it.
-pub fn Day.entry_at(self, spot: Spot) -> Text {
+pub fn Example.entry_at(self, spot: Spot) -> Text {
   nearest =
     List.filled_by(network.size, i => i).min_by(i => network[i].1.squared_distance(spot)) else never
   @entries.split(',').list()[nearest]
 }
 
 // The monitor's own gauges, switches and thresholds are kept.
-pub fn enter_day(edit target: Sheet, day: Day) {
+pub fn fill_in(edit target: Sheet, example: Example) {
   claim target.scale == old target.scale and target.gauges.size == old target.gauges.size
   claim every i, was in old target.gauges {
-    entry = day.entry_at(was.spot)
+    entry = example.entry_at(was.spot)
     target.gauges[i] == Gauge { ..was, entry, is_example: not entry.is_blank() }
   }
 
-  for gauge in copy target.gauges { target.enter_example(gauge.id, day.entry_at(gauge.spot)) }
+  for gauge in copy target.gauges { target.enter_example(gauge.id, example.entry_at(gauge.spot)) }
 }
 
 test "a change to any one entry makes the readings her own" {
   var changed = first_sheet()
-  enter_day(edit changed, each(Day.all))
+  fill_in(edit changed, each(Example.all))
   expect not changed.has_own_readings()
   changed.enter(each(1..=12), each("77", "oops"))
   expect changed.has_own_readings()

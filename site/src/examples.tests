@@ -11,7 +11,7 @@ fn open_with_town_at_20() -> BrowserTab {
   tab
 }
 
-test "a first visit says that its readings are invented" {
+test "a first visit says that its readings are an example's" {
   tab = open_tab("/")
   expect helpers.category(tab) == "Normal" and weighted(tab)[0] == "18.5 mm"
   expect bulletin(tab)[0] == "EXAMPLE: 11 readings here are invented."

@@ -74,7 +74,7 @@ fn expect_figures(sheet: Sheet) {
 test "each example day shows the figures that are worked out plot by plot" {
   set_time_limit(120s)
   var sheet = examples.first_sheet()
-  examples.enter_day(edit sheet, each(examples.Day.all))
+  examples.fill_in(edit sheet, each(examples.Example.all))
   expect_figures(sheet)
 }
 

@@ -69,7 +69,7 @@ pub fn choose(tab: BrowserTab, item: Str) {
 // The gauges whose rows say "example".
 pub fn marked(tab: BrowserTab) -> List<Text> { tab.texts(css("tr:has(.example-mark) .name")) }
 
-pub fn notice(tab: BrowserTab) -> Text { tab.texts(css(".verdict .invented p")).join("") }
+pub fn notice(tab: BrowserTab) -> Text { tab.texts(css(".verdict .example-notice p")).join("") }
 
 // A test's clock starts on this day.
 pub const today = Date(time.Date { year: 2027, month: 3, day: 1 })

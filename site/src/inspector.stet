@@ -12,7 +12,7 @@ pub view Inspector() {
       <Details
         key={(shown_day.date, id)}
         gauge={desk.gauges[index]}
-        plots={desk.day?.patches.areas.get(index) else 0}
+        plots={desk.survey?.patches.areas.get(index) else 0}
       />
     } else {
       <p>

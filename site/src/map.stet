@@ -9,7 +9,7 @@ import ./scenery { Scenery }
 import ./shade { Shade, shade_of }
 
 live border = outline.of_district()
-live shapes = if desk.day is some(day) { outline.of_patches(day.patches) } else { List<Text>() }
+live shapes = desk.survey.map(it => outline.of_patches(it.patches)) else List<Text>()
 
 pub view DistrictMap() {
   var zoomed = zoom.Zoom.new()

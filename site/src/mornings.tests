@@ -2,7 +2,7 @@
 // gauge should have. The list follows the owner's words, and shares no rule with the program.
 import random
 import test_tabs { BrowserTab, css, open_tab, role }
-import ./examples { Day }
+import ./examples { Example }
 import ./helpers { bulletin, choose, marked, notice }
 
 with test_tabs
@@ -25,7 +25,7 @@ type Step =
   | switch(Place)
   | nudge(Place)
   | clear
-  | example(Day)
+  | example(Example)
   | remove_examples
   | start_over
   | reload
@@ -39,7 +39,7 @@ fn draw_step(edit rng: random.Rng) -> Step {
     :switch(place),
     :nudge(place),
     :clear,
-    :example(Day.all[rng.below(Day.all.size)]),
+    :example(Example.all[rng.below(Example.all.size)]),
     :remove_examples,
     :start_over,
     :reload,
@@ -51,7 +51,7 @@ fn draw_step(edit rng: random.Rng) -> Step {
 data Line { entry: Text = "", is_on: Bool = true, is_hers: Bool = false }
 
 fn Line.counts(self) -> Bool { @is_on and @entry != "" and @entry != "nil" }
-fn Line.is_invented(self) -> Bool { @entry != "" and not @is_hers }
+fn Line.is_example(self) -> Bool { @entry != "" and not @is_hers }
 
 fn Line.write(edit self, entry: Str, is_hers: Bool) {
   @entry = entry
@@ -66,10 +66,12 @@ fn after(take lines: List<Line>, step: Step) -> List<Line> {
     :paste_column(top, typed) => for place in top..12 { lines[place].write(typed.text, true) }
     :switch(place) => lines[place].is_on = not lines[place].is_on
     :clear => for edit line in lines { line.write("", true) }
-    :example(day) => for i, entry in day.entries.split(',').list() { lines[i].write(entry, false) }
-    :remove_examples => if lines.any(line => line.is_invented() and line.counts()) {
+    :example(example) => for i, entry in example.entries.split(',').list() {
+      lines[i].write(entry, false)
+    }
+    :remove_examples => if lines.any(line => line.is_example() and line.counts()) {
       for edit line in lines {
-        if line.is_invented() { line.entry = "" }
+        if line.is_example() { line.entry = "" }
       }
     }
     :start_over => return opening_lines()
@@ -94,8 +96,8 @@ fn perform(tab: BrowserTab, step: Step, has_own: Bool) {
     :switch(place) => tab.click("{names[place]} is on")
     :nudge(place) => tab.press_in("{names[place]} on the map", "shift+up")
     :clear => if tab.is_enabled("Clear this day") { tab.click("Clear this day") }
-    :example(day) => {
-      choose(tab, day.label)
+    :example(example) => {
+      choose(tab, example.label)
       expect tab.is_visible("Replace them") == has_own
       if has_own { tab.click("Replace them") }
     }
@@ -115,19 +117,19 @@ fn expect_shown(tab: BrowserTab, lines: [Line]) {
     expect tab.value(css("#reading-{i + 1}")) == line.entry
     expect shares[i].ends_with("%") == line.counts()
     expect (shares[i] == "switched off") == not line.is_on
-    expect marks.has(names[i]) == line.is_invented()
+    expect marks.has(names[i]) == line.is_example()
   }
 
-  invented = lines.count(line => line.is_invented() and line.counts())
-  if invented == 0 {
+  counting = lines.count(line => line.is_example() and line.counts())
+  if counting == 0 {
     expect notice(tab) == "" and bulletin(tab)[0].starts_with("Meghavali district, 1 March 2027: ")
   } else {
-    expect notice(tab).starts_with("{invented} example reading")
-    expect bulletin(tab)[0].starts_with("EXAMPLE: {invented} reading")
+    expect notice(tab).starts_with("{counting} example reading")
+    expect bulletin(tab)[0].starts_with("EXAMPLE: {counting} reading")
   }
 }
 
-test "after any steps, each gauge is as she left it, and whatever is invented is pointed out" {
+test "after any steps, each gauge is as she left it, and an example's readings are pointed out" {
   set_time_limit(120s)
   tab = open_tab("/")
   var rng = random.new(each(0..12)), lines = opening_lines()

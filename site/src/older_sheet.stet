@@ -6,7 +6,7 @@ import storage
 import widgets/toasts
 import ./calendar
 import ./category { DayScale, Expected, Normal, Scale, Thresholds }
-import ./examples
+import ./examples { Example }
 import ./record { Record }
 import ./sheet as sheets { Gauge, Sheet }
 import ./shown_day
@@ -85,10 +85,7 @@ fn mark_if_example(edit older: Sheet) {
     older.gauges[i] == Gauge { ..was, is_example: not was.entry.is_blank() }
   }
 
-  if not examples.Day.all.any(day => older.gauges.all(gauge => could_have_left(day, gauge))) {
-    return
-  }
-
+  if not Example.all.any(it => older.gauges.all(gauge => could_have_left(it, gauge))) { return }
   for at, gauge in copy older.gauges {
     invariant every i, was in old older.gauges {
       older.gauges[i]
@@ -101,8 +98,8 @@ fn mark_if_example(edit older: Sheet) {
 
 // A gauge that was moved after the day was entered still has its starting entry, and one that was
 // added has none.
-fn could_have_left(day: examples.Day, gauge: Gauge) -> Bool {
-  entries = day.entries.split(',').list()
+fn could_have_left(example: Example, gauge: Gauge) -> Bool {
+  entries = example.entries.split(',').list()
   starting = if 1 <= gauge.id <= entries.size { entries[gauge.id - 1] } else { "" }
-  gauge.entry == day.entry_at(gauge.spot) or gauge.entry == starting
+  gauge.entry == example.entry_at(gauge.spot) or gauge.entry == starting
 }

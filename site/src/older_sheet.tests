@@ -1,6 +1,6 @@
 import test_tabs { BrowserTab, css, open_blank_tab, wait }
 import ./district { Spot }
-import ./examples { enter_day, first_sheet }
+import ./examples { fill_in, first_sheet }
 import ./helpers { marked, weighted }
 
 with test_tabs
@@ -95,11 +95,11 @@ test "an older sheet is marked if it's an example day, and otherwise is all hers
 test "an older sheet is marked whether its gauges were changed before the example or after it" {
   var sheet = first_sheet()
   is_changed_first = each(false, true)
-  if not is_changed_first { enter_day(edit sheet, :wet_hills) }
+  if not is_changed_first { fill_in(edit sheet, :wet_hills) }
   sheet.move(3, Spot { x: 300, y: 690 })
   _ = sheet.add("Ford", Spot { x: 500, y: 200 })
   sheet.remove(2)
-  if is_changed_first { enter_day(edit sheet, :wet_hills) }
+  if is_changed_first { fill_in(edit sheet, :wet_hills) }
 
   filled = sheet.gauges.filter(gauge => gauge.entry != "")
   expect marked(open_with(unmarked(sheet.gauges))) == filled.map(gauge => Text(gauge.name))

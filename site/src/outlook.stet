@@ -87,9 +87,9 @@ pub fn outlook(stations: [Station], index: Size, scale: Scale) -> Outlook {
   // The land that's hatched, and the share that the gauge would speak for, are those that it gets
   // by reporting, whatever it reads.
   claim every depth: Rain {
-    survey.survey(with_reading(stations, index, depth)) is some(day)
-      and result.reporting.patches == day.patches
-      and result.reporting.shares == day.shares
+    survey.survey(with_reading(stations, index, depth)) is some(surveyed)
+      and result.reporting.patches == surveyed.patches
+      and result.reporting.shares == surveyed.shares
   }
 
   reporting = survey.survey(with_reading(stations, index, 0)) else never
@@ -109,9 +109,9 @@ pub fn outlook(stations: [Station], index: Size, scale: Scale) -> Outlook {
 
 proof fn is_straight_line(stations: [Station], index: Size, line: Line, depth: Rain) {
   require index < stations.size <= rain.max_weight
-  require survey.survey(with_reading(stations, index, 0)) is some(day)
-    and line.if_dry == day.weighted
-    and line.area == day.patches.areas[index]
+  require survey.survey(with_reading(stations, index, 0)) is some(surveyed)
+    and line.if_dry == surveyed.weighted
+    and line.area == surveyed.patches.areas[index]
   claim line.at(depth) == average_with(stations, index, depth)
 
   (dry, wet) = (with_reading(stations, index, 0), with_reading(stations, index, depth))

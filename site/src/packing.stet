@@ -11,6 +11,7 @@ import ./sheet { Gauge, Name }
 pub type Site = (Int, Name, Column, Row)
 
 // `off` and `marked` have the ids of the gauges that are switched off, or hold an example's entry.
+// The fields' names are saved too, so they can't change.
 pub data PackedDay {
   date: Date,
   normal: Normal,

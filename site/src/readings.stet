@@ -46,7 +46,7 @@ fn row_at(index: Size) -> Row {
     is_on: gauge.is_on,
     is_example: gauge.is_example,
     is_mistake: gauge.has_bad_entry(),
-    share: if gauge.rain() is none { none } else { desk.day.map(day => day.shares[index]) },
+    share: if gauge.rain() is none { none } else { desk.survey.map(it => it.shares[index]) },
   }
 }
 

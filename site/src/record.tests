@@ -56,7 +56,7 @@ test "an only day goes when another is kept, unless any one thing on it is hers"
   record.change(10, it => match touch {
     0 => it.scale.thresholds.excess = 35
     1 => it.clear_readings()
-    2 => examples.enter_day(edit it, :wet_hills)
+    2 => examples.fill_in(edit it, :wet_hills)
     3 => it.enter(1, "  ")
     4 => it.enter(1, "64.2")
     5 => it.enter(9, "nil")

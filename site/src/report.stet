@@ -9,25 +9,25 @@ import ./tipping { Tipping }
 // A silent gauge, and what it could do. `index` is its position on the sheet.
 pub data Silence { gauge: Gauge, index: Size, outlook: Outlook, tipping: Tipping }
 
-// There's no `day` and no `category` until some gauge has reported.
-pub data Report { day: Survey?, category: Category?, silences: List<Silence> }
+// There's no `survey` and no `category` until some gauge has reported.
+pub data Report { survey: Survey?, category: Category?, silences: List<Silence> }
 
 pub fn of_sheet(sheet: Sheet) -> Report {
   claim never panics
   claim terminates
-  claim result.day == survey.survey(sheet.stations())
-  claim result.category == result.day.map(day => sheet.scale.judge(day.weighted))
+  claim result.survey == survey.survey(sheet.stations())
+  claim result.category == result.survey.map(it => sheet.scale.judge(it.weighted))
   claim result.silences.map(silence => silence.gauge)
     == sheet.gauges.filter(gauge => gauge.rain() is none)
   claim every silence in result.silences { is_own(sheet, result.category, silence) }
 
-  day = survey.survey(sheet.stations())
-  now = day.map(it => sheet.scale.judge(it.weighted))
-  Report { day, category: now, silences: find_silences(sheet, now) }
+  surveyed = survey.survey(sheet.stations())
+  reported = surveyed.map(it => sheet.scale.judge(it.weighted))
+  Report { survey: surveyed, category: reported, silences: find_silences(sheet, reported) }
 }
 
 // The outlook and the tipping points are this gauge's own, under the monitor's scale.
-spec fn is_own(sheet: Sheet, now: Category?, silence: Silence) -> Bool {
+spec fn is_own(sheet: Sheet, reported: Category?, silence: Silence) -> Bool {
   (stations, index) = (sheet.stations(), silence.index)
   index < sheet.gauges.size
     and sheet.gauges[index] == silence.gauge
@@ -35,34 +35,34 @@ spec fn is_own(sheet: Sheet, now: Category?, silence: Silence) -> Bool {
     and (every depth: Rain {
       silence.outlook.line.at(depth) == outlook.average_with(stations, index, depth)
     })
-    and tipping.is_true(silence.tipping, now, silence.outlook.line, sheet.scale)
+    and tipping.is_true(silence.tipping, reported, silence.outlook.line, sheet.scale)
 }
 
-fn find_silences(sheet: Sheet, now: Category?) -> List<Silence> {
+fn find_silences(sheet: Sheet, reported: Category?) -> List<Silence> {
   claim result.map(silence => silence.gauge) == sheet.gauges.filter(gauge => gauge.rain() is none)
-  claim every silence in result { is_own(sheet, now, silence) }
+  claim every silence in result { is_own(sheet, reported, silence) }
 
   var found = List<Silence>()
   for index, gauge in sheet.gauges {
-    invariant every silence in found { is_own(sheet, now, silence) }
+    invariant every silence in found { is_own(sheet, reported, silence) }
 
-    if gauge.rain() is none { found.push(silence_at(sheet, index, now)) }
+    if gauge.rain() is none { found.push(silence_at(sheet, index, reported)) }
   }
 
   found
 }
 
-fn silence_at(sheet: Sheet, index: Size, now: Category?) -> Silence {
+fn silence_at(sheet: Sheet, index: Size, reported: Category?) -> Silence {
   proved require index < sheet.gauges.size
-  claim result.index == index and is_own(sheet, now, result)
+  claim result.index == index and is_own(sheet, reported, result)
 
   stations = sheet.stations()
   ahead = outlook.outlook(stations, index, sheet.scale)
-  proof tipping.finds_nearest(ahead.bands, now, ahead.line, sheet.scale)
+  proof tipping.finds_nearest(ahead.bands, reported, ahead.line, sheet.scale)
   Silence {
     gauge: sheet.gauges[index],
     index,
-    tipping: tipping.find(ahead.bands, now),
+    tipping: tipping.find(ahead.bands, reported),
     outlook: ahead,
   }
 }

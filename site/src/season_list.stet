@@ -35,7 +35,7 @@ live rows =
 fn row_of(entry: Entry, thresholds: Thresholds) -> Row {
   match entry.tally {
     :unreported => Row { date: entry.date, verdict: "Left out: no gauge reported" }
-    :invented => Row { date: entry.date, verdict: "Left out: example readings" }
+    :example => Row { date: entry.date, verdict: "Left out: example readings" }
     :counted(count) => {
       scale = Scale { normal: count.normal, thresholds }
       Row {

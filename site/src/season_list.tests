@@ -22,7 +22,7 @@ test "the list has each day's figures, or why it's left out" {
 
 test "a day whose rounded rain would mislead says so in the list" {
   tab = open_tab("/")
-  tab.paste("Rain at Collectorate", examples.Day.close_call.entries.replace(",", "\n"))
+  tab.paste("Rain at Collectorate", examples.Example.close_call.entries.replace(",", "\n"))
   expect listed(tab)[0] == "1 Mar 21.6 Normal before rounding 12 of 12"
 }
 
@@ -48,7 +48,7 @@ test "the season fits a phone, a tablet and a laptop" {
   tab = open_june()
   tab.type("Rain at Mandi", "2000")
   tab.type("Date", "2026-09-30")
-  tab.paste("Rain at Collectorate", examples.Day.close_call.entries.replace(",", "\n"))
+  tab.paste("Rain at Collectorate", examples.Example.close_call.entries.replace(",", "\n"))
   for width in [360, 768, 1280] {
     tab.resize(width, 800)
     expect not tab.overflows_horizontally(css("html, .season-days, .standing"))

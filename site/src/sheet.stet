@@ -35,6 +35,9 @@ pub fn Gauge.has_bad_entry(self) -> Bool { not @entry.is_blank() and rain.read(@
 
 pub fn Gauge.has_own_entry(self) -> Bool { not @entry.is_blank() and not @is_example }
 
+// Whether the gauge reports, and what it reports is an example's.
+pub fn Gauge.reports_example(self) -> Bool { @is_example and @rain() is not none }
+
 pub type Sheet { pub readonly gauges: List<Gauge>, pub scale: DayScale }
   where 1 <= gauges.size <= max_gauges
   claim every gauge in @gauges { district.contains(gauge.spot) }
@@ -158,9 +161,7 @@ pub fn Sheet.enter_example(edit self, id: Int, entry: Str) {
 pub fn Sheet.has_own_readings(self) -> Bool { @gauges.any(gauge => gauge.has_own_entry()) }
 
 // How many of the readings that count are an example's.
-pub fn Sheet.invented_count(self) -> Int {
-  @gauges.count(gauge => gauge.is_example and gauge.rain() is not none)
-}
+pub fn Sheet.example_count(self) -> Int { @gauges.count(gauge => gauge.reports_example()) }
 
 // This goes for gauges that are switched off too.
 pub fn Sheet.remove_examples(edit self) {

@@ -9,7 +9,7 @@ pub view SilentGauges() {
   <section class="panel silent-gauges" aria-labelledby="silent-title">
     <header>
       <h2 id="silent-title">"Could a silent gauge change it?"</h2>
-      if desk.day is none {
+      if desk.survey is none {
         <p>"No gauge has reported. Any one reading would set the category."</p>
       } else if desk.silences.is_empty() {
         <p>
@@ -19,7 +19,7 @@ pub view SilentGauges() {
         <p>{proviso}</p>
       }
     </header>
-    if desk.day is not none {
+    if desk.survey is not none {
       for silence in desk.silences key silence.gauge.id { <SilentGauge silence={silence}/> }
     }
   </section>
@@ -44,7 +44,7 @@ view SilentGauge(silence: Silence) {
         for band in silence.outlook.bands key band.category {
           <li data-category={band.category}>
             <span>
-              {band.category.label} if band.category == desk.now { <small>" as now"</small> }
+              {band.category.label} if band.category == desk.category { <small>" as now"</small> }
             </span>
             <span>{words.range(band)}</span>
           </li>
@@ -90,8 +90,8 @@ view Trial(name: Str, outlook: Outlook) {
 
 // The slider starts on the first reading that would raise the category.
 fn first_rise(bands: [Band]) -> Rain {
-  bands.first_where(band => desk.now is some(category) and Int(band.category) > Int(category))?.from
-    else 0
+  current = desk.category else return 0
+  bands.first_where(band => Int(band.category) > Int(current))?.from else 0
 }
 
 // It runs a little way into the last band.

@@ -90,7 +90,7 @@ test "totals that are a close call say so, and ones that are exactly on a thresh
   tab = open_tab("/")
   for day in [1, 2] {
     go_to_june(tab, day)
-    tab.paste("Rain at Collectorate", examples.Day.close_call.entries.replace(",", "\n"))
+    tab.paste("Rain at Collectorate", examples.Example.close_call.entries.replace(",", "\n"))
   }
 
   warning = "A close call. The rounded figures suggest Excess, but the unrounded total is Normal."

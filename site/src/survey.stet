@@ -30,12 +30,12 @@ pub fn survey(stations: [Station]) -> Survey? {
   claim never panics
   claim terminates
   claim (result is none) == stations.all(station => station.rain is none)
-  claim if result is some(day) {
-    day.patches == patches.divide(sites_of(stations), district.land)
-      and day.shares == shares_of(day.patches.areas)
-      and day.shares.sum(share => share.units) == 1000
-      and day.weighted == weighted_average(stations, day.patches.areas)
-      and day.simple == simple_average(stations)
+  claim if result is some(surveyed) {
+    surveyed.patches == patches.divide(sites_of(stations), district.land)
+      and surveyed.shares == shares_of(surveyed.patches.areas)
+      and surveyed.shares.sum(share => share.units) == 1000
+      and surveyed.weighted == weighted_average(stations, surveyed.patches.areas)
+      and surveyed.simple == simple_average(stations)
   }
 
   sites = sites_of(stations)

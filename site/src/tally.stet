@@ -12,13 +12,13 @@ pub data Count { weighted: ExactDepth, normal: Normal, reporting: Int, gauges: I
   where weighted.weight == district.land_plots and weighted.is_possible()
 
 // A day is left out if no gauge reports, or if an example's reading counts in it.
-pub type Tally = counted(Count) | unreported | invented
+pub type Tally = counted(Count) | unreported | example
 
 pub fn of_day(day: Day) -> Tally {
   spec reporting = day.gauges.filter(gauge => gauge.rain() is not none)
   require day.gauges.size <= sheets.max_gauges
   claim (result is :unreported) == reporting.is_empty()
-  claim (result is :invented) == reporting.any(gauge => gauge.is_example)
+  claim (result is :example) == reporting.any(gauge => gauge.is_example)
   claim if result is :counted(count) {
     survey.survey(sheets.stations_of(day.gauges))?.weighted == count.weighted
       and count.normal == day.normal
@@ -26,7 +26,7 @@ pub fn of_day(day: Day) -> Tally {
       and count.gauges == day.gauges.size
   }
 
-  if day.gauges.any(gauge => gauge.is_example and gauge.rain() is not none) { return :invented }
+  if day.gauges.any(gauge => gauge.reports_example()) { return :example }
   stations = sheets.stations_of(day.gauges)
   surveyed = survey.survey(stations) else return :unreported
   :counted(Count {

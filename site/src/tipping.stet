@@ -5,50 +5,50 @@ import ./rain { Rain }
 
 pub data Turn { reading: Rain, category: Category }
 
-// In `nearest`, every reading between the fall and the rise leaves today's category as it is.
+// In `nearest`, every reading between the fall and the rise leaves the day's category as it is.
 pub type Tipping = decides_alone | any_reading | nearest(fall: Turn?, rise: Turn?)
 
 spec fn given(line: Line, scale: Scale, depth: Rain) -> Category { scale.judge(line.at(depth)) }
 
-// `now` is today's category, if any gauge has reported, and `line` has the average that each
+// `reported` is the day's category, if any gauge has reported, and `line` has the average that each
 // reading would give.
-pub spec fn is_true(tipping: Tipping, now: Category?, line: Line, scale: Scale) -> Bool {
-  today = now else return tipping is :decides_alone
+pub spec fn is_true(tipping: Tipping, reported: Category?, line: Line, scale: Scale) -> Bool {
+  current = reported else return tipping is :decides_alone
   match tipping {
     :decides_alone => false
-    :any_reading => every depth: Rain { given(line, scale, depth) != today }
-    :nearest(fall, rise) => (any depth: Rain { given(line, scale, depth) == today })
-      and is_last_to_lower(fall, today, line, scale)
-      and is_first_to_raise(rise, today, line, scale)
+    :any_reading => every depth: Rain { given(line, scale, depth) != current }
+    :nearest(fall, rise) => (any depth: Rain { given(line, scale, depth) == current })
+      and is_last_to_lower(fall, current, line, scale)
+      and is_first_to_raise(rise, current, line, scale)
   }
 }
 
-spec fn is_last_to_lower(fall: Turn?, today: Category, line: Line, scale: Scale) -> Bool {
+spec fn is_last_to_lower(fall: Turn?, current: Category, line: Line, scale: Scale) -> Bool {
   (if fall is some(turn) { given(line, scale, turn.reading) == turn.category })
     and every depth: Rain {
-      (Int(given(line, scale, depth)) < Int(today))
+      (Int(given(line, scale, depth)) < Int(current))
         == (fall is some(turn) and depth <= turn.reading)
     }
 }
 
-spec fn is_first_to_raise(rise: Turn?, today: Category, line: Line, scale: Scale) -> Bool {
+spec fn is_first_to_raise(rise: Turn?, current: Category, line: Line, scale: Scale) -> Bool {
   (if rise is some(turn) { given(line, scale, turn.reading) == turn.category })
     and every depth: Rain {
-      (Int(given(line, scale, depth)) > Int(today))
+      (Int(given(line, scale, depth)) > Int(current))
         == (rise is some(turn) and depth >= turn.reading)
     }
 }
 
-pub fn find(bands: [Band], now: Category?) -> Tipping {
-  today = now else return :decides_alone
-  at = bands.find_where(band => band.category == today) else return :any_reading
+pub fn find(bands: [Band], reported: Category?) -> Tipping {
+  current = reported else return :decides_alone
+  at = bands.find_where(band => band.category == current) else return :any_reading
   :nearest(
     fall: bands.get(at - 1).map(drier => Turn { reading: drier.to, category: drier.category }),
     rise: bands.get(at + 1).map(wetter => Turn { reading: wetter.from, category: wetter.category }),
   )
 }
 
-pub proof fn finds_nearest(bands: [Band], now: Category?, line: Line, scale: Scale) {
+pub proof fn finds_nearest(bands: [Band], reported: Category?, line: Line, scale: Scale) {
   require outlook.are_in_order(bands)
   require every depth: Rain { bands.count(band => band.has(depth)) == 1 }
   require every band in bands {
@@ -57,9 +57,9 @@ pub proof fn finds_nearest(bands: [Band], now: Category?, line: Line, scale: Sca
     }
   }
 
-  claim is_true(find(bands, now), now, line, scale)
+  claim is_true(find(bands, reported), reported, line, scale)
 
-  // Every reading is in some band, and the bands' order then compares it with today's.
+  // Every reading is in some band, and the bands' order then compares it with the day's.
   prove every depth: Rain {
     any i in 0..bands.size {
       bands[i].has(depth) and bands[i].category == given(line, scale, depth)

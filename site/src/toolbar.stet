@@ -14,8 +14,8 @@ pub view Toolbar() {
   <div class="toolbar">
     <menus.Menu>
       view label() { <Icon name={icons.cloud_sun_rain}/>"Example days" }
-      for day in examples.Day.all {
-        <menus.MenuItem on.click={show_example(day)}>{day.label}</menus.MenuItem>
+      for example in examples.Example.all {
+        <menus.MenuItem on.click={show_example(example)}>{example.label}</menus.MenuItem>
       }
       <hr/>
       <menus.MenuItem on.click={start_over()}>"Start over…"</menus.MenuItem>
@@ -42,7 +42,7 @@ pub view Toolbar() {
   </div>
 }
 
-action show_example(day: examples.Day) {
+action show_example(example: examples.Example) {
   skip if running
 
   if desk.has_own_readings() {
@@ -56,7 +56,7 @@ action show_example(day: examples.Day) {
     if not is_agreed { return }
   }
 
-  desk.show_example(day)
+  desk.show_example(example)
 }
 
 action start_over() {

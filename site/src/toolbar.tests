@@ -95,7 +95,7 @@ test "the bulletin warns that two silent gauges could do what neither can alone"
 
 test "the bulletin says all that the page does of silent gauges and close calls" {
   tab = open_tab("/")
-  choose(tab, each(examples.Day.all).label)
+  choose(tab, each(examples.Example.all).label)
   if each(false, true) { tab.click("Mandi is on") }
   tab.click("Copy bulletin")
   sent = tab.copied() else ""

@@ -41,7 +41,7 @@ test "a total adds the unrounded days, and only their normals" {
   record.put(june(7), sheet_of(["900"]))
   season = ending_on(record, june(6), Memo()).season
   expect shown(season) == (Shown { depth: 60.7, departure: 32.0, category: :excess }, 46.0, 3)
-  expect season.entries.map(entry => entry.tally)[4..] == [:invented, :unreported]
+  expect season.entries.map(entry => entry.tally)[4..] == [:example, :unreported]
 }
 
 test "an example's reading at a gauge that's off doesn't leave the day out" {

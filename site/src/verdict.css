@@ -64,4 +64,4 @@ dt::before { margin-inline-end: 0.35rem }
   transition: left 0.3s;
 }
 
-.invented { display: grid; justify-items: start; gap: 0.3rem; font-weight: 600 }
+.example-notice { display: grid; justify-items: start; gap: 0.3rem; font-weight: 600 }

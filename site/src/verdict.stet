@@ -14,8 +14,8 @@ pub view Verdict() {
       <h2 id="verdict-title">"The district's rain"</h2>
       <button class="small" on.click={@is_editing = true}>"Normal & thresholds"</button>
     </header>
-    if desk.day is some(day) {
-      <Figures day={day} scale={desk.sheet.scale}/>
+    if desk.survey is some(surveyed) {
+      <Figures surveyed={surveyed} scale={desk.sheet.scale}/>
     } else {
       <p class="nothing" role="status">
         "No gauge has reported, so there's no average. That isn't the same as no rain."
@@ -25,31 +25,33 @@ pub view Verdict() {
   </section>
 }
 
-view Figures(day: Survey, scale: Scale) {
-  category = scale.judge(day.weighted)
+view Figures(surveyed: Survey, scale: Scale) {
+  category = scale.judge(surveyed.weighted)
 
   <p class="banner" data-category={category}>
     <span class="category" role="status">{category.label}</span>
     <span class="against">"against a normal of {scale.normal} mm"</span>
   </p>
-  <Invented count={desk.sheet.invented_count()}/>
+  <ExampleNotice count={desk.sheet.example_count()}/>
   <dl>
     <div class="weighted">
-      <Figure title="Weighted by area" average={day.weighted} scale={scale}/>
+      <Figure title="Weighted by area" average={surveyed.weighted} scale={scale}/>
     </div>
     <div class="simple">
-      <Figure title="Simple average" average={day.simple} scale={scale}/>
-      <dd>"would say {words.verdict(scale, day.simple)}"</dd>
+      <Figure title="Simple average" average={surveyed.simple} scale={scale}/>
+      <dd>"would say {words.verdict(scale, surveyed.simple)}"</dd>
     </div>
   </dl>
-  if words.close_call(scale, day.weighted) is some(warning) { <p class="close-call">{warning}</p> }
-  <Ruler day={day} scale={scale}/>
+  if words.close_call(scale, surveyed.weighted) is some(warning) {
+    <p class="close-call">{warning}</p>
+  }
+  <Ruler surveyed={surveyed} scale={scale}/>
 }
 
-view Invented(count: Int) {
+view ExampleNotice(count: Int) {
   if count == 0 { return }
 
-  <div class="invented">
+  <div class="example-notice">
     <p role="status">
       "{count.with_noun("example reading counts", "example readings count")} in this result."
     </p>
@@ -64,10 +66,10 @@ view Figure(title: Str, average: ExactDepth, scale: Scale) {
 }
 
 // Each category is drawn as wide as the next, so that no choice of thresholds can crowd the labels.
-view Ruler(day: Survey, scale: Scale) {
+view Ruler(surveyed: Survey, scale: Scale) {
   <div class="ruler" aria-hidden="true">
-    <i class="marker weighted" style.left="{position(scale, day.weighted).round_to(1)}%"></i>
-    <i class="marker simple" style.left="{position(scale, day.simple).round_to(1)}%"></i>
+    <i class="marker weighted" style.left="{position(scale, surveyed.weighted).round_to(1)}%"></i>
+    <i class="marker simple" style.left="{position(scale, surveyed.simple).round_to(1)}%"></i>
     for category in Category.all[1..] { <span data-category={category}>{category.label}</span> }
     for i, edge in edges(scale)[1..5] key i {
       <b style.left="{20 * (i + 1)}%">{words.threshold(edge)}</b>

@@ -15,7 +15,7 @@ test "the sentence names the nearest reading on each side, and not one further o
     Band { category: :large_excess, from: 7.2, to: 2000 },
   ]
   said = [Category.large_deficient, :deficient, :normal, :large_excess].map(
-    now => tipping(tippings.find(bands, now))
+    current => tipping(tippings.find(bands, current))
   )
   expect said == [
     "At 1.6 mm, the district rises to Deficient.",
