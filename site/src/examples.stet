@@ -4,7 +4,7 @@ import ./district { Spot }
 import ./sheet { Gauge, Name, Sheet }
 
 // Eight of the twelve are in or near the town.
-const network: List<(Name, Spot)> = [
+pub const network: List<(Name, Spot)> = [
   ("Collectorate", Spot { x: 640, y: 760 }),
   ("Old Fort", Spot { x: 580, y: 660 }),
   ("Mandi", Spot { x: 704, y: 654 }),
@@ -19,7 +19,7 @@ const network: List<(Name, Spot)> = [
   ("Salt Road", Spot { x: 236, y: 700 }),
 ]
 
-const starting_normal: Normal = 18
+pub const starting_normal: Normal = 18
 
 // `entries` has one for each gauge above, in order.
 pub table Example | label: Str               | entries: Str {
@@ -40,21 +40,6 @@ fn starting_gauges() -> Sheet {
   var blank = Sheet(network[0].0, network[0].1, category.usual_scale(starting_normal))
   for (name, spot) in network[1..] { _ = blank.add(name, spot) }
   blank
-}
-
-// Whether a day has the starting gauges, unchanged and all on, the starting normal, and only blanks
-// or an example's readings.
-pub fn is_nothing_of_hers(gauges: [Gauge], normal: Normal) -> Bool {
-  claim if result {
-    gauges.all(gauge => gauge.is_on and (gauge.is_example or gauge.entry.is_blank()))
-  }
-
-  normal == starting_normal and gauges.size == network.size and every i, gauge in gauges {
-    gauge.name == network[i].0
-      and gauge.spot == network[i].1
-      and gauge.is_on
-      and not gauge.has_own_entry()
-  }
 }
 
 // A gauge that she has moved or added gets the entry of the starting gauge that's nearest to it.

@@ -100,47 +100,3 @@ test "Ctrl+Z brings the example's readings back, though their button has gone" {
   tab.press("ctrl+z")
   expect marked(tab).size == 11
 }
-
-test "the first example doesn't override what she sets up on another day" {
-  tab = open_tab("/")
-  match each("first visit", "start over", "removed") {
-    "start over" => {
-      tab.type("Rain at Mandi", "1")
-      choose(tab, "Start over…")
-      tab.click(test_tabs.role(:button, "Start over"))
-    }
-    "removed" => tab.click(remove)
-    else => {}
-  }
-
-  tab.click("Previous day")
-  tab.click("Dry Tank on the map")
-  tab.type("Gauge's name", "Sukha Talab")
-  tab.press("enter")
-  tab.click("Mandi is on")
-  helpers.set_figure(tab, "Normal for the day", "4")
-  helpers.enter_everywhere(tab, "9")
-  tab.reload()
-  expect not tab.is_checked("Mandi is on") and tab.value("Rain at Sukha Talab") == ""
-  expect tab.value("Date") == "2027-03-01" and tab.is_visible("0 of 12 reporting")
-  helpers.enter_everywhere(tab, "9")
-  expect helpers.category(tab) == "Large excess" and weighted(tab)[1] == "+125.0% from normal"
-  expect tab.is_visible("11 of 12 reporting") and tab.is_visible("against a normal of 4.0 mm")
-}
-
-test "Undo brings the first example back, and it stays once it has a reading of hers" {
-  tab = open_tab("/")
-  tab.click("Previous day")
-  tab.type("Rain at Mandi", "5")
-  expect helpers.saved_record(tab).kept(helpers.today) is none
-  tab.click("Undo")
-  tab.click("Today")
-  expect helpers.category(tab) == "Normal" and weighted(tab)[0] == "18.5 mm"
-  expect marked(tab).size == 11 and tab.is_disabled("Undo")
-
-  tab.type("Rain at Ghat Top", "40")
-  tab.click("Previous day")
-  tab.type("Rain at Mandi", "5")
-  tab.click("Today")
-  expect weighted(tab)[0] == "23.5 mm" and marked(tab).size == 11
-}

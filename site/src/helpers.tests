@@ -2,6 +2,7 @@ import json
 import test_tabs { BrowserTab, css, open_tab }
 import time
 import ./calendar { Date }
+import ./placeholder
 import ./record { Record }
 import ./record_file
 import ./sheet as sheets { Sheet }
@@ -73,6 +74,21 @@ pub fn notice(tab: BrowserTab) -> Text { tab.texts(css(".verdict .example-notice
 
 // A test's clock starts on this day.
 pub const today = Date(time.Date { year: 2027, month: 3, day: 1 })
+
+// A day past the 30th is in a later month.
+pub fn june(day: Int) -> Date {
+  calendar.step(Date(time.Date { year: 2026, month: 6, day: 1 }), day - 1) else never
+}
+
+// The record once she has made this change on a day in June.
+pub fn changed(take record: Record, day: Int, make_change: fn(edit Sheet)) -> Record {
+  var sheet = record.sheet_on(june(day))
+  make_change(edit sheet)
+  placeholder.put(edit record, june(day), sheet)
+  record
+}
+
+pub fn kept_days(record: Record) -> List<Int> { record.days.map(day => Int(day.date.day)) }
 
 pub fn saved_record(tab: BrowserTab) -> Record {
   json.decode<Record>(tab.stored(:local, "record") else panic("nothing was saved"))

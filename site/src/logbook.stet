@@ -1,4 +1,5 @@
 // Makes each of her changes to the record, and takes it back.
+import ./placeholder
 import ./record { Record }
 import ./sheet as sheets { Sheet }
 import ./shown_day
@@ -19,7 +20,7 @@ pub fn change<R: Owned, E>(
   change_record(it => {
     var changed = it.sheet_on(shown)
     outcome = make_change(edit changed)
-    it.put(shown, changed)
+    placeholder.put(edit it, shown, changed)
     outcome
   }, part_of: part_of)
 }
@@ -46,8 +47,8 @@ fn retrace(direction: Direction) {
   current = store.latest()
   version = steps.retrace(direction, current) else return
   shown_day.go_to(match direction {
-    :back => version.day_to_show(current, shown_day.date)
-    :forward => current.day_to_show(version, shown_day.date)
+    :back => steps.day_to_show(version, current, shown_day.date)
+    :forward => steps.day_to_show(current, version, shown_day.date)
   })
 
   store.save(version)

@@ -1,6 +1,7 @@
 // Brings together the changes that this tab couldn't save, and what another tab has saved since.
 // Both began from `base`.
 import ./calendar { Date }
+import ./placeholder
 import ./record { Record }
 
 // The changes of this tab's that gave way.
@@ -8,24 +9,26 @@ pub data Dropped { dates: List<Date>, thresholds: Bool, season_start: Bool }
 
 pub data Merged { record: Record, dropped: Dropped }
 
-// She didn't change an example that only went because she kept another day.
 fn has_changed(base: Record, side: Record, date: Date) -> Bool {
-  side.kept(date) != base.kept(date) and side.kept(date) != base.own(date)
+  side.kept(date) != base.kept(date) and not placeholder.has_gone(base, side, date)
 }
 
-// It has that side's day, or the day was an example that has gone as usual.
+// It has that side's day, or the day was that side's placeholder, and has gone.
 spec fn follows(merged: Record, side: Record, date: Date) -> Bool {
-  merged.kept(date) == side.kept(date) or (side.is_untouched() and merged.kept(date) is none)
+  merged.kept(date) == side.kept(date)
+    or (placeholder.date_in(side) is not none and merged.kept(date) is none)
 }
 
 pub fn merge(base: Record, unsaved: Record, saved: Record) -> Merged {
   // Nothing of hers that the other tab saved is lost, and nothing of this tab's is lost unsaid.
   claim every day in saved.days {
-    if day.is_hers() and base.kept(day.date) != day { result.record.kept(day.date) == day }
+    if placeholder.is_hers(day.value) and base.kept(day.date) != day {
+      result.record.kept(day.date) == day
+    }
   }
 
   claim every day in unsaved.days {
-    if day.is_hers() and base.kept(day.date) != day {
+    if placeholder.is_hers(day.value) and base.kept(day.date) != day {
       result.record.kept(day.date) == day or result.dropped.dates.has(day.date)
     }
   }
@@ -70,11 +73,13 @@ pub fn merge(base: Record, unsaved: Record, saved: Record) -> Merged {
         }
     }
 
-    if has_changed(base, saved, date) or not merged.take_day(unsaved, date) { lost.push(date) }
+    if has_changed(base, saved, date) or not copy_day(edit merged, unsaved, date) {
+      lost.push(date)
+    }
   }
 
-  drop_example(edit merged, saved, unsaved)
-  drop_example(edit merged, unsaved, saved)
+  placeholder.give_way(edit merged, saved, unsaved)
+  placeholder.give_way(edit merged, unsaved, saved)
   (thresholds, lost_thresholds) = settle(base.thresholds, unsaved.thresholds, saved.thresholds)
   (start, lost_start) = settle(base.season_start, unsaved.season_start, saved.season_start)
   merged.set_thresholds(thresholds)
@@ -106,18 +111,17 @@ fn differences(base: Record, unsaved: Record, saved: Record) -> Set<Date> {
   )
 }
 
-// One tab's example goes when the other has kept a day, as it would in its own tab.
-fn drop_example(edit merged: Record, side: Record, other: Record) {
-  claim every date: Date {
-    merged.kept(date) == (old merged).kept(date)
-      or (merged.kept(date) is none
-        and side.is_untouched()
-        and side.kept(date) is not none
-        and other.kept(date) is none)
+// Makes this date as it is in `side`, kept or not. Returns false if that would leave no day.
+fn copy_day(edit merged: Record, side: Record, date: Date) -> Bool {
+  claim result == (side.kept(date) is not none or old merged.days.any(day => day.date != date))
+  claim every other: Date {
+    merged.kept(other)
+      == if result and other == date { side.kept(date) } else { (old merged).kept(other) }
   }
 
-  date = side.days[0].date
-  if side.is_untouched() and other.kept(date) is none { _ = merged.take_day(other, date) }
+  day = side.kept(date) else return merged.remove(date)
+  merged.keep(day)
+  true
 }
 
 // Gives the setting that stands, and whether this tab's change to it was dropped.

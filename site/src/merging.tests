@@ -1,20 +1,8 @@
-import time
 import ./examples { first_sheet }
-import ./sheet { Sheet }
-
-fn june(day: Int) -> Date {
-  Date(time.Date.of(2026, 6, day) else panic("June has no such day"))
-}
+import ./helpers { changed, june }
 
 // A first visit, on 10 June.
 fn example() -> Record { Record(june(10), first_sheet()) }
-
-fn changed(take record: Record, day: Int, make_change: fn(edit Sheet)) -> Record {
-  var sheet = record.sheet_on(june(day))
-  make_change(edit sheet)
-  record.put(june(day), sheet)
-  record
-}
 
 fn entered(record: Record, day: Int, entry: Str) -> Record {
   changed(record, day, it => it.enter(1, entry))

@@ -2,13 +2,10 @@
 import json { Json }
 import ./calendar { Date, SeasonStart }
 import ./category { Normal, Scale, Thresholds }
-import ./examples
 import ./packing { Packed }
 import ./sheet as sheets { Gauge, Sheet }
 
 pub data Day { date: Date, normal: Normal, gauges: List<Gauge> }
-
-pub fn Day.is_hers(self) -> Bool { not examples.is_nothing_of_hers(@gauges, @normal) }
 
 // The days are Frozen, so that the steps that can be undone share them.
 pub type Record {
@@ -78,14 +75,6 @@ pub fn Record.kept(self, date: Date) -> Frozen<Day>? {
   if day.date == date { day } else { none }
 }
 
-// Whether the only kept day holds nothing of hers, as on a first visit.
-pub fn Record.is_untouched(self) -> Bool { @days.size == 1 and not @days[0].is_hers() }
-
-// The kept day, unless it's that one.
-pub fn Record.own(self, date: Date) -> Frozen<Day>? {
-  if @is_untouched() { none } else { @kept(date) }
-}
-
 // The day that one which isn't kept takes after: the nearest earlier one, or else the earliest.
 spec fn Record.is_pattern(self, pattern: Day, date: Date) -> Bool {
   if pattern.date < date {
@@ -126,14 +115,6 @@ fn Record.sheet_of(self, day: Day) -> Sheet {
   Sheet.of(day.gauges, Scale { normal: day.normal, thresholds: @thresholds })
 }
 
-spec fn has_same_setup(a: Sheet, b: Sheet) -> Bool {
-  a.scale == b.scale and a.gauges.size == b.gauges.size and every i, gauge in a.gauges {
-    gauge.is_on == b.gauges[i].is_on
-      and gauge.name == b.gauges[i].name
-      and gauge.spot == b.gauges[i].spot
-  }
-}
-
 // The sheet's thresholds become every day's. They aren't this day's own, so changing only those
 // doesn't keep it.
 pub fn Record.put(edit self, date: Date, sheet: Sheet) {
@@ -144,70 +125,39 @@ pub fn Record.put(edit self, date: Date, sheet: Sheet) {
       and sheet.gauges == was.gauges
       and sheet.scale.normal == was.scale.normal)
 
-  // No other day is changed, kept or lost, but for an only day that holds nothing of hers.
-  claim every other: Date {
-    replaces_example = old @is_untouched() and @kept(date) is not none
-    other == date or @kept(other) == if replaces_example { none } else { (old self).kept(other) }
-  }
-
-  // So a reading of hers, or a gauge that she has switched off, is never lost with it.
-  claim every day in old @days {
-    if day.date != date and day.gauges.any(gauge => gauge.has_own_entry() or not gauge.is_on) {
-      @kept(day.date) == day
-    }
-  }
-
-  // The example never switches her gauge on, or overrides the rest of her setup, on any day.
-  claim if old @is_untouched() and @kept(date) is not none {
-    every other: Date { has_same_setup(@sheet_on(other), sheet) }
-  }
+  // No other day is changed, kept or lost.
+  claim every other: Date { other == date or @kept(other) == (old self).kept(other) }
 
   before = @sheet_on(date)
   @thresholds = sheet.scale.thresholds
   if sheet.gauges == before.gauges and sheet.scale.normal == before.scale.normal { return }
-  place = @place_of(date)
-  if @is_untouched() {
-    @days = [day_of(date, sheet)]
-  } else if @kept(date) is none {
-    @days.insert(place, day_of(date, sheet))
-  } else {
-    @days[place] = day_of(date, sheet)
-  }
+  @keep(day_of(date, sheet))
 }
 
-pub fn Record.set_thresholds(edit self, thresholds: Thresholds) { @thresholds = thresholds }
-
-// Makes this date as it is in `other`, kept or not. Returns false if that would leave no day.
-pub fn Record.take_day(edit self, other: Record, date: Date) -> Bool {
-  claim result == (other.kept(date) is not none or old @days.any(day => day.date != date))
-  claim every any_date: Date {
-    @kept(any_date)
-      == if result and any_date == date { other.kept(date) } else { (old self).kept(any_date) }
+// It takes the place of any day that has its date.
+pub fn Record.keep(edit self, day: Frozen<Day>) {
+  proved require sheets.are_sound(day.gauges)
+  claim @thresholds == old @thresholds and @season_start == old @season_start
+  claim every date: Date {
+    @kept(date) == if date == day.date { some(day) } else { (old self).kept(date) }
   }
 
-  (place, is_kept) = (@place_of(date), @kept(date) is not none)
-  if other.kept(date) is some(day) {
-    if is_kept { @days[place] = day } else { @days.insert(place, day) }
-  } else if is_kept {
-    if @days.size == 1 { return false }
-    _ = @days.remove(place)
+  place = @place_of(day.date)
+  if @kept(day.date) is none { @days.insert(place, day) } else { @days[place] = day }
+}
+
+// Returns false, and leaves the day, if the record has no other.
+pub fn Record.remove(edit self, date: Date) -> Bool {
+  claim result == old @days.any(day => day.date != date)
+  claim @thresholds == old @thresholds and @season_start == old @season_start
+  claim every other: Date {
+    @kept(other) == if result and other == date { none } else { (old self).kept(other) }
   }
 
+  if @kept(date) is none { return true }
+  if @days.size == 1 { return false }
+  _ = @days.remove(@place_of(date))
   true
 }
 
-// The day to show when the step from this record to `later` is undone or redone. It's one that
-// changes, if any does: the day that's shown already, or else the latest. An example that only
-// comes or goes along with her own days is passed over.
-pub fn Record.day_to_show(self, later: Record, shown: Date) -> Date {
-  claim if @kept(result) == later.kept(result) {
-    result == shown and every date: Date { @kept(date) == later.kept(date) }
-  }
-
-  if @kept(shown) != later.kept(shown) and @own(shown) != later.own(shown) { return shown }
-  dates = @days.map(day => day.date) + later.days.map(day => day.date)
-  changed = dates.filter(date => @kept(date) != later.kept(date))
-
-  // If one example took another's place, the later is on the day that she changed.
-  changed.filter(date => @own(date) != later.own(date)).max() else changed.last() else shown
-}
+pub fn Record.set_thresholds(edit self, thresholds: Thresholds) { @thresholds = thresholds }

@@ -2,13 +2,10 @@ import random
 import ./calendar { SeasonStart }
 import ./category
 import ./examples
+import ./helpers { june }
 import ./plot_by_plot { Shown }
 import ./rain { Mm }
 import ./sheet { Sheet }
-
-fn june(day: Int) -> Date {
-  calendar.step(Date(time.Date { year: 2026, month: 6, day: 1 }), day - 1) else never
-}
 
 fn sheet_of(entries: [Text], normal: category.Normal = 18) -> Sheet {
   var filled = examples.first_sheet()
