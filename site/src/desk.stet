@@ -19,11 +19,12 @@ import ./totals as summing
 pub var selected: Int? = none
 
 // A gauge that's being dragged, and where it is now. It's only saved there once it's dropped.
-var held: (Int, Spot)? = none
+// Its pin knows about the pointer, and this is here so that the patches and figures can follow.
+var dragged: (Int, Spot)? = none
 
 var memo = Memo()
 
-pub live sheet = with_move(logbook.sheet, @held) else logbook.sheet
+pub live sheet = with_move(logbook.sheet, @dragged) else logbook.sheet
 pub live gauges = @sheet.gauges
 live worked_out = report.of_sheet(@sheet)
 pub live survey = @worked_out.survey
@@ -97,9 +98,9 @@ pub fn start_over() {
 // One gauge is dragged at a time. If it comes too near another, it waits at the last spot that was
 // allowed.
 pub fn drag(id: Int, spot: Spot) {
-  if @held is some((other, _)) and other != id { return }
+  if @dragged is some((other, _)) and other != id { return }
   if with_move(logbook.sheet, (id, spot)) is none { return }
-  @held = (id, spot)
+  @dragged = (id, spot)
   @selected = id
 }
 
@@ -118,15 +119,15 @@ pub fn drop(id: Int) -> Bool {
 pub fn cancel_drag(id: Int) { _ = let_go(id) }
 
 fn let_go(id: Int) -> Spot? {
-  if @held?.0 != id { return none }
-  @held.take()?.1
+  if @dragged?.0 != id { return none }
+  @dragged.take()?.1
 }
 
 // Undo or another tab may remove the gauge, whose pin then never hears the pointer lift.
 task forget_drag {
-  run while @held is some((id, _)) and logbook.sheet.index_of(id) is none
+  run while @dragged is some((id, _)) and logbook.sheet.index_of(id) is none
 
-  @held = none
+  @dragged = none
 }
 
 pub fn nudge(id: Int, spot: Spot) {

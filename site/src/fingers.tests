@@ -1,6 +1,6 @@
 // The map under a finger. pin.tests has the mouse and the keys.
-import test_tabs { BrowserTab, css, open_blank_tab, wait }
-import ./helpers { category, middle, saved_record, weighted }
+import test_tabs { BrowserTab, css, open_blank_tab, open_tab, wait }
+import ./helpers { category, is_near, middle, pull, saved_record, shares, weighted }
 
 with test_tabs
 
@@ -60,7 +60,7 @@ test "a swipe from a pin scrolls the page, a pinch moves nothing, and a tapped p
   wait(1s)
   tab.tap(dry_tank)
   swipe(tab, middle(tab, dry_tank), -40.0, 30.0)
-  expect helpers.is_near(middle(tab, dry_tank), (x - 40.0, y + 30.0))
+  expect is_near(middle(tab, dry_tank), (x - 40.0, y + 30.0))
   expect saved_record(tab) != before and tab.has_text(css(".toasts"), "Moved Dry Tank")
   tab.click("Undo")
   expect saved_record(tab) == before
@@ -123,8 +123,8 @@ test "from a pin that she hasn't tapped, any gesture does what it does on the ba
     expect saved_record(tab) == before and tab.count(css(".pin.ready")) == 0
   }
 
-  expect (widths[0] - widths[1]).abs() < 2.0 and helpers.is_near(shifts[0], shifts[1])
-  expect helpers.is_near(shifts[0], (0.0, 0.0)) == (gesture == :sideways and not is_zoomed)
+  expect (widths[0] - widths[1]).abs() < 2.0 and is_near(shifts[0], shifts[1])
+  expect is_near(shifts[0], (0.0, 0.0)) == (gesture == :sideways and not is_zoomed)
 }
 
 type Approach =
@@ -178,7 +178,7 @@ test "a second finger abandons a drag, wherever it lands and whichever lifts fir
   (before, (x, y)) = (saved_record(tab), middle(tab, dry_tank))
   put(tab, (x, y))
   slide(tab, (x, y), -40.0, 0.0)
-  expect helpers.is_near(middle(tab, dry_tank), (x - 40.0, y))
+  expect is_near(middle(tab, dry_tank), (x - 40.0, y))
   second = match place {
     "pin" => (x - 35.0, y)
     "other pin" => middle(tab, "Teak Depot on the map")
@@ -202,4 +202,81 @@ test "the hint tells a finger what to do, and a mouse's drag needs no tap and ge
   before = saved_record(tab)
   tab.drag(dry_tank, css(".patch[data-gauge='10']"))
   expect saved_record(tab) != before and not tab.has_text(css("body"), "Moved")
+}
+
+test "a touch that the browser takes away leaves the gauge where it was" {
+  tab = open_blank_tab()
+  tab.add_touch_screen()
+  tab.visit("/")
+  tab.tap(dry_tank)
+  (before, (x, y)) = (shares(tab), middle(tab, dry_tank))
+  tab.finger_down(css("body"), x, y)
+  tab.finger_move(css("body"), x - 50.0, y + 50.0)
+  expect shares(tab) != before
+  tab.cancel_touch()
+  expect shares(tab) == before
+}
+
+test "a second finger on another gauge moves neither" {
+  tab = open_tab("/")
+  tab.tap(dry_tank)
+  ((x, y), other) = (middle(tab, dry_tank), middle(tab, "Salt Road on the map"))
+  tab.finger_down(css("body"), x, y)
+  tab.finger_move(css("body"), x - 40.0, y)
+  tab.finger_down(css("body"), other.0, other.1, finger: 2)
+  tab.finger_move(css("body"), other.0 + 40.0, other.1, finger: 2)
+  tab.finger_up()
+  tab.finger_up(finger: 2)
+  expect is_near(middle(tab, dry_tank), (x, y)) and tab.is_disabled("Undo")
+}
+
+type Interruption = second_tap | second_drag | longer_drag | undo | removal_elsewhere
+
+test "whatever interrupts a drag, its gauge goes back, and what shows is saved" {
+  set_time_limit(120s)
+  (interruption, added) = (each(Interruption.all), "Gauge 13 on the map")
+  tab = open_tab("/")
+  tab.type("Rain at Ghat Top", "40")
+  without = tab.stored(:local, "record")
+  tab.click("Add a gauge")
+  tab.tap(added)
+  ((x, y), other) = (middle(tab, added), middle(tab, "Salt Road on the map"))
+  tab.finger_down(css("body"), x, y)
+  tab.finger_move(css("body"), x + 40.0, y)
+  expect is_near(middle(tab, added), (x + 40.0, y))
+  match interruption {
+    :undo => tab.press("ctrl+z")
+    :removal_elsewhere => tab.store(:local, "record", without)
+    else => tab.finger_down(css("body"), other.0, other.1, finger: 2)
+  }
+
+  if interruption is :second_drag | :longer_drag {
+    tab.finger_move(css("body"), other.0 + 40.0, other.1, finger: 2)
+  }
+
+  if interruption is :second_tap | :second_drag { tab.finger_up(finger: 2) }
+  tab.finger_up()
+  if interruption == :longer_drag { tab.finger_up(finger: 2) }
+  if interruption is :undo | :removal_elsewhere { tab.click("Add a gauge") }
+  expect is_near(middle(tab, added), (x, y))
+
+  // Nothing is left holding on, so the next drag works.
+  start = middle(tab, dry_tank)
+  pull(tab, dry_tank, 0.0, 30.0)
+  tab.pointer_up()
+  shown = shares(tab)
+  tab.reload()
+  expect shares(tab) == shown and is_near(middle(tab, dry_tank), (start.0, start.1 + 30.0))
+}
+
+test "a name that's being typed is kept when a finger drags another gauge" {
+  tab = open_tab("/")
+  tab.click("Mandi on the map")
+  tab.type("Gauge's name", "Bazaar")
+  tab.tap(dry_tank)
+  (x, y) = middle(tab, dry_tank)
+  tab.finger_down(css("body"), x, y)
+  tab.finger_move(css("body"), x - 50.0, y + 50.0)
+  tab.finger_up()
+  expect tab.value("Rain at Bazaar") == "41.0" and tab.value("Gauge's name") == "Dry Tank"
 }

@@ -48,6 +48,14 @@ pub fn middle(tab: BrowserTab, target: Str) -> (F64, F64) {
 
 pub fn is_near(a: (F64, F64), b: (F64, F64)) -> Bool { (a.0 - b.0).hypot(a.1 - b.1) < 2.0 }
 
+// Presses on a gauge and moves the pointer by some pixels, without letting go.
+pub fn pull(tab: BrowserTab, target: Str, dx: F64, dy: F64) {
+  (x, y) = middle(tab, target)
+  tab.point_at(css("body"), x, y)
+  tab.pointer_down()
+  tab.point_at(css("body"), x + dx, y + dy)
+}
+
 pub fn category(tab: BrowserTab) -> Text { tab.texts(css(".category")).join("") }
 pub fn weighted(tab: BrowserTab) -> List<Text> { tab.texts(css(".weighted dd")) }
 pub fn simple(tab: BrowserTab) -> List<Text> { tab.texts(css(".simple dd")) }

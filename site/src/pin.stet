@@ -3,12 +3,13 @@
 // A press or a move selects it. The focus doesn't, since Tab passes the other pins on its way to
 // the selected gauge's name.
 //
-// A finger may only be scrolling or zooming, so it can't drag a pin until it has tapped it.
+// The handlers here turn the browser's events into inputs, and hold.stet says what each one does.
 import page
 import widgets/toasts
 import ./desk
 import ./district { Spot }
 import ./logbook
+import ./hold as holds { Grip, Hold, Input }
 import ./rain
 import ./sheet { Gauge }
 import ./shown_day
@@ -20,90 +21,82 @@ const slack = 4.0
 // An arrow key moves a gauge by half a kilometer, or with Shift by one plot.
 const stride = district.plots_per_km / 2
 
-// Where the gauge and the pointer were when the press began.
-data Grip { pointer: Int, spot: Spot, x: F64, y: F64, has_moved: Bool = false }
-
 pub view Pin(gauge: Gauge, is_zoomed: Bool) {
-  var grip: Grip? = none
+  var hold = Hold.idle
 
-  // Whether a finger has pressed the pin, and hasn't dragged it.
-  var is_tapping = false
+  live has_ring = @hold.has_ring()
 
-  // Whether a finger may drag it.
-  var is_ready = false
+  // Only this changes the hold. A gauge is drawn away from its place only while there's a grip.
+  fn handle(input: Input) {
+    had_grip = @hold.grip() is not none
+    @hold = @hold.after(input)
+    has_grip = @hold.grip() is not none
+    if had_grip and not has_grip { desk.cancel_drag(gauge.id) }
+
+    // Taking the focus saves a name that's being typed, before this gauge is selected.
+    if has_grip and not had_grip { Window.focus("pin-{gauge.id}") }
+  }
 
   // A touch elsewhere may be a pinch's second finger.
   task watch_elsewhere {
-    run while @is_ready
+    run while @has_ring
 
     await Window.wait_for_press_outside("#pin-{gauge.id}")
-    cancel()
+    handle(:interruption)
   }
 
   // Undo may show another day, whose gauge she hasn't taken hold of.
   task watch_day {
     restart on shown_day.date
 
-    cancel()
+    handle(:interruption)
   }
 
+  // The map takes any press that reaches it for the start of a pan or a pinch.
   fn grab(event: PointerEvent) {
-    @is_tapping = is_finger(event) and @grip is none
-    if is_finger(event) and not @is_ready { return }
-
-    // The map would otherwise take this for the start of a pan.
-    event.stop_propagation()
-    if @grip is not none {
-      if is_finger(event) { cancel() }
-      return
+    if is_finger(event) {
+      if @has_ring { event.stop_propagation() }
+      handle(:finger_down(grip_of(event, gauge)))
+    } else {
+      event.stop_propagation()
+      handle(:mouse_down(grip_of(event, gauge)))
     }
-
-    if event.button != 0 { return }
-
-    // Taking the focus saves a name that's being typed, before this gauge is selected.
-    Window.focus("pin-{gauge.id}")
-    @grip = Grip { pointer: event.id, spot: gauge.spot, x: event.client_x, y: event.client_y }
   }
 
   fn follow(event: PointerEvent) {
-    start = @grip else return
+    start = @hold.grip() else return
     if event.id != start.pointer { return }
     (dx, dy) = (event.client_x - start.x, event.client_y - start.y)
     if not start.has_moved and dx.hypot(dy) < slack { return }
-    @grip = Grip { ..start, has_moved: true }
-    @is_tapping = false
     if spot_after(start.spot, dx, dy) is some(spot) { desk.drag(gauge.id, spot) }
+    handle(:drag)
   }
 
   fn release(event: PointerEvent) {
-    if @grip?.pointer != event.id { return }
-    if @grip.take()?.has_moved == true { @is_ready = false }
+    if @hold.grip()?.pointer != event.id { return }
     if desk.drop(gauge.id) and is_finger(event) {
       toasts.show("Moved {gauge.name}. Undo puts it back.")
     }
+
+    handle(:lift)
   }
 
   // The browser only sends a click if the finger stayed still, and was alone. A key's has no count.
   fn click(event: PointerEvent) {
-    if @is_tapping and event.click_count > 0 {
-      Window.focus("pin-{gauge.id}")
-      @is_ready = true
+    if event.click_count > 0 {
+      handle(:click)
+      if @has_ring { Window.focus("pin-{gauge.id}") }
     }
 
     desk.select(gauge.id)
   }
 
-  fn cancel() {
-    @is_ready = false
-    if @grip.take() is not none { desk.cancel_drag(gauge.id) }
-  }
-
   fn press(event: KeyEvent) {
-    if event.key == "Escape" { cancel() }
+    if event.key == "Escape" { handle(:interruption) }
     (east, south) = direction(event.key) else return
     event.prevent_default()
     event.stop_propagation()
-    if @grip is not none { return }
+    if @hold.grip() is not none { return }
     step = if event.shift { 1 } else { stride }
     desk.select(gauge.id)
     desk.nudge(
@@ -115,7 +108,7 @@ pub view Pin(gauge: Gauge, is_zoomed: Bool) {
   <button
     id="pin-{gauge.id}"
     class="pin plain"
-    class.ready={@is_ready}
+    class.ready={@has_ring}
     class.silent={gauge.rain() is none}
     class.crowded={not is_zoomed and is_crowded(gauge)}
     aria-label="{gauge.name} on the map"
@@ -127,7 +120,7 @@ pub view Pin(gauge: Gauge, is_zoomed: Bool) {
     on.pointerdown={grab(event)}
     on.pointermove={follow(event)}
     on.pointerup={release(event)}
-    on.pointercancel={cancel()}
+    on.pointercancel={handle(:interruption)}
     on.keydown={press(event)}
   >
     <b>
@@ -139,6 +132,11 @@ pub view Pin(gauge: Gauge, is_zoomed: Bool) {
     </b>
     <span>{gauge.name}</span>
   </button>
+}
+
+fn grip_of(event: PointerEvent, gauge: Gauge) -> Grip? {
+  if event.button != 0 { return none }
+  Grip { pointer: event.id, spot: gauge.spot, x: event.client_x, y: event.client_y }
 }
 
 // A pen scrolls the page as a finger does.

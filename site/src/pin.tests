@@ -1,18 +1,11 @@
-import test_tabs { BrowserTab, css, open_blank_tab, open_tab }
+// The map under the mouse and the keys. fingers.tests has touch.
+import test_tabs { css, open_tab }
 import ./district { Spot }
-import ./helpers { drawn_area, is_near, middle, shares, weighted }
+import ./helpers { drawn_area, is_near, middle, pull, shares, weighted }
 
 with test_tabs
 
 const dry_tank = "Dry Tank on the map"
-
-// Presses on a gauge and moves the pointer by some pixels, without letting go.
-fn pull(tab: BrowserTab, target: Str, dx: F64, dy: F64) {
-  (x, y) = middle(tab, target)
-  tab.point_at(css("body"), x, y)
-  tab.pointer_down()
-  tab.point_at(css("body"), x + dx, y + dy)
-}
 
 test "the arrow keys move a gauge, and a run of them is undone at once" {
   tab = open_tab("/")
@@ -68,19 +61,6 @@ test "a gauge stops at the border, and short of another gauge" {
   expect tab.has_text(css(".toasts"), "a kilometer apart")
 }
 
-test "a touch that the browser takes away leaves the gauge where it was" {
-  tab = open_blank_tab()
-  tab.add_touch_screen()
-  tab.visit("/")
-  tab.tap(dry_tank)
-  (before, (x, y)) = (shares(tab), middle(tab, dry_tank))
-  tab.finger_down(css("body"), x, y)
-  tab.finger_move(css("body"), x - 50.0, y + 50.0)
-  expect shares(tab) != before
-  tab.cancel_touch()
-  expect shares(tab) == before
-}
-
 test "with Shift, an arrow moves a gauge by one plot" {
   tab = open_tab("/")
   tab.press_in(dry_tank, "shift+down")
@@ -97,70 +77,6 @@ test "a drag is forgotten if its gauge goes" {
   tab.pointer_up()
   tab.click("Add a gauge")
   expect is_near(middle(tab, "Gauge 13 on the map"), start)
-}
-
-test "a second finger on another gauge moves neither" {
-  tab = open_tab("/")
-  tab.tap(dry_tank)
-  ((x, y), other) = (middle(tab, dry_tank), middle(tab, "Salt Road on the map"))
-  tab.finger_down(css("body"), x, y)
-  tab.finger_move(css("body"), x - 40.0, y)
-  tab.finger_down(css("body"), other.0, other.1, finger: 2)
-  tab.finger_move(css("body"), other.0 + 40.0, other.1, finger: 2)
-  tab.finger_up()
-  tab.finger_up(finger: 2)
-  expect is_near(middle(tab, dry_tank), (x, y)) and tab.is_disabled("Undo")
-}
-
-type Interruption = second_tap | second_drag | longer_drag | undo | removal_elsewhere
-
-test "whatever interrupts a drag, its gauge goes back, and what shows is saved" {
-  set_time_limit(120s)
-  (interruption, added) = (each(Interruption.all), "Gauge 13 on the map")
-  tab = open_tab("/")
-  tab.type("Rain at Ghat Top", "40")
-  without = tab.stored(:local, "record")
-  tab.click("Add a gauge")
-  tab.tap(added)
-  ((x, y), other) = (middle(tab, added), middle(tab, "Salt Road on the map"))
-  tab.finger_down(css("body"), x, y)
-  tab.finger_move(css("body"), x + 40.0, y)
-  expect is_near(middle(tab, added), (x + 40.0, y))
-  match interruption {
-    :undo => tab.press("ctrl+z")
-    :removal_elsewhere => tab.store(:local, "record", without)
-    else => tab.finger_down(css("body"), other.0, other.1, finger: 2)
-  }
-
-  if interruption is :second_drag | :longer_drag {
-    tab.finger_move(css("body"), other.0 + 40.0, other.1, finger: 2)
-  }
-
-  if interruption is :second_tap | :second_drag { tab.finger_up(finger: 2) }
-  tab.finger_up()
-  if interruption == :longer_drag { tab.finger_up(finger: 2) }
-  if interruption is :undo | :removal_elsewhere { tab.click("Add a gauge") }
-  expect is_near(middle(tab, added), (x, y))
-
-  // Nothing is left holding on, so the next drag works.
-  start = middle(tab, dry_tank)
-  pull(tab, dry_tank, 0.0, 30.0)
-  tab.pointer_up()
-  shown = shares(tab)
-  tab.reload()
-  expect shares(tab) == shown and is_near(middle(tab, dry_tank), (start.0, start.1 + 30.0))
-}
-
-test "a name that's being typed is kept when a finger drags another gauge" {
-  tab = open_tab("/")
-  tab.click("Mandi on the map")
-  tab.type("Gauge's name", "Bazaar")
-  tab.tap(dry_tank)
-  (x, y) = middle(tab, dry_tank)
-  tab.finger_down(css("body"), x, y)
-  tab.finger_move(css("body"), x - 50.0, y + 50.0)
-  tab.finger_up()
-  expect tab.value("Rain at Bazaar") == "41.0" and tab.value("Gauge's name") == "Dry Tank"
 }
 
 test "a drag doesn't follow Undo to another day" {
