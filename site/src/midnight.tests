@@ -1,8 +1,7 @@
-import test_tabs { BrowserTab, css, open_blank_tab, open_tab, role, wait }
-import ./examples
+// The device's date changes under an open page.
+import test_tabs { BrowserTab, css, open_blank_tab, open_tab, wait }
+import ./controls { Control, begin, finish }
 import ./helpers { enter_everywhere, fill, saved_record, week }
-import ./record { Record }
-import ./record_file
 
 with test_tabs
 
@@ -85,72 +84,6 @@ test "a page that already shows the new date doesn't ask, even if she then goes 
   expect not is_asked(tab) and tab.value("Rain at Mandi") == "31"
 }
 
-type Control =
-  | reading
-  | paste
-  | switch
-  | arrow
-  | drag
-  | name
-  | add
-  | remove
-  | clear
-  | remove_examples
-  | example
-  | normal
-  | season_start
-  | start_over
-  | file
-  | undo
-  | redo
-
-// Goes as far as she can without changing the record.
-fn begin(tab: BrowserTab, control: Control) {
-  match control {
-    :drag => {
-      tab.hover("Dry Tank on the map")
-      tab.pointer_down()
-      tab.point_at(css("#map"), 200.0, 200.0)
-    }
-    :name => tab.type("Gauge's name", "Bazaar")
-    :example => helpers.choose(tab, "A close call")
-    :normal => {
-      tab.click("Normal & thresholds")
-      tab.type("Normal for the day", "4")
-    }
-    :season_start => {
-      tab.click("Season's start")
-      tab.type("Month", "May")
-    }
-    :start_over => helpers.choose(tab, "Start over…")
-    :file => {
-      helpers.open_file(tab, record_file.write(Record(helpers.today, examples.first_sheet())))
-    }
-    else => {}
-  }
-}
-
-fn finish(tab: BrowserTab, control: Control) {
-  match control {
-    :reading => tab.press_in("Rain at Mandi", "7")
-    :paste => tab.paste("Rain at Mandi", "7\n8")
-    :switch => tab.click("Mandi is on")
-    :arrow => tab.press_in("Mandi on the map", "up")
-    :drag => tab.pointer_up()
-    :name => tab.press("enter")
-    :add => tab.click("Add a gauge")
-    :remove => tab.click("Remove Mandi")
-    :clear => tab.click("Clear this day")
-    :remove_examples => tab.click("Remove the example's readings")
-    :example => tab.click("Replace them")
-    :normal | :season_start => tab.click("Save")
-    :start_over => tab.click(role(:button, "Start over"))
-    :file => tab.click("Replace it")
-    :undo => tab.click("Undo")
-    :redo => tab.click("Redo")
-  }
-}
-
 fn shown(tab: BrowserTab) -> (Text, Text, Bool, List<Text>) {
   (
     tab.value("Date"),
@@ -164,9 +97,7 @@ test "whichever control she uses first after midnight, nothing changes until she
   set_time_limit(120s)
   control = each(Control.all)
   tab = open_at_nine()
-  tab.type("Rain at College", "1")
-  tab.type("Rain at Mandi", "2")
-  tab.click("Undo")
+  controls.prepare(tab)
   before = (saved_record(tab), shown(tab))
   begin(tab, control)
   wait_past_midnight()
@@ -180,7 +111,7 @@ test "whichever control she uses first after midnight, nothing changes until she
   expect (saved_record(tab), shown(tab)) == before
 
   // The same step now works. A dialog that she had filled in is still there.
-  if control is not (:normal | :season_start) { begin(tab, control) }
+  if control is not (:normal | :threshold | :season_start) { begin(tab, control) }
   finish(tab, control)
   expect saved_record(tab) != before.0 and not is_asked(tab)
 }

@@ -1,6 +1,7 @@
 // One tab can't save, and then another does.
 import random
 import test_tabs { BrowserTab, css, open_blank_tab, open_tab, wait }
+import ./controls { Control }
 import ./helpers { filed_record, fill, go_to_june, save_file, saved_record, says_unsaved, season }
 import ./record { Record }
 
@@ -107,37 +108,47 @@ test "on a phone, the notice that a save failed doesn't cover what was dropped" 
   expect not tab.bounding_box(css(".toast")).overlaps(tab.bounding_box(css("#notices")))
 }
 
-test "whichever control is used in a tab that slept, the other's save and its own are both kept" {
-  control = each("type", "undo", "redo", "threshold", "start", "example", "wake")
+// It also has an unsaved 5 June, on which any control can be used. Another tab has since changed
+// 1 June, while this one slept.
+fn open_overtaken() -> BrowserTab {
   tab = open_unsaved()
   tab.set_storage_full(true)
-  tab.type("Rain at Salt Road", "9")
-  tab.click("Undo")
+  tab.click("Next day")
+  helpers.choose(tab, "A storm over the town")
+  controls.prepare(tab)
   tab.set_storage_full(false)
   elsewhere(tab, true, other => rain_on(other, 1, "25"))
-  theirs = saved_record(tab)
-  match control {
-    "type" => tab.type("Rain at Salt Road", "4")
-    "undo" => tab.click("Undo")
-    "redo" => tab.click("Redo")
-    "threshold" => helpers.set_figure(tab, "Excess threshold", "35")
-    "start" => helpers.start_season(tab, 2, "June")
-    "example" => {
-      tab.click("Next day")
-      helpers.choose(tab, "A close call")
-    }
-    else => {
-      tab.hide()
-      tab.show()
-    }
-  }
+  tab
+}
 
-  is_idle = control is "undo" | "redo" | "wake"
+test "whichever control is used in a tab that slept, the other's save and its own are both kept" {
+  set_time_limit(120s)
+  control = each(Control.all)
+  tab = open_overtaken()
+  theirs = saved_record(tab)
+  controls.begin(tab, control)
+  controls.finish(tab, control)
+  is_idle = control is :undo | :redo
   expect says_unsaved(tab) == is_idle and tab.is_disabled("Undo") == is_idle
   expect tab.is_disabled("Redo") and (saved_record(tab) == theirs) == is_idle
+
+  // What she meant to overwrite is one Undo away.
+  if control.overwrites == :record { tab.click("Undo") }
   filed = filed_record(tab)
   expect filed.days[..3] == theirs.days and filed.days[3].gauges[2].entry == "3"
+  expect control.overwrites == :day or filed.days[4].gauges.any(gauge => gauge.entry == "1")
   expect is_idle or saved_record(tab) == filed
+}
+
+test "a tab that wakes takes in the other's save and keeps its own, but saves nothing" {
+  tab = open_overtaken()
+  theirs = saved_record(tab)
+  tab.hide()
+  tab.show()
+  expect says_unsaved(tab) and saved_record(tab) == theirs
+  expect tab.is_disabled("Undo") and tab.is_disabled("Redo")
+  filed = filed_record(tab)
+  expect filed.days[..3] == theirs.days and filed.days[3].gauges[2].entry == "3"
 }
 
 test "a tab that couldn't save keeps all that it has, if the storage is cleared or damaged" {
