@@ -1,5 +1,9 @@
-import test_tabs { css, open_tab, role }
-import ./helpers { drawn_area, shares }
+import json
+import test_tabs { css, open_blank_tab, open_tab, role }
+import ./calendar
+import ./examples
+import ./helpers { drawn_area, gauge_rows, pins, shares }
+import ./record { Record }
 
 with test_tabs
 
@@ -23,8 +27,7 @@ test "the shares total 100.0%, where rounding each alone would give 100.2%" {
 
 test "the map shows each reading, and colors its patch to match" {
   tab = open_tab("/")
-  expect tab.texts(css(".pin b")).join(" ")
-    == "64.2 48.5 41.0 37.6 33.4 29.8 26.0 31.5 ? 6.4 0.0 9.2"
+  expect pins(tab).join(" ") == "64.2 48.5 41.0 37.6 33.4 29.8 26.0 31.5 ? 6.4 0.0 9.2"
   expect tab.attribute(css(".patch[data-gauge='1']"), "data-shade") == "heavy"
   expect tab.attribute(css(".patch[data-gauge='11']"), "data-shade") == "dry"
 }
@@ -106,13 +109,13 @@ test "a run of random steps doesn't break the page" {
   open_tab("/").run_random_steps(100)
 }
 
-test "on a laptop, the readings are at most one line lower than before there were dates" {
-  (width, top_before) = each((1024, 561.0), (1280, 206.0), (1440, 206.0))
+test "on a laptop, the readings begin high on the page" {
+  (width, lowest) = each((1024, 601.0), (1280, 246.0), (1440, 246.0))
   tab = open_tab("/")
   tab.resize(width, 800)
   tab.type("Date", "2027-09-30")
   helpers.choose(tab, "A storm over the town")
-  expect tab.bounding_box("Rain at Collectorate").y <= top_before + 40.0
+  expect tab.bounding_box("Rain at Collectorate").y <= lowest
 }
 
 test "the morning in README.md goes as it says" {
@@ -125,4 +128,30 @@ test "the morning in README.md goes as it says" {
   expect not lines.any(line => line.starts_with("EXAMPLE"))
   expect lines.last()
     == "Ghat Top: silent. At 3.2 mm, the district falls to Deficient. At 49.1 mm, the district rises to Excess."
+}
+
+test "a whole leap year of 24 gauges opens, takes a reading and goes through a file" {
+  set_time_limit(120s)
+  var sheet = examples.first_sheet()
+  for n in 0..12 {
+    _ = sheet.add("New {n}", district.Spot { x: 200 + 30 * n, y: 520 })
+  }
+
+  var year = Record(helpers.today, examples.first_sheet())
+  for offset in 0..366 {
+    for id in 1..=24 { sheet.enter(id, "{offset % 3 * 18}") }
+    year.put(calendar.step(helpers.today, offset) else never, sheet)
+  }
+
+  year.season_start = calendar.SeasonStart { day: 1, month: 3 }
+  tab = open_blank_tab()
+  tab.store(:local, "record", json.encode(year))
+  tab.visit("/")
+  helpers.fill(tab, List<Text>.filled(24, "12"))
+  tab.type("Date", "2028-02-29")
+  expect helpers.season(tab)
+    == "6600.0 mm Normal | +0.2% from a normal of 6588.0 mm, over 366 of 366 days"
+  expect gauge_rows(tab).size == 24
+  expect gauge_rows(tab)[23] == "New 11 366 of 366 days 6600.0 6588.0 +0.2% Normal"
+  expect helpers.filed_record(tab) == helpers.saved_record(tab)
 }

@@ -2,7 +2,10 @@ import json
 import test_tabs { BrowserTab, css, open_tab }
 import time
 import ./calendar { Date }
+import ./category as categories { Scale }
 import ./placeholder
+import ./plot_by_plot { Shown }
+import ./rain { ExactDepth }
 import ./record { Record }
 import ./record_file
 import ./sheet as sheets { Sheet }
@@ -10,6 +13,18 @@ import ./sheet as sheets { Sheet }
 // The areas, averages and tipping points that page tests expect come from plot_by_plot.tests.
 
 pub fn shares(tab: BrowserTab) -> List<Text> { tab.texts(css(".share")) }
+
+// The reading that each pin on the map shows.
+pub fn pins(tab: BrowserTab) -> List<Text> { tab.texts(css(".pin b")) }
+
+// The program's own figures, in the form that plot_by_plot.tests gives its.
+pub fn as_shown(fallen: ExactDepth, scale: Scale) -> Shown {
+  Shown {
+    depth: fallen.rounded(),
+    departure: scale.departure(fallen),
+    category: scale.judge(fallen),
+  }
+}
 
 // The number of plots inside the shape that's drawn.
 pub fn drawn_area(tab: BrowserTab, selector: Str) -> Int {
@@ -64,10 +79,14 @@ pub fn enter_everywhere(tab: BrowserTab, entry: Str) {
   for id in 1..=12 { tab.type(css("#reading-{id}"), entry) }
 }
 
+pub fn copy_bulletin(tab: BrowserTab) -> Text {
+  tab.click("Copy bulletin")
+  tab.copied() else panic("nothing was copied")
+}
+
 // Copies the bulletin, and returns its lines.
 pub fn bulletin(tab: BrowserTab) -> List<Text> {
-  tab.click("Copy bulletin")
-  (tab.copied() else panic("nothing was copied")).lines().map(line => Text(line))
+  copy_bulletin(tab).lines().map(line => Text(line))
 }
 
 pub fn choose(tab: BrowserTab, item: Str) {

@@ -1,5 +1,5 @@
 import test_tabs { css, open_tab }
-import ./helpers { category, weighted }
+import ./helpers { category, pins, weighted }
 
 with test_tabs
 
@@ -28,20 +28,20 @@ test "wherever the focus is, the keys undo and redo a whole step, or leave the r
   place = each("Rain at Mandi", "Rain at Salt Road", "Mandi is on", "Gauge's name")
   tab = open_tab("/")
   tab.type("Rain at Salt Road", "55")
-  before = tab.texts(css(".pin b"))
+  before = pins(tab)
   match step {
     "type" => tab.type("Rain at Mandi", "123")
     "paste" => tab.paste("Rain at Mandi", "1\n2")
     else => tab.click("Clear this day")
   }
 
-  after = tab.texts(css(".pin b"))
+  after = pins(tab)
   tab.press_in(place, "ctrl+z")
 
   // In the name's field, the keys are for the name.
-  expect tab.texts(css(".pin b")) == if place == "Gauge's name" { after } else { before }
+  expect pins(tab) == if place == "Gauge's name" { after } else { before }
   tab.press("ctrl+shift+z")
-  expect tab.texts(css(".pin b")) == after
+  expect pins(tab) == after
 }
 
 test "going back to a field is a new step" {

@@ -25,7 +25,7 @@ test "any record comes back from the browser as it was" (changes: List<(Offset, 
   expect json.try_decode<Record>(json.encode(record)) == record
 }
 
-test "a record that the first version with dates saved is read, and saved again the same" {
+test "a record in the browser's saved form is read, and saved again the same" {
   saved = [
     `{"thresholds":{"large_deficient":60.0,"deficient":35.0,"excess":20.0,"large_excess":60.0},`,
     `"season_start":{"day":2,"month":6},"days":[`,

@@ -1,8 +1,9 @@
 import test_tabs { BrowserTab, css, open_tab }
+import ./helpers { pins }
 
 with test_tabs
 
-fn on_map(tab: BrowserTab) -> Text { tab.texts(css(".pin b")).join(" ") }
+fn on_map(tab: BrowserTab) -> Text { pins(tab).join(" ") }
 
 test "a column fills down, a blank cell is silent, and it's one step to undo" {
   tab = open_tab("/")
@@ -42,7 +43,7 @@ test "a paste's message counts just the gauges that it filled, and those of them
   expect tab.has_text(css(".toasts"), "switched off") == said.contains("switched off")
 }
 
-test "a single number is pasted as usual" {
+test "a single number is pasted into a blank reading" {
   tab = open_tab("/")
   tab.paste("Rain at Ghat Top", "7.5")
   expect tab.value("Rain at Ghat Top") == "7.5"
@@ -71,7 +72,7 @@ test "a gauge reads just what its cell held, however long the column" {
   kinds = [("", "?"), ("0", "0.0"), ("7.5", "7.5"), ("NA", "?")]
   (count, first, ending) = (each(1, 2, 10), each(0..kinds.size), each("\n", "\r\n"))
   tab = open_tab("/")
-  var expected = tab.texts(css(".pin b")), column = ""
+  var expected = pins(tab), column = ""
   for i in 0..count {
     (cell, shown) = kinds[(first + i) % kinds.size]
     column.add(cell + ending)
@@ -79,7 +80,7 @@ test "a gauge reads just what its cell held, however long the column" {
   }
 
   tab.paste("Rain at Mandi", column)
-  expect tab.texts(css(".pin b")) == expected
+  expect pins(tab) == expected
 }
 
 test "a paste that doesn't fit changes nothing" {

@@ -1,5 +1,5 @@
 import test_tabs { css, open_tab }
-import ./helpers { bulletin, category, shares, simple, weighted }
+import ./helpers { bulletin, category, pins, shares, simple, weighted }
 
 with test_tabs
 
@@ -30,7 +30,7 @@ test "a gauge with a trace keeps its land, and doesn't take the town's rain" {
   expect category(tab) == "Deficient" and weighted(tab) == ["11.9 mm", "−34.0% from normal"]
   expect simple(tab)[0] == "20.0 mm" and tab.is_visible("12 of 12 reporting")
   expect tab.count(css(".problem, [aria-invalid=true]")) == 0
-  expect tab.texts(css(".pin b"))[7..] == ["30.0", "trace", "trace", "trace", "trace"]
+  expect pins(tab)[7..] == ["30.0", "trace", "trace", "trace", "trace"]
   expect bulletin(tab).has("Ghat Top: trace, on 15.7% of the land")
   expect tab.attribute(css("#by-area .column", text: "Ghat Top"), "data-tip")
     == "Ghat Top: trace, on 15.7% of the land"
@@ -52,5 +52,5 @@ test "a trace at a gauge that's off isn't a report" {
   tab = open_tab("/")
   tab.click("Mandi is on")
   tab.type("Rain at Mandi", "T")
-  expect tab.texts(css(".pin b"))[2] == "?" and tab.is_visible("10 of 12 reporting")
+  expect pins(tab)[2] == "?" and tab.is_visible("10 of 12 reporting")
 }

@@ -46,8 +46,7 @@ test "a tab that slept through another's work shows it on waking" {
   tab.hide()
   tab.store(:local, "record", saved.replace("33.4", "99.9"), is_heard: false)
   tab.show()
-  tab.click("Copy bulletin")
-  expect (tab.copied() else "").contains("Barrage: 99.9 mm")
+  expect helpers.copy_bulletin(tab).contains("Barrage: 99.9 mm")
 }
 
 test "whichever control is used, what another tab has just saved is kept" {

@@ -1,5 +1,6 @@
 import ./category { Scale }
-import ./plot_by_plot { Shown }
+import ./helpers { as_shown }
+import ./plot_by_plot
 
 fn station(x: district.Column, y: district.Row, depth: Rain?) -> Station {
   Station { spot: Spot { x, y }, rain: depth }
@@ -37,22 +38,14 @@ test "a silent gauge is the same as no gauge" (stations: [Station; 4]) {
   expect with_silent.weighted == without.weighted and with_silent.simple == without.simple
 }
 
-fn shown(average: ExactDepth, scale: Scale) -> Shown {
-  Shown {
-    depth: average.rounded(),
-    departure: scale.departure(average),
-    category: scale.judge(average),
-  }
-}
-
 test "a survey agrees with the one made plot by plot" (stations: [Station; 5], scale: Scale) {
   set_time_limit(120s)
   day = survey(stations) else return
   expect plot_by_plot.figures(stations, scale) == plot_by_plot.Figures {
     areas: day.patches.areas,
     shares: day.shares,
-    weighted: shown(day.weighted, scale),
-    simple: shown(day.simple, scale),
+    weighted: as_shown(day.weighted, scale),
+    simple: as_shown(day.simple, scale),
   }
 }
 

@@ -1,5 +1,5 @@
 import test_tabs { css, open_tab, role }
-import ./helpers { category, choose, simple, weighted }
+import ./helpers { category, choose, copy_bulletin, simple, weighted }
 
 with test_tabs
 
@@ -45,8 +45,7 @@ test "an example asks before it replaces readings of her own" {
 
 test "the bulletin has the day's figures, and names the silent gauge" {
   tab = open_tab("/")
-  tab.click("Copy bulletin")
-  expect tab.copied() == """
+  expect copy_bulletin(tab) == """
     EXAMPLE: 11 readings here are invented.
     Meghavali district, 1 March 2027: Normal
     Weighted by area: 18.5 mm, +2.6% from a normal of 18.0 mm
@@ -73,16 +72,14 @@ test "the bulletin has the day's figures, and names the silent gauge" {
 test "the bulletin explains a close call" {
   tab = open_tab("/")
   choose(tab, "A close call")
-  tab.click("Copy bulletin")
-  expect (tab.copied() else "").contains("suggest Excess, but the unrounded average is Normal")
+  expect copy_bulletin(tab).contains("suggest Excess, but the unrounded average is Normal")
 }
 
 test "the bulletin warns that two silent gauges could do what neither can alone" {
   tab = open_tab("/")
   tab.paste("Rain at Old Fort", "\n41\n37.6\n33.4\n29.8\n\n31.5\n30\n30\n30\n30")
-  tab.click("Copy bulletin")
   expect category(tab) == "Large excess"
-  expect (tab.copied() else "").ends_with("""
+  expect copy_bulletin(tab).ends_with("""
     Old Fort: silent. No reading up to 2000 mm would change the category.
     Sugar Mill: silent. No reading up to 2000 mm would change the category.
     Each answer supposes that the others stay silent.
@@ -97,8 +94,7 @@ test "the bulletin says all that the page does of silent gauges and close calls"
   tab = open_tab("/")
   choose(tab, each(examples.Example.all).label)
   if each(false, true) { tab.click("Mandi is on") }
-  tab.click("Copy bulletin")
-  sent = tab.copied() else ""
+  sent = copy_bulletin(tab)
   for sentence in tab.texts(css(".tipping, .close-call, .silent-gauges:has(.silence) header p")) {
     expect sent.contains(sentence)
   }
@@ -109,8 +105,7 @@ test "the bulletin says all that the page does of silent gauges and close calls"
 test "a bulletin with no readings claims no rain figure" {
   tab = open_tab("/")
   tab.click("Clear this day")
-  tab.click("Copy bulletin")
-  expect tab.copied() == """
+  expect copy_bulletin(tab) == """
     Meghavali district, 1 March 2027: no gauge has reported.
     Last 7 days: no day counts
     Season from 1 June 2026: no day counts

@@ -2,7 +2,7 @@ import random
 import ./calendar { SeasonStart }
 import ./category
 import ./examples
-import ./helpers { june }
+import ./helpers { as_shown, june }
 import ./plot_by_plot { Shown }
 import ./rain { Mm }
 import ./sheet { Sheet }
@@ -19,13 +19,7 @@ fn shown(total: Total) -> (Shown, Mm, Int)? { shown_sum(total.sum, total.counted
 
 fn shown_sum(sum: Sum?, counted: Int) -> (Shown, Mm, Int)? {
   Sum { fallen, scale } = try sum
-  figures = Shown {
-    depth: fallen.rounded(),
-    departure: scale.departure(fallen),
-    category: scale.judge(fallen),
-  }
-
-  (figures, scale.normal, counted)
+  (as_shown(fallen, scale), scale.normal, counted)
 }
 
 test "a total adds the unrounded days, and only their normals" {

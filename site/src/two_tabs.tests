@@ -2,7 +2,9 @@
 import random
 import test_tabs { BrowserTab, css, open_blank_tab, open_tab, wait }
 import ./controls { Control }
-import ./helpers { filed_record, fill, go_to_june, save_file, saved_record, says_unsaved, season }
+import ./helpers {
+  filed_record, fill, go_to_june, pins, save_file, saved_record, says_unsaved, season,
+}
 import ./record { Record }
 
 with test_tabs
@@ -71,7 +73,7 @@ test "where both tabs changed a day, the saved one stands, and she's told until 
   tab = open_unsaved()
   elsewhere(tab, false, other => rain_on(other, 4, "25"))
   wait(10m)
-  expect tab.texts(css(".pin b")) == List.filled(12, "25.0") and not says_unsaved(tab)
+  expect pins(tab) == List.filled(12, "25.0") and not says_unsaved(tab)
   expect season(tab) == "64.9 mm Normal | +15.9% from a normal of 56.0 mm, over 4 of 4 days"
   expect tab.has_text(css(".toasts"), "unsaved changes to 4 June 2026 were dropped")
   tab.click(css(".toasts [data-kind=warning] button"))
@@ -169,42 +171,54 @@ test "nor does it lose them to a tab that begins again in the cleared storage" {
 // The rest takes steps in both tabs in any order, and holds them against a plain list of figures.
 // It follows the owner's words, and shares no rule with the program.
 
-// A figure is the reading at every gauge, the Excess threshold less 20, or the day in May on which
-// the season begins. Each starts as 0.
-const things: List<Text> = [
-  "1 June 2026", "2 June 2026", "3 June 2026", "the thresholds", "the season's start",
-]
+// Each thing has a figure, which starts as 0. That's the reading at every gauge, the Excess
+// threshold less 20, or the day in May on which the season begins.
+table Thing    | label: Str {
+  first_day    | "1 June 2026"
+  second_day   | "2 June 2026"
+  third_day    | "3 June 2026"
+  thresholds   | "the thresholds"
+  season_start | "the season's start"
+}
 
-fn set_thing(tab: BrowserTab, thing: Int, figure: Int) {
+// A figure for each thing, in that order.
+type Figures = List<Int>
+
+fn set_thing(tab: BrowserTab, thing: Thing, figure: Int) {
   match thing {
-    3 => helpers.set_figure(tab, "Excess threshold", "{20 + figure}")
-    4 => helpers.start_season(tab, figure, "May")
-    else => rain_on(tab, thing + 1, "{figure}")
+    :first_day => rain_on(tab, 1, "{figure}")
+    :second_day => rain_on(tab, 2, "{figure}")
+    :third_day => rain_on(tab, 3, "{figure}")
+    :thresholds => helpers.set_figure(tab, "Excess threshold", "{20 + figure}")
+    :season_start => helpers.start_season(tab, figure, "May")
   }
 }
 
-fn figures(record: Record) -> List<Int> {
-  var found = List.filled(3, 0)
-  for day in record.days {
-    if day.date.month == 6 {
-      found[day.date.day - 1] = day.gauges[0].entry.to_int() else never
-    }
-  }
-
+fn figures(record: Record) -> Figures {
   start = record.season_start
-  found
-    + [record.thresholds.excess.units / 10 - 20, if start.month == 5 { Int(start.day) } else { 0 }]
+  Thing.all.map(thing => match thing {
+    :first_day => reading_on(record, 1)
+    :second_day => reading_on(record, 2)
+    :third_day => reading_on(record, 3)
+    :thresholds => record.thresholds.excess.units / 10 - 20
+    :season_start => if start.month == 5 { Int(start.day) } else { 0 }
+  })
+}
+
+fn reading_on(record: Record, day: Int) -> Int {
+  kept = record.kept(helpers.june(day)) else return 0
+  kept.gauges[0].entry.to_int() else never
 }
 
 // What a tab last saw saved, what it has, what Undo would go back to, and what it has to own up to.
-data Known { seen: List<Int>, held: List<Int>, steps: List<List<Int>> = [], lost: Set<Int> = Set() }
+data Known { seen: Figures, held: Figures, steps: List<Figures> = [], lost: Set<Thing> = Set() }
 
-fn Known.hear(edit self, saved: List<Int>) {
+fn Known.hear(edit self, saved: Figures) {
   if saved == @seen { return }
-  for thing, figure in saved {
-    if figure == @seen[thing] { continue }
-    if @held[thing] != @seen[thing] and @held[thing] != figure { @lost.add(thing) }
-    @held[thing] = figure
+  for i, thing in Thing.all {
+    if saved[i] == @seen[i] { continue }
+    if @held[i] != @seen[i] and @held[i] != saved[i] { @lost.add(thing) }
+    @held[i] = saved[i]
   }
 
   @seen = saved
@@ -213,7 +227,7 @@ fn Known.hear(edit self, saved: List<Int>) {
 
 test "in any order, no tab loses what another saved, or drops its own changes without saying so" {
   set_time_limit(120s)
-  var rng = random.new(each(0..8)), saved = List.filled(5, 0)
+  var rng = random.new(each(0..8)), saved = List.filled(Thing.all.size, 0)
   var known = List.filled(2, Known { seen: saved, held: saved })
 
   // Each has a browser of its own, so that the test can choose which saves it hears of.
@@ -228,10 +242,11 @@ test "in any order, no tab loses what another saved, or drops its own changes wi
       tab.press_in("Today", "ctrl+z")
       if known[at].steps.pop() is some(earlier) { known[at].held = earlier }
     } else {
-      thing = rng.below(5)
-      known[at].held[thing] = before[thing] % 2 + 1
+      thing = Thing.all[rng.below(Thing.all.size)]
+      figure = before[Int(thing)] % 2 + 1
+      known[at].held[Int(thing)] = figure
       known[at].steps.push(before)
-      set_thing(tab, thing, known[at].held[thing])
+      set_thing(tab, thing, figure)
     }
 
     if not is_full and known[at].held != before {
@@ -249,8 +264,8 @@ test "in any order, no tab loses what another saved, or drops its own changes wi
     expect says_unsaved(tab) == (known[at].held != saved)
     for i, each_tab in tabs {
       expect each_tab.is_enabled("Undo") == not known[i].steps.is_empty()
-      for thing, name in things {
-        expect dropped(each_tab).any(text => text.contains(name)) == known[i].lost.has(thing)
+      for thing in Thing.all {
+        expect dropped(each_tab).any(text => text.contains(thing.label)) == known[i].lost.has(thing)
       }
     }
   }

@@ -1,14 +1,8 @@
 // Takes steps on a few days in any order, and holds the page against a plain diary. The diary
 // follows the owner's words, and shares no rule with the program.
-import json
 import random
-import test_tabs { BrowserTab, css, open_blank_tab, open_tab }
-import ./examples
+import test_tabs { BrowserTab, css, open_tab }
 import ./helpers { choose, driest, fill, gauge_rows, go_to_june, season, week }
-import ./record { Record }
-import ./district
-import ./calendar
-import ./record_file
 
 with test_tabs
 
@@ -37,44 +31,51 @@ fn Diary.keep(edit self, day: Int, page: Page) {
   @pages[day] = page
 }
 
-fn Diary.total(self, from: Int, to: Int) -> (Int, Int, Int) {
-  var fallen = 0, normal = 0, counted = 0
+data Added { fallen: Int = 0, normal: Int = 0, counted: Int = 0 }
+
+fn Diary.total(self, from: Int, to: Int) -> Added {
+  var added = Added {}
   for day, page in @pages {
     if from <= day <= to and page.written is :rain(depth) {
-      fallen += depth
-      normal += page.normal
-      counted += 1
+      added.fallen += depth
+      added.normal += page.normal
+      added.counted += 1
     }
   }
 
-  (fallen, normal, counted)
+  added
 }
+
+type Step = clear | flag | example | set_normal | switch_mandi | rain
+
+// Rain is drawn twice as often as the rest.
+const steps: List<Step> = [:clear, :flag, :example, :set_normal, :switch_mandi, :rain, :rain]
 
 // Takes a step on the day that's shown, and returns what that day's page should then be.
 fn take_step(tab: BrowserTab, take page: Page, edit rng: random.Rng) -> Page {
-  match rng.below(7) {
-    0 => {
+  match steps[rng.below(steps.size)] {
+    :clear => {
       if tab.is_enabled("Clear this day") { tab.click("Clear this day") }
       page.written = :blank
     }
-    1 => {
+    :flag => {
       fill(tab, List<Text>.filled(12, "nil"))
       page.written = :flagged
     }
-    2 => {
+    :example => {
       choose(tab, "A close call")
       if page.written is :flagged | :rain(_) { tab.click("Replace them") }
       page.written = :example
     }
-    3 => {
+    :set_normal => {
       page.normal = 9 * (1 + rng.below(3))
       helpers.set_figure(tab, "Normal for the day", "{page.normal}")
     }
-    4 => {
+    :switch_mandi => {
       tab.click("Mandi is on")
       page.is_mandi_on = not page.is_mandi_on
     }
-    else => {
+    :rain => {
       depth = 15 * rng.below(3)
       fill(tab, List<Text>.filled(12, "{depth}"))
       page.written = :rain(depth)
@@ -96,7 +97,7 @@ fn expect_shown(tab: BrowserTab, diary: Diary, day: Int) {
   }
 
   for (shown, from) in [(week(tab), day - 6), (season(tab), 1)] {
-    (fallen, normal, counted) = diary.total(from, day)
+    Added { fallen, normal, counted } = diary.total(from, day)
     expect shown.contains("{counted} of {day - from + 1} day")
     expect shown.starts_with(if counted == 0 { "No day counts" } else { "{fallen}.0 mm" })
     expect counted == 0 or shown.contains("a normal of {normal}.0 mm")
@@ -107,7 +108,7 @@ fn expect_shown(tab: BrowserTab, diary: Diary, day: Int) {
 fn expect_gauges(tab: BrowserTab, diary: Diary, day: Int) {
   rows = gauge_rows(tab)
   others = diary.total(1, day)
-  if others.2 == 0 {
+  if others.counted == 0 {
     expect rows == [] and driest(tab) is none
     return
   }
@@ -115,11 +116,11 @@ fn expect_gauges(tab: BrowserTab, diary: Diary, day: Int) {
   var while_on = copy diary
   while_on.pages.retain((_, page) => page.is_mandi_on)
   mandi = while_on.total(1, day)
-  lead = mandi.0 * others.1 - others.0 * mandi.1
-  place = if mandi.2 == 0 or lead > 0 { 11 } else if lead < 0 { 0 } else { 2 }
+  lead = mandi.fallen * others.normal - others.fallen * mandi.normal
+  place = if mandi.counted == 0 or lead > 0 { 11 } else if lead < 0 { 0 } else { 2 }
   expect rows.size == 12 and rows[place].starts_with("Mandi ")
   for i, row in rows {
-    (fallen, normal, counted) = if i == place { mandi } else { others }
+    Added { fallen, normal, counted } = if i == place { mandi } else { others }
     figures = if counted == 0 { "No reading" } else { "{fallen}.0 {normal}.0" }
     expect row.contains(" {counted} of {day.with_noun("day", "days")} {figures}")
   }
@@ -159,30 +160,4 @@ test "after any steps, each day is as she left it, and the totals are those of t
   }
 
   expect helpers.saved_record(tab).days.size == diary.pages.size
-}
-
-test "a whole leap year of 24 gauges opens, takes a reading and goes through a file" {
-  set_time_limit(120s)
-  var sheet = examples.first_sheet()
-  for n in 0..12 {
-    _ = sheet.add("New {n}", district.Spot { x: 200 + 30 * n, y: 520 })
-  }
-
-  var year = Record(helpers.today, examples.first_sheet())
-  for offset in 0..366 {
-    for id in 1..=24 { sheet.enter(id, "{offset % 3 * 18}") }
-    year.put(calendar.step(helpers.today, offset) else never, sheet)
-  }
-
-  year.season_start = calendar.SeasonStart { day: 1, month: 3 }
-  tab = open_blank_tab()
-  tab.store(:local, "record", json.encode(year))
-  tab.visit("/")
-  fill(tab, List<Text>.filled(24, "12"))
-  tab.type("Date", "2028-02-29")
-  expect season(tab) == "6600.0 mm Normal | +0.2% from a normal of 6588.0 mm, over 366 of 366 days"
-  expect gauge_rows(tab).size == 24
-  expect gauge_rows(tab)[23] == "New 11 366 of 366 days 6600.0 6588.0 +0.2% Normal"
-  tab.click("Save to a file")
-  expect record_file.read(tab.downloads()[0].text()) == helpers.saved_record(tab)
 }
