@@ -11,10 +11,15 @@ import ./steps
 
 const key = "record"
 
-live slot = storage.slot(key, first_record(), on.outside_change: take_over())
+// The slot has this tab's last change, whether or not it could be saved. Undoing past another tab's
+// change would erase it, so the steps are forgotten then.
+live slot = storage.slot(key, first_record(), on.outside_change: steps.forget())
+
+// A merge waits here for the next save, since setting the slot would save it at once.
+var pending_merge: Record? = none
 
 // The record as this tab has it, saved or not. To change it or to file it, begin from `latest`.
-pub var record = @slot.value
+pub live record = @pending_merge else @slot.value
 
 // What the storage held when this tab last looked. `text` spares reading the same save again.
 data Seen { record: Record, text: Text? }
@@ -22,8 +27,9 @@ data Seen { record: Record, text: Text? }
 // It's only kept from a failed save until one succeeds, since the slot reads nothing in that time.
 var last_seen: Seen? = none
 
-// The two differ once Undo or another tab's save has taken away all that couldn't be saved.
 pub live last_save_failed = @slot.has_failed
+
+// This can be false after a failed save, if Undo or a merge has left nothing that isn't saved.
 pub live has_unsaved_changes = @last_seen is some(seen) and seen.record != @record
 
 pub live has_record = @slot.found is not none
@@ -38,15 +44,15 @@ pub fn latest() -> Record {
 }
 
 // This replaces whatever is saved. So `changed` has to be made from `latest`, with no wait between.
-pub fn save(take changed: Record) {
+pub fn save(changed: Record) {
+  before = copy @record
   @slot.set(changed)
+  @pending_merge = none
   if not @slot.has_failed {
     @last_seen = none
   } else if @last_seen is none {
-    @last_seen = Seen { record: @record, text: Storage.get(:local, key) }
+    @last_seen = Seen { record: before, text: Storage.get(:local, key) }
   }
-
-  @record = changed
 }
 
 // Nothing needs to read this. Declaring it is what hears other tabs while the slot doesn't.
@@ -68,12 +74,6 @@ fn catch_up() {
   }
 }
 
-// Undoing past another tab's change would erase it, so the steps are forgotten.
-fn take_over() {
-  @record = @slot.value
-  steps.forget()
-}
-
 // Nothing is saved here, or it could cross with the other tab's next key.
 fn merge_in(base: Record, text: Text?) {
   // If the storage has been cleared or damaged, this tab has the only copy of all that it holds.
@@ -84,7 +84,7 @@ fn merge_in(base: Record, text: Text?) {
 
   if saved != base {
     merged = merging.merge(base, @record, saved)
-    @record = merged.record
+    @pending_merge = merged.record
     steps.forget()
     if merged.dropped.message() is some(message) {
       toasts.show(message, kind: :warning, duration: 0s)
